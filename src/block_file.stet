@@ -1,0 +1,85 @@
+// A file that's written once, and read a piece at a time. Each block ends with a checksum, so a
+// search can trust the few blocks that it reads without going through the rest.
+import crc
+import io
+
+// Saved files depend on these numbers.
+const block_size = 1024
+const checksum_size = 4
+const payload_size = block_size - checksum_size
+
+pub data Damaged { file: Text }
+
+Damaged is Shown {
+  fn text(self) -> LogLine { "{@file} is damaged" }
+}
+
+// A run of bytes in a file's contents.
+pub data Extent { start: Size, size: Size }
+
+// Returns up to `max_size` bytes of this extent, from `offset` on.
+pub fn Extent.part(self, offset: Size, max_size: Size) -> Extent {
+  require offset <= @size
+  claim @start <= result.start and result.start + result.size <= @start + @size
+
+  Extent { start: @start + offset, size: min(max_size, @size - offset) }
+}
+
+// `size` is that of the contents, without the checksums.
+pub type BlockFile { file: io.File, id: Int, pub readonly size: Size }
+
+// Covering more than the payload exposes a block that's in the wrong place or the wrong file, and a
+// file that was cut between two blocks.
+fn checksum(id: Int, contents_size: Size, block_index: Int, payload: [u8]) -> u32 {
+  var place = List<u8>()
+  for number in [id, contents_size, block_index] { place.put_le_i64(number) }
+  crc.crc32c(crc.crc32c(0, place), payload)
+}
+
+// Saves the file durably, all or nothing. It can only be opened with the same `id`.
+pub fn save(path: Path, id: Int, contents: [u8]) {
+  require not contents.is_empty()
+
+  io.save_with(
+    path,
+    add => for index in 0..contents.size.ceil_div(payload_size) {
+      payload = contents[index * payload_size..].first_items(payload_size)
+      add(payload)
+      add(checksum(id, contents.size, index, payload).le_bytes())
+    },
+  )
+}
+
+pub fn open(path: Path, id: Int) -> BlockFile {
+  file = io.open(path)
+  file_size = file.size()
+  size = file_size - file_size.ceil_div(block_size) * checksum_size
+  if size <= 0 { fail Damaged { file: file.name } }
+  BlockFile { file, id, size }
+}
+
+pub fn BlockFile.damaged(self) -> Damaged { Damaged { file: @file.name } }
+
+pub fn BlockFile.read(self, extent: Extent) -> List<u8> {
+  claim if succeeds { result.size == extent.size }
+
+  if extent.start + extent.size > @size { fail @damaged() }
+  var found = List<u8>()
+  while found.size < extent.size {
+    at = extent.start + found.size
+    payload = @read_block(at / payload_size)
+    found.extend(payload[at % payload_size..].first_items(extent.size - found.size))
+  }
+
+  found
+}
+
+pub fn BlockFile.read_all(self) -> List<u8> { @read(Extent { start: 0, size: @size }) }
+
+fn BlockFile.read_block(self, index: Int) -> List<u8> {
+  size = min(payload_size, @size - index * payload_size)
+  var block = @file.read_exact(index * block_size, size + checksum_size) else fail @damaged()
+  if block.load_le32(size) != checksum(@id, @size, index, block[..size]) { fail @damaged() }
+  block.truncate(size)
+  block
+}
