@@ -1,0 +1,115 @@
+// A sealed batch of manuscripts. It's searched on disk, and only its directory is held in memory.
+import bytes
+import ./block_file { BlockFile, Extent }
+import ./ignore_table { IgnoreTable }
+import ./manuscript { Manuscript }
+import ./segment_format {
+  Directory, Entry, Position, footer_size, landmark_size, letter_size, position_size,
+}
+import ./source_map { Landmark, Passage, Span, Window }
+
+pub type Segment { file: BlockFile, directory: Directory }
+
+// A run of neighbors in a suffix array, from `start` up to `end`.
+pub data Slots { start: Size, end: Size } where start <= end
+
+// The manuscripts have to be in order of name.
+pub fn seal(path: Path, id: Int, ignored: IgnoreTable, manuscripts: [Manuscript]) {
+  block_file.save(path, id, segment_format.encode(ignored, manuscripts))
+}
+
+pub fn open(path: Path, id: Int) -> Segment {
+  file = block_file.open(path, id)
+  directory = read_directory(file) else fail file.damaged()
+  Segment { file, directory }
+}
+
+fn read_directory(file: BlockFile) -> Directory? {
+  footer = Extent { start: try Size.of(file.size - footer_size), size: footer_size }
+  start = try Size.of(try file.read(footer).le_i64(0))
+  bytes.try_decode<Directory>(file.read(Extent { start, size: try Size.of(footer.start - start) }))
+}
+
+pub fn Segment.entries(self) -> [Entry] { @directory.entries }
+
+// The index of the entry that a position belongs to.
+pub fn Segment.entry_index(self, position: Position) -> Size {
+  @entries().partition_point(entry => entry.first_position <= position) - 1
+}
+
+pub fn Segment.entry_at(self, position: Position) -> read Entry {
+  @entries()[@entry_index(position)]
+}
+
+// Returns the transcription of a manuscript that this segment is meant to have.
+pub fn Segment.original(self, name: Str) -> Text {
+  entry =
+    @entries().get(@entries().partition_point(each => each.name < name)) else fail @file.damaged()
+  if entry.name != name { fail @file.damaged() }
+  @read_text(entry.original)
+}
+
+// Finds the suffixes that begin with these letters.
+pub fn Segment.slots_matching(self, letters: [Char]) -> Slots {
+  pattern = segment_format.encode_letters(letters)
+  slot_count = @directory.suffixes.size / position_size
+  start = bisect(0, slot_count, slot => @beginning_of(slot, pattern.size) < pattern)
+  end = bisect(start, slot_count, slot => @beginning_of(slot, pattern.size) == pattern)
+  Slots { start, end }
+}
+
+pub fn Segment.positions(self, slots: Slots) -> List<Position> {
+  extent =
+    @directory.suffixes.part(slots.start * position_size, (slots.end - slots.start) * position_size)
+  @file.read(extent).load_le32s(position => position)
+}
+
+// Quotes the `length` letters at a position, with up to `context` more on each side.
+pub fn Segment.quote(
+  self,
+  ignored: IgnoreTable,
+  position: Position,
+  length: Size,
+  context: Size,
+) -> Passage {
+  entry = @entry_at(position)
+  start = Int(position - entry.first_position)
+  span = Span { start, end: start + length }
+  window = Window.around(span, context, entry.letter_count())
+  first = @landmark(entry, window.first_landmark)
+  last = @landmark(entry, window.last_landmark)
+  text = @read_text(entry.original.part(first.byte_offset, last.byte_offset - first.byte_offset))
+  window.quote(ignored, first, text.char_list(), span, context)
+}
+
+// Where the letters are stored from a position to the end of its manuscript, and no further.
+fn Segment.suffix(self, position: Position) -> Extent {
+  entry = @entry_at(position)
+  entry.letters.part(Int(position - entry.first_position) * letter_size, entry.letters.size)
+}
+
+fn Segment.beginning_of(self, slot: Size, max_bytes: Size) -> List<u8> {
+  position = @positions(Slots { start: slot, end: slot + 1 })[0]
+  @file.read(@suffix(position).part(0, max_bytes))
+}
+
+fn Segment.landmark(self, entry: Entry, index: Size) -> Landmark {
+  segment_format.decode_landmark(
+    @file.read(entry.landmarks.part(index * landmark_size, landmark_size))
+  )
+}
+
+fn Segment.read_text(self, extent: Extent) -> Text {
+  @file.read(extent).into_text() else fail @file.damaged()
+}
+
+// Returns the first number from `start` up to `end` that isn't too low, or else `end`.
+fn bisect<E>(start: Size, end: Size, is_too_low: fn(Size) -> Bool fails E) -> Size {
+  var low = start, high = end
+  while low < high {
+    middle = low + (high - low) / 2
+    if is_too_low(middle) { low = middle + 1 } else { high = middle }
+  }
+
+  low
+}
