@@ -1,0 +1,66 @@
+// What a store holds now. A segment never changes, so it may still have transcriptions that were
+// replaced or removed. The catalog says which segment has each manuscript's current one.
+import bytes { Bytes }
+import ./ignore_table { IgnoreTable }
+import ./manuscript { Manuscript, Name }
+
+pub type SegmentId = Int where it >= 1
+
+// `size` is that of the transcription, in bytes.
+pub data Listing { segment: SegmentId, size: Size }
+
+pub type Catalog {
+  pub ignored: IgnoreTable,
+  pub readonly listings: Map<Name, Listing> = Map(),
+  pub readonly next_segment: SegmentId = 1,
+}
+  // A new segment never takes the place of one that's in use.
+  claim every _, listing in @listings { listing.segment < @next_segment }
+
+pub Catalog is Bytes { is_saved = true }
+
+pub fn Catalog.new(take ignored: IgnoreTable) -> Catalog { Catalog { ignored } }
+
+// Whether this segment's transcription of a manuscript is the one to search.
+pub fn Catalog.is_current(self, name: Name, segment: SegmentId) -> Bool {
+  @listings.get(name) is some(listing) and listing.segment == segment
+}
+
+// Records that these manuscripts have been sealed as segment `next_segment`.
+pub fn Catalog.add_segment(edit self, manuscripts: [Manuscript]) {
+  // Each one's new transcription is current, and no earlier one is.
+  claim every each in manuscripts {
+    every id: SegmentId { @is_current(each.name, id) == (id == old @next_segment) }
+  }
+
+  claim every other: Name {
+    manuscripts.any(each => each.name == other)
+      or @listings.get(other) == (old @listings).get(other)
+  }
+
+  segment = @next_segment
+  @next_segment += 1
+  for each in manuscripts {
+    @listings[each.name] = Listing { segment, size: each.text.size }
+  }
+}
+
+pub fn Catalog.remove(edit self, name: Name) {
+  claim every id: SegmentId { not @is_current(name, id) }
+  claim every other: Name {
+    other == name or @listings.get(other) == (old @listings).get(other)
+  }
+
+  _ = @listings.swap_remove(name)
+}
+
+pub fn Catalog.names(self) -> List<Name> { @listings.keys().sorted() }
+
+// The segments that have a current transcription. Any other can be deleted.
+pub fn Catalog.segments(self) -> Set<SegmentId> {
+  claim every _, listing in @listings { result.has(listing.segment) }
+
+  var ids = Set<SegmentId>()
+  for _, listing in @listings { ids.add(listing.segment) }
+  ids
+}
