@@ -1,0 +1,112 @@
+// A store is a folder that holds a catalog and its segments.
+//
+// A change seals any new segments first, and then replaces the catalog in one atomic step. So
+// whenever it's interrupted, the store is either as it was or fully changed.
+import bytes
+import file_trees
+import io
+import ./block_file
+import ./catalog as catalogs { Catalog, SegmentId }
+import ./ignore_table { IgnoreTable }
+import ./manuscript { Manuscript, Name }
+import ./segment
+
+// Sealing takes several times a segment's text in memory, so a larger batch becomes several
+// segments. A manuscript is never split.
+const default_segment_bytes = 128 << 20
+
+// The catalog's id as a block file, which no segment has.
+const catalog_id = 0
+
+pub data Store { folder: Path, segment_bytes: Size = default_segment_bytes }
+
+pub type Refusal = not_a_store(Text) | not_empty(Text) | already_stored(Name)
+
+Refusal is Shown {
+  fn text(self) -> LogLine {
+    match self {
+      :not_a_store(folder) => "there's no store in {folder}; init makes one"
+      :not_empty(folder) => "{folder} isn't empty"
+      :already_stored(name) => "{name} is already in the store; --replace revises it"
+    }
+  }
+}
+
+// The folder has to be new or empty.
+pub fn Store.create(self, take ignored: IgnoreTable) {
+  io.make_folders(@folder)
+  _lock = @lock()
+  if not io.list_names(@folder).all(name => file_trees.is_unfinished(name)) {
+    fail Refusal.not_empty(@folder.display())
+  }
+
+  @save_catalog(Catalog.new(ignored))
+}
+
+pub fn Store.read_catalog(self) -> Catalog {
+  file = block_file.open("{@folder}/catalog", catalog_id) catch io.Error { reason: :missing, .. } {
+    fail Refusal.not_a_store(@folder.display())
+  }
+
+  bytes.try_decode<Catalog>(file.read_all()) else fail file.damaged()
+}
+
+// Adds a batch of manuscripts. Their texts are asked for one at a time, as they're sealed.
+pub fn Store.add<E>(self, names: Set<Name>, may_replace: Bool, text_of: fn(Name) -> Text fails E) {
+  @change((edit catalog) => {
+    for name in names {
+      if catalog.listings.has(name) and not may_replace { fail Refusal.already_stored(name) }
+    }
+
+    @seal_all(edit catalog, names.keys().sorted(), text_of)
+  })
+}
+
+// Every change to an existing store goes through here.
+fn Store.change<E>(self, apply: fn(edit Catalog) fails E) {
+  _lock = @lock()
+  var catalog = @read_catalog()
+  apply(edit catalog)
+  @save_catalog(catalog)
+}
+
+// Writers take turns.
+fn Store.lock(self) -> io.Lock {
+  io.lock("{@folder}/") catch io.Error { reason: :missing, .. } {
+    fail Refusal.not_a_store(@folder.display())
+  }
+}
+
+fn Store.save_catalog(self, catalog: Catalog) {
+  block_file.save("{@folder}/catalog", catalog_id, bytes.encode(catalog))
+}
+
+// The names have to be in order.
+fn Store.seal_all<E>(
+  self,
+  edit catalog: Catalog,
+  names: [Name],
+  text_of: fn(Name) -> Text fails E,
+) {
+  var batch = List<Manuscript>(), batch_bytes = 0
+  for name in names {
+    text = text_of(name)
+    if not batch.is_empty() and batch_bytes + text.size > @segment_bytes {
+      @seal(edit catalog, batch.take())
+      batch_bytes = 0
+    }
+
+    batch_bytes += text.size
+    batch.push(Manuscript { name, text })
+  }
+
+  if not batch.is_empty() { @seal(edit catalog, batch) }
+}
+
+fn Store.seal(self, edit catalog: Catalog, batch: [Manuscript]) {
+  id = catalog.next_segment
+  segment.seal(@segment_path(id), id, catalog.ignored, batch)
+  catalog.add_segment(batch)
+}
+
+fn Store.segment_path(self, id: SegmentId) -> Path { "{@folder}/segment-{id}" }

@@ -1,0 +1,24 @@
+import system { FakeDisk }
+
+with Fs, Disk, FileInfo, FileControl = FakeDisk.new()
+
+fn new_store(segment_bytes: Size) -> Store {
+  store = Store { folder: "db", segment_bytes }
+  store.create(ignore_table.standard())
+  store
+}
+
+// Each manuscript's text is its name.
+fn Store.add_named(self, names: [Name]) { @add(Set.of(names), true, name => name) }
+
+// Each manuscript's segment, in order of name.
+fn Store.placement(self) -> List<SegmentId> {
+  catalog = @read_catalog()
+  catalog.names().filter_map(name => catalog.listings.get(name)?.segment)
+}
+
+test "a large batch becomes several segments, and no manuscript is split" {
+  store = new_store(segment_bytes: 4)
+  store.add_named(["aa", "bb", "c", "dddddd", "e"])
+  expect store.placement() == [1, 1, 2, 3, 4]
+}
