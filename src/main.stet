@@ -4,6 +4,7 @@ import cli
 import io
 import ./ignore_table
 import ./inputs
+import ./manuscript { Name }
 import ./store as stores { Store }
 
 // Keeps transcriptions in the folder STORE, and finds any sequence of characters in them.
@@ -12,6 +13,7 @@ data Options { store: cli.File, command: Command }
 type Command =
   | init(InitOptions)              // make an empty store
   | add(files: Files, AddOptions)  // seal a batch, with one manuscript in each UTF-8 file
+  | remove(names: Names)           // withdraw manuscripts
   | list                           // print each manuscript's name, size in bytes and segment
 
 data InitOptions {
@@ -23,6 +25,7 @@ data AddOptions {
 }
 
 type Files = List<cli.File> where it.size > 0
+type Names = List<Name> where it.size > 0
 
 Options is cli.Cli { store as "STORE", command as "COMMAND" }
 InitOptions is cli.Cli { table_file as "--table FILE" }
@@ -41,6 +44,7 @@ fn run(store: Store, command: Command) {
     :init(options) =>
       store.create(options.table_file.map(inputs.read_table) else ignore_table.standard())
     :add(files, options) => add(store, files, options.replace)
+    :remove(names) => store.remove(Set.of(names))
     :list => list(store)
   }
 }

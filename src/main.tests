@@ -57,3 +57,12 @@ test "only init makes a store, and only in an empty folder" with scenarios {
     expect run_command("lost list") == refusal("there's no store in lost; init makes one")
   })
 }
+
+test "manuscripts are removed together or not at all" with scenarios {
+  with_store(() => {
+    change("add a b")
+    expect run_command("db remove a c") == refusal(`"c" isn't in the store`)
+    change("remove b b")
+    expect output("list") == "a\t6\t1\n"
+  })
+}

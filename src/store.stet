@@ -1,8 +1,10 @@
 // A store is a folder that holds a catalog and its segments.
 //
 // A change seals any new segments first, and then replaces the catalog in one atomic step. So
-// whenever it's interrupted, the store is either as it was or fully changed.
+// whenever it's interrupted, the store is either as it was or fully changed. Segments that are no
+// longer needed are deleted last.
 import bytes
+import file_changes
 import file_trees
 import io
 import ./block_file
@@ -20,7 +22,7 @@ const catalog_id = 0
 
 pub data Store { folder: Path, segment_bytes: Size = default_segment_bytes }
 
-pub type Refusal = not_a_store(Text) | not_empty(Text) | already_stored(Name)
+pub type Refusal = not_a_store(Text) | not_empty(Text) | already_stored(Name) | not_stored(Name)
 
 Refusal is Shown {
   fn text(self) -> LogLine {
@@ -28,6 +30,7 @@ Refusal is Shown {
       :not_a_store(folder) => "there's no store in {folder}; init makes one"
       :not_empty(folder) => "{folder} isn't empty"
       :already_stored(name) => "{name} is already in the store; --replace revises it"
+      :not_stored(name) => "{name} isn't in the store"
     }
   }
 }
@@ -62,13 +65,49 @@ pub fn Store.add<E>(self, names: Set<Name>, may_replace: Bool, text_of: fn(Name)
   })
 }
 
+pub fn Store.remove(self, names: Set<Name>) {
+  @change((edit catalog) => {
+    for name in names {
+      if not catalog.listings.has(name) { fail Refusal.not_stored(name) }
+      catalog.remove(name)
+    }
+  })
+}
+
 // Every change to an existing store goes through here.
 fn Store.change<E>(self, apply: fn(edit Catalog) fails E) {
   _lock = @lock()
   var catalog = @read_catalog()
   apply(edit catalog)
-  @save_catalog(catalog)
+  @commit(catalog)
 }
+
+fn Store.commit(self, catalog: Catalog) {
+  // A segment is only deleted once a catalog that doesn't need it has been saved.
+  claim before Store.delete_segment(_, id) {
+    Store.save_catalog(_, catalog) returned _
+      and every _, listing in catalog.listings { listing.segment != id }
+  }
+
+  @save_catalog(catalog)
+
+  // The change has been made by now, so it mustn't be reported as a failure.
+  @delete_unused(catalog) catch e {
+    Log.line("concordance: the change is saved, but unused files remain until the next one: {e}")
+  }
+}
+
+// This also clears away whatever an interrupted change left behind.
+fn Store.delete_unused(self, catalog: Catalog) {
+  in_use = catalog.segments()
+  for id in io.list_names(@folder).filter_map(name => segment_id_of(name)) {
+    if not in_use.has(id) { @delete_segment(id) }
+  }
+
+  _ = file_changes.remove_temps(@folder)
+}
+
+fn Store.delete_segment(self, id: SegmentId) { io.remove(@segment_path(id), durable: false) }
 
 // Writers take turns.
 fn Store.lock(self) -> io.Lock {
@@ -110,3 +149,8 @@ fn Store.seal(self, edit catalog: Catalog, batch: [Manuscript]) {
 }
 
 fn Store.segment_path(self, id: SegmentId) -> Path { "{@folder}/segment-{id}" }
+
+fn segment_id_of(file_name: Str) -> SegmentId? {
+  digits = try file_name.strip_prefix("segment-")
+  SegmentId.of(try digits.parse_digits(10))
+}

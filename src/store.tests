@@ -22,3 +22,13 @@ test "a large batch becomes several segments, and no manuscript is split" {
   store.add_named(["aa", "bb", "c", "dddddd", "e"])
   expect store.placement() == [1, 1, 2, 3, 4]
 }
+
+test "a change deletes the segments that nothing uses, and no other file" {
+  store = new_store(segment_bytes: 100)
+  store.add_named(["a"])
+  store.add_named(["b", "c"])
+  io.save("db/segment-9", "left by a crash")
+  io.save("db/segment-1.bak", "the archivist's")
+  store.remove(Set.of(["a", "b"]))
+  expect io.list_names("db") == ["catalog", "segment-1.bak", "segment-2"]
+}
