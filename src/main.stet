@@ -2,9 +2,11 @@
 // other failure.
 import cli
 import io
+import system
 import ./ignore_table
 import ./inputs
 import ./manuscript { Name }
+import ./search
 import ./store as stores { Store }
 
 // Keeps transcriptions in the folder STORE, and finds any sequence of characters in them.
@@ -15,6 +17,8 @@ type Command =
   | add(files: Files, AddOptions)  // seal a batch, with one manuscript in each UTF-8 file
   | remove(names: Names)           // withdraw manuscripts
   | list                           // print each manuscript's name, size in bytes and segment
+  | show(name: Name)               // print a manuscript's transcription
+  | count(query: Query)            // print how many times the query occurs
 
 data InitOptions {
   table_file: cli.File?,  // the characters to ignore, in place of the standard ones
@@ -26,6 +30,7 @@ data AddOptions {
 
 type Files = List<cli.File> where it.size > 0
 type Names = List<Name> where it.size > 0
+type Query = Text where system.raw_name_bytes(it).utf8() is not none, "has to be UTF-8"
 
 Options is cli.Cli { store as "STORE", command as "COMMAND" }
 InitOptions is cli.Cli { table_file as "--table FILE" }
@@ -46,6 +51,8 @@ fn run(store: Store, command: Command) {
     :add(files, options) => add(store, files, options.replace)
     :remove(names) => store.remove(Set.of(names))
     :list => list(store)
+    :show(name) => io.with_stdout(print => print(store.transcription(name)))
+    :count(query) => Console.print("{search.count(store, query)}")
   }
 }
 

@@ -66,3 +66,37 @@ test "manuscripts are removed together or not at all" with scenarios {
     expect output("list") == "a\t6\t1\n"
   })
 }
+
+test "a transcription comes back exactly" with scenarios {
+  with_store(() => {
+    text = "\u{FEFF}ᠬᠠᠷ\u{180E}ᠠ\r\n\u{0}\t𑙠"
+    write_file("odd", text)
+    change("add odd")
+    expect output("show odd") == text
+    expect run_command("db show a") == refusal(`"a" isn't in the store`)
+  })
+}
+
+test "a count includes overlapping matches, and only in current transcriptions" with scenarios {
+  with_store(() => {
+    expect output("count ana") == "0\n"
+    change("add a b")
+    expect output("count ana") == "3\n"
+    change("add --replace new/a")
+    expect output("count ana") == "2\n"
+    change("remove a")
+    expect output("count ana") == "1\n"
+  })
+}
+
+test "ignored characters are stripped from both the text and the query" with scenarios {
+  with_store(() => {
+    change("add b")
+    expect output("count band") == "1\n"
+    expect output("count b\u{180C}and") == "1\n"
+    for query in ["''", "\u{180B}"] {
+      expect run_command("db count {query}")
+        == refusal("the query needs a character that the table doesn't ignore")
+    }
+  })
+}

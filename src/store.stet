@@ -11,7 +11,7 @@ import ./block_file
 import ./catalog as catalogs { Catalog, SegmentId }
 import ./ignore_table { IgnoreTable }
 import ./manuscript { Manuscript, Name }
-import ./segment
+import ./segment { Segment }
 
 // Sealing takes several times a segment's text in memory, so a larger batch becomes several
 // segments. A manuscript is never split.
@@ -52,6 +52,27 @@ pub fn Store.read_catalog(self) -> Catalog {
   }
 
   bytes.try_decode<Catalog>(file.read_all()) else fail file.damaged()
+}
+
+// Runs `look` on one state of the store. Readers take no lock, so a change may delete a segment
+// before `look` has opened it. It's then run again on the new state, so it mustn't print.
+pub fn Store.read<R: Owned, E>(self, look: fn(Catalog) -> R fails E | io.Error) -> R {
+  loop {
+    catalog = @read_catalog()
+    return look(catalog) catch io.Error(e) {
+      if e.reason is :missing and @read_catalog() != catalog { continue }
+      fail e
+    }
+  }
+}
+
+pub fn Store.open_segment(self, id: SegmentId) -> Segment { segment.open(@segment_path(id), id) }
+
+pub fn Store.transcription(self, name: Name) -> Text {
+  @read(catalog => {
+    listing = catalog.listings.get(name) else fail Refusal.not_stored(name)
+    @open_segment(listing.segment).original(name)
+  })
 }
 
 // Adds a batch of manuscripts. Their texts are asked for one at a time, as they're sealed.
