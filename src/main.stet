@@ -6,19 +6,21 @@ import system
 import ./ignore_table
 import ./inputs
 import ./manuscript { Name }
-import ./search
+import ./report
+import ./search { PageRequest, Positive }
 import ./store as stores { Store }
 
 // Keeps transcriptions in the folder STORE, and finds any sequence of characters in them.
 data Options { store: cli.File, command: Command }
 
 type Command =
-  | init(InitOptions)              // make an empty store
-  | add(files: Files, AddOptions)  // seal a batch, with one manuscript in each UTF-8 file
-  | remove(names: Names)           // withdraw manuscripts
-  | list                           // print each manuscript's name, size in bytes and segment
-  | show(name: Name)               // print a manuscript's transcription
-  | count(query: Query)            // print how many times the query occurs
+  | init(InitOptions)                // make an empty store
+  | add(files: Files, AddOptions)    // seal a batch, with one manuscript in each UTF-8 file
+  | remove(names: Names)             // withdraw manuscripts
+  | list                             // print each manuscript's name, size in bytes and segment
+  | show(name: Name)                 // print a manuscript's transcription
+  | count(query: Query)              // print how many times the query occurs
+  | find(query: Query, FindOptions)  // list matches in order of the text that follows them
 
 data InitOptions {
   table_file: cli.File?,  // the characters to ignore, in place of the standard ones
@@ -26,6 +28,12 @@ data InitOptions {
 
 data AddOptions {
   replace: Bool,  // revise any of the manuscripts that are already in the store
+}
+
+data FindOptions {
+  page: Positive = 1,        // which page to print
+  page_size: Positive = 20,  // how many matches a page has
+  context: Size = 20,        // how many characters to quote on each side, besides ignored ones
 }
 
 type Files = List<cli.File> where it.size > 0
@@ -51,8 +59,9 @@ fn run(store: Store, command: Command) {
     :add(files, options) => add(store, files, options.replace)
     :remove(names) => store.remove(Set.of(names))
     :list => list(store)
-    :show(name) => io.with_stdout(print => print(store.transcription(name)))
+    :show(name) => print(store.transcription(name))
     :count(query) => Console.print("{search.count(store, query)}")
+    :find(query, options) => find(store, query, options)
   }
 }
 
@@ -68,3 +77,10 @@ fn list(store: Store) {
     Console.print("{entry.key}\t{entry.value.size}\t{entry.value.segment}")
   }
 }
+
+fn find(store: Store, query: Str, options: FindOptions) {
+  request = PageRequest { number: options.page, size: options.page_size, context: options.context }
+  print(report.as_text(search.find(store, query, request)))
+}
+
+fn print(text: Str) { io.with_stdout(write => write(text)) }

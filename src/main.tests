@@ -100,3 +100,31 @@ test "ignored characters are stripped from both the text and the query" with sce
     }
   })
 }
+
+test "matches from several segments are merged into pages" with scenarios {
+  with_store(() => {
+    expect output("find ana") == "no matches\n"
+    change("add b")
+    change("add a")
+    expect output("find an --context 2 --page-size 3")
+      == "a:1:4\tan\tan\ta\n"
+        + "b:1:6\tn\u{180B}d\tan\ta\n"
+        + "a:1:2\tb\tan\tan\n"
+        + "page 1 of 2, 4 matches\n"
+    expect output("find an --page 2 --page-size 3")
+      == "b:1:2\tb\tan\u{180B}\tdana\n" + "page 2 of 2, 4 matches\n"
+  })
+}
+
+test "a page's numbers may be huge, but not too small" with scenarios {
+  with_store(() => {
+    change("add a")
+    huge = 1 << 56
+    expect output("find b --page-size {huge} --context {huge}")
+      == "a:1:1\t\tb\tanana\npage 1 of 1, 1 match\n"
+    expect output("find b --page-size {huge} --page {huge}") == "page {huge} of 1, 1 match\n"
+    for option in ["--page 0", "--page-size 0", "--context -1"] {
+      expect run_command("db find b {option}").exit_code == 2
+    }
+  })
+}

@@ -1,8 +1,21 @@
 // Searches all the segments of a store, as if they were one.
 import ./catalog as catalogs { Catalog, SegmentId }
+import ./ignore_table { IgnoreTable }
+import ./manuscript { Name }
+import ./paging { Place }
 import ./segment as segments { Segment, Slots }
 import ./segment_format { Position }
+import ./source_map { Passage }
 import ./store as stores { Store }
+
+pub type Positive = Size where it >= 1
+
+// Pages are numbered from 1. `context` is the number of letters to quote on each side of a match.
+pub data PageRequest { number: Positive, size: Positive, context: Size }
+
+// `total` counts the matches on all the pages.
+pub data Page { total: Int, number: Positive, page_count: Int, hits: List<Hit> }
+pub data Hit { manuscript: Name, passage: Passage }
 
 pub data EmptyQuery {}
 
@@ -14,10 +27,37 @@ EmptyQuery is Shown {
 // `is_current` says which of the segment's entries count.
 type Matches { segment: Segment, slots: Slots, is_current: List<Bool> }
 
+// One segment's current matches, in order.
+type Run { segment: Segment, positions: List<Position> }
+
 pub fn count(store: Store, query: Str) -> Int {
   store.read(catalog => {
     letters = letters_of(query, catalog)
     catalog.segments().keys().sum(id => Matches.find(store, catalog, id, letters).count())
+  })
+}
+
+// Lists matches in order of the text that follows them.
+pub fn find(store: Store, query: Str, request: PageRequest) -> Page {
+  store.read(catalog => {
+    letters = letters_of(query, catalog)
+    runs = catalog.segments().keys().map(id => Matches.find(store, catalog, id, letters).into_run())
+    total = runs.sum(run => run.positions.size)
+    page_count = total.ceil_div(request.size)
+    places = if request.number <= page_count { places_on_page(runs, request) } else { [] }
+    hits = places.map(
+      place => runs[place.run].hit(place.index, catalog.ignored, letters, request.context)
+    )
+    Page { total, number: request.number, page_count, hits }
+  })
+}
+
+fn places_on_page(runs: [Run], request: PageRequest) -> List<Place> {
+  sizes = runs.map(run => Size(run.positions.size))
+  paging.page(sizes, (request.number - 1) * request.size, request.size, (a, b) => {
+    ours = runs[a.run]
+    theirs = runs[b.run]
+    ours.segment.is_before(ours.positions[a.index], theirs.segment, theirs.positions[b.index])
   })
 }
 
@@ -45,4 +85,19 @@ fn Matches.current_positions(self) -> List<Position> {
   }
 
   positions
+}
+
+fn Matches.into_run(take self) -> Run {
+  positions = @current_positions()
+  Run { segment: take @segment, positions }
+}
+
+fn Run.hit(self, index: Size, ignored: IgnoreTable, letters: [Char], context: Size) -> Hit {
+  position = @positions[index]
+  passage = @segment.quote(ignored, position, letters.size, context)
+  if ignored.strip(passage.matched.char_list()) != letters {
+    panic("the index led to a passage that doesn't match")
+  }
+
+  Hit { manuscript: @segment.entry_at(position).name, passage }
 }

@@ -8,6 +8,10 @@ import ./segment_format {
 }
 import ./source_map { Landmark, Passage, Span, Window }
 
+// Most suffixes differ within a few letters, so a comparison starts with a small read.
+const first_read_size = 96
+const max_read_size = 1 << 16
+
 pub type Segment { file: BlockFile, directory: Directory }
 
 // A run of neighbors in a suffix array, from `start` up to `end`.
@@ -80,6 +84,27 @@ pub fn Segment.quote(
   last = @landmark(entry, window.last_landmark)
   text = @read_text(entry.original.part(first.byte_offset, last.byte_offset - first.byte_offset))
   window.quote(ignored, first, text.char_list(), span, context)
+}
+
+// Compares a suffix here with one in another segment, in the order that they would have in one
+// suffix array: by their letters, and then by their manuscripts' names.
+pub fn Segment.is_before(
+  self,
+  position: Position,
+  other: Segment,
+  other_position: Position,
+) -> Bool {
+  (ours, theirs) = (@suffix(position), other.suffix(other_position))
+  var offset = 0, read_size = first_read_size
+  while offset <= ours.size {
+    our_part = @file.read(ours.part(offset, read_size))
+    their_part = other.file.read(theirs.part(offset, read_size))
+    if our_part != their_part { return our_part < their_part }
+    offset += read_size
+    read_size = min(2 * read_size, max_read_size)
+  }
+
+  @entry_at(position).name < other.entry_at(other_position).name
 }
 
 // Where the letters are stored from a position to the end of its manuscript, and no further.
