@@ -34,6 +34,7 @@ data FindOptions {
   page: Positive = 1,        // which page to print
   page_size: Positive = 20,  // how many matches a page has
   context: Size = 20,        // how many characters to quote on each side, besides ignored ones
+  json: Bool,                // print the page as JSON
 }
 
 type Files = List<cli.File> where it.size > 0
@@ -80,7 +81,8 @@ fn list(store: Store) {
 
 fn find(store: Store, query: Str, options: FindOptions) {
   request = PageRequest { number: options.page, size: options.page_size, context: options.context }
-  print(report.as_text(search.find(store, query, request)))
+  page = search.find(store, query, request)
+  print(if options.json { report.as_json(page) } else { report.as_text(page) })
 }
 
 fn print(text: Str) { io.with_stdout(write => write(text)) }

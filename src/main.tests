@@ -128,3 +128,14 @@ test "a page's numbers may be huge, but not too small" with scenarios {
     }
   })
 }
+
+test "a page can be printed as JSON" with scenarios {
+  with_store(() => {
+    write_file("lines", "one\ntwo")
+    change("add lines")
+    expect output("find w --json")
+      == `{"total":1,"number":1,"page_count":1,"hits":[{"manuscript":"lines","passage":`
+        + `{"line":2,"column":2,"before":"one\nt","matched":"w","after":"o"}}]}`
+        + "\n"
+  })
+}

@@ -1,5 +1,8 @@
-// Writes a page of matches for people.
+// Writes a page of matches for people or for other programs.
+import json
 import ./search { Hit, Page }
+
+pub fn as_json(page: Page) -> Text { json.encode(page) + "\n" }
 
 // One line for each match, with tabs between its place, the text before it, the match itself and
 // the text after it. A last line says where the page is among all the matches.

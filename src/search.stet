@@ -1,4 +1,5 @@
 // Searches all the segments of a store, as if they were one.
+import json { Json }
 import ./catalog as catalogs { Catalog, SegmentId }
 import ./ignore_table { IgnoreTable }
 import ./manuscript { Name }
@@ -14,7 +15,7 @@ pub type Positive = Size where it >= 1
 pub data PageRequest { number: Positive, size: Positive, context: Size }
 
 // `total` counts the matches on all the pages.
-pub data Page { total: Int, number: Positive, page_count: Int, hits: List<Hit> }
+pub data Page is Json { total: Int, number: Positive, page_count: Int, hits: List<Hit> }
 pub data Hit { manuscript: Name, passage: Passage }
 
 pub data EmptyQuery {}
