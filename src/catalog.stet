@@ -54,7 +54,10 @@ pub fn Catalog.remove(edit self, name: Name) {
   _ = @listings.swap_remove(name)
 }
 
-pub fn Catalog.names(self) -> List<Name> { @listings.keys().sorted() }
+// The manuscripts whose current transcriptions are in this segment.
+pub fn Catalog.names_in(self, segment: SegmentId) -> List<Name> {
+  @listings.keys().filter(name => @is_current(name, segment)).sorted()
+}
 
 // The segments that have a current transcription. Any other can be deleted.
 pub fn Catalog.segments(self) -> Set<SegmentId> {

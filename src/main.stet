@@ -21,6 +21,7 @@ type Command =
   | show(name: Name)                 // print a manuscript's transcription
   | count(query: Query)              // print how many times the query occurs
   | find(query: Query, FindOptions)  // list matches in order of the text that follows them
+  | merge                            // merge the segments, and free unused space
 
 data InitOptions {
   table_file: cli.File?,  // the characters to ignore, in place of the standard ones
@@ -57,20 +58,15 @@ fn run(store: Store, command: Command) {
   match command {
     :init(options) =>
       store.create(options.table_file.map(inputs.read_table) else ignore_table.standard())
-    :add(files, options) => add(store, files, options.replace)
+    :add(files, options) =>
+      store.add(inputs.by_manuscript_name(files), options.replace, inputs.read_transcription)
     :remove(names) => store.remove(Set.of(names))
     :list => list(store)
     :show(name) => print(store.transcription(name))
     :count(query) => Console.print("{search.count(store, query)}")
     :find(query, options) => find(store, query, options)
+    :merge => store.merge()
   }
-}
-
-fn add(store: Store, files: [cli.File], may_replace: Bool) {
-  named = inputs.by_manuscript_name(files)
-  store.add(Set.of(named.keys()), may_replace, name => {
-    inputs.read_transcription(named.get(name) else panic("the store asks only for these names"))
-  })
 }
 
 fn list(store: Store) {

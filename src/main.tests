@@ -139,3 +139,14 @@ test "a page can be printed as JSON" with scenarios {
         + "\n"
   })
 }
+
+test "merging leaves one segment, and the same results" with scenarios {
+  with_store(() => {
+    change("add a b")
+    change("add --replace new/a")
+    before = output("find a")
+    change("merge")
+    expect output("list") == "a\t6\t3\nb\t10\t3\n"
+    expect output("find a") == before
+  })
+}

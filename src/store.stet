@@ -75,14 +75,19 @@ pub fn Store.transcription(self, name: Name) -> Text {
   })
 }
 
-// Adds a batch of manuscripts. Their texts are asked for one at a time, as they're sealed.
-pub fn Store.add<E>(self, names: Set<Name>, may_replace: Bool, text_of: fn(Name) -> Text fails E) {
+// Adds a batch of manuscripts. Each one's text is read from its source only as it's sealed.
+pub fn Store.add<S: Copy, E>(
+  self,
+  sources: Map<Name, S>,
+  may_replace: Bool,
+  text_of: fn(S) -> Text fails E,
+) {
   @change((edit catalog) => {
-    for name in names {
+    for name, _ in sources {
       if catalog.listings.has(name) and not may_replace { fail Refusal.already_stored(name) }
     }
 
-    @seal_all(edit catalog, names.keys().sorted(), text_of)
+    @seal_all(edit catalog, sources, (_, source) => text_of(source))
   })
 }
 
@@ -93,6 +98,11 @@ pub fn Store.remove(self, names: Set<Name>) {
       catalog.remove(name)
     }
   })
+}
+
+// Merges all the segments, which frees the space of replaced and removed transcriptions.
+pub fn Store.merge(self) {
+  @change((edit catalog) => @reseal(edit catalog, catalog.segments()))
 }
 
 // Every change to an existing store goes through here.
@@ -141,16 +151,29 @@ fn Store.save_catalog(self, catalog: Catalog) {
   block_file.save("{@folder}/catalog", catalog_id, bytes.encode(catalog))
 }
 
-// The names have to be in order.
-fn Store.seal_all<E>(
+// Moves the current transcriptions of these segments into new ones. Sorting them afresh takes
+// linear time, whereas interleaving the old suffix arrays would be slow where they share long
+// passages.
+fn Store.reseal(self, edit catalog: Catalog, ids: Set<SegmentId>) {
+  sources = ids.keys().map(id => @open_segment(id))
+  var source_of = Map<Name, Size>()
+  for index, id in ids.keys() {
+    for name in catalog.names_in(id) { source_of[name] = index }
+  }
+
+  @seal_all(edit catalog, source_of, (name, index) => sources[index].original(name))
+}
+
+fn Store.seal_all<S: Copy, E>(
   self,
   edit catalog: Catalog,
-  names: [Name],
-  text_of: fn(Name) -> Text fails E,
+  sources: Map<Name, S>,
+  text_of: fn(Name, S) -> Text fails E,
 ) {
   var batch = List<Manuscript>(), batch_bytes = 0
-  for name in names {
-    text = text_of(name)
+  for source in sources.entry_list().sorted_by(each => each.key) {
+    name = source.key
+    text = text_of(name, source.value)
     if not batch.is_empty() and batch_bytes + text.size > @segment_bytes {
       @seal(edit catalog, batch.take())
       batch_bytes = 0

@@ -9,12 +9,16 @@ fn new_store(segment_bytes: Size) -> Store {
 }
 
 // Each manuscript's text is its name.
-fn Store.add_named(self, names: [Name]) { @add(Set.of(names), true, name => name) }
+fn Store.add_named(self, names: [Name]) {
+  @add(Map.of(names, name => (name, name)), true, name => name)
+}
 
 // Each manuscript's segment, in order of name.
 fn Store.placement(self) -> List<SegmentId> {
-  catalog = @read_catalog()
-  catalog.names().filter_map(name => catalog.listings.get(name)?.segment)
+  @read_catalog().listings
+    .entry_list()
+    .sorted_by(entry => entry.key)
+    .map(entry => entry.value.segment)
 }
 
 test "a large batch becomes several segments, and no manuscript is split" {
