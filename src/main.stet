@@ -22,6 +22,8 @@ type Command =
   | count(query: Query)              // print how many times the query occurs
   | find(query: Query, FindOptions)  // list matches in order of the text that follows them
   | merge                            // merge the segments, and free unused space
+  | show_table                       // print the table of ignored characters
+  | set_table(file: cli.File)        // replace the table, and index everything again
 
 data InitOptions {
   table_file: cli.File?,  // the characters to ignore, in place of the standard ones
@@ -66,6 +68,8 @@ fn run(store: Store, command: Command) {
     :count(query) => Console.print("{search.count(store, query)}")
     :find(query, options) => find(store, query, options)
     :merge => store.merge()
+    :show_table => print(store.read_catalog().ignored.source())
+    :set_table(file) => store.set_table(inputs.read_table(file))
   }
 }
 

@@ -150,3 +150,24 @@ test "merging leaves one segment, and the same results" with scenarios {
     expect output("find a") == before
   })
 }
+
+test "a new table applies to the manuscripts that are already stored" with scenarios {
+  with_store(() => {
+    change("add a b")
+    write_file("table", "U+0064  # d\nU+180B\n")
+    change("set-table table")
+    expect output("show-table") == "U+0064\nU+180B\n"
+    expect output("count banana") == "2\n"
+    expect output("show b") == "ban\u{180B}dana"
+  })
+}
+
+test "a store can start with the archivist's table, if it's valid" with scenarios {
+  with_store(() => {
+    expect run_command("other init --table a")
+      == refusal("line 1 of the table should look like U+180E or U+180B..U+180D")
+    write_file("table", "U+202F")
+    expect run_command("other init --table table") == CommandResult {}
+    expect run_command("other show-table").stdout == "U+202F\n"
+  })
+}

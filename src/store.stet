@@ -105,6 +105,14 @@ pub fn Store.merge(self) {
   @change((edit catalog) => @reseal(edit catalog, catalog.segments()))
 }
 
+// Every segment was stripped by the old table, so all of them are sealed again.
+pub fn Store.set_table(self, ignored: IgnoreTable) {
+  @change((edit catalog) => {
+    catalog.ignored = ignored
+    @reseal(edit catalog, catalog.segments())
+  })
+}
+
 // Every change to an existing store goes through here.
 fn Store.change<E>(self, apply: fn(edit Catalog) fails E) {
   _lock = @lock()
