@@ -67,3 +67,10 @@ pub fn Catalog.segments(self) -> Set<SegmentId> {
   for _, listing in @listings { ids.add(listing.segment) }
   ids
 }
+
+// The bytes of current text in each segment that's in use.
+pub fn Catalog.segment_sizes(self) -> Map<SegmentId, Size> {
+  var sizes = Map<SegmentId, Size>()
+  for _, listing in @listings { sizes.get_or_insert(listing.segment, 0) += listing.size }
+  sizes
+}

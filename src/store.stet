@@ -11,6 +11,7 @@ import ./block_file
 import ./catalog as catalogs { Catalog, SegmentId }
 import ./ignore_table { IgnoreTable }
 import ./manuscript { Manuscript, Name }
+import ./merge_policy
 import ./segment { Segment }
 
 // Sealing takes several times a segment's text in memory, so a larger batch becomes several
@@ -88,6 +89,9 @@ pub fn Store.add<S: Copy, E>(
     }
 
     @seal_all(edit catalog, sources, (_, source) => text_of(source))
+    while merge_policy.due_group(catalog.segment_sizes(), @segment_bytes) is some(group) {
+      @reseal(edit catalog, Set.of(group))
+    }
   })
 }
 

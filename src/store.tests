@@ -36,3 +36,10 @@ test "a change deletes the segments that nothing uses, and no other file" {
   store.remove(Set.of(["a", "b"]))
   expect io.list_names("db") == ["catalog", "segment-1.bak", "segment-2"]
 }
+
+test "small batches are merged as they pile up" {
+  store = new_store(segment_bytes: 1000)
+  for number in 10..75 { store.add_named(["{number}"]) }
+  expect store.read_catalog().segment_sizes().values().sorted() == [2, 128]
+  for number in 10..75 { expect store.transcription("{number}") == "{number}" }
+}
