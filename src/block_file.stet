@@ -76,6 +76,10 @@ pub fn BlockFile.read(self, extent: Extent) -> List<u8> {
 
 pub fn BlockFile.read_all(self) -> List<u8> { @read(Extent { start: 0, size: @size }) }
 
+pub fn BlockFile.verify(self) {
+  for index in 0..@size.ceil_div(payload_size) { _ = @read_block(index) }
+}
+
 fn BlockFile.read_block(self, index: Int) -> List<u8> {
   size = min(payload_size, @size - index * payload_size)
   var block = @file.read_exact(index * block_size, size + checksum_size) else fail @damaged()

@@ -1,6 +1,7 @@
 // The command that drives a store. It exits with 2 for a wrong command line, and with 1 for any
 // other failure.
 import cli
+import error
 import io
 import system
 import ./ignore_table
@@ -24,6 +25,7 @@ type Command =
   | merge                            // merge the segments, and free unused space
   | show_table                       // print the table of ignored characters
   | set_table(file: cli.File)        // replace the table, and index everything again
+  | check                            // read the whole store, and report any damage
 
 data InitOptions {
   table_file: cli.File?,  // the characters to ignore, in place of the standard ones
@@ -70,6 +72,7 @@ fn run(store: Store, command: Command) {
     :merge => store.merge()
     :show_table => print(store.read_catalog().ignored.source())
     :set_table(file) => store.set_table(inputs.read_table(file))
+    :check => check(store)
   }
 }
 
@@ -83,6 +86,20 @@ fn find(store: Store, query: Str, options: FindOptions) {
   request = PageRequest { number: options.page, size: options.page_size, context: options.context }
   page = search.find(store, query, request)
   print(if options.json { report.as_json(page) } else { report.as_text(page) })
+}
+
+fn check(store: Store) {
+  faults = store.faults()
+  for fault in faults {
+    Console.print("{fault.problem}, which affects:")
+    for name in fault.manuscripts { Console.print("  {name}") }
+  }
+
+  if not faults.is_empty() {
+    fail error.other("to mend the store, replace or remove those manuscripts")
+  }
+
+  Console.print("no damage found")
 }
 
 fn print(text: Str) { io.with_stdout(write => write(text)) }

@@ -1,5 +1,5 @@
 // These tests run the real main on a simulated machine.
-import server/scenarios { CommandResult, run_command, write_file }
+import server/scenarios { CommandResult, read_file_bytes, run_command, write_file }
 
 // Runs a test on a machine that has an empty store, db, and a few transcriptions.
 fn with_store(scene: fn()) {
@@ -169,5 +169,43 @@ test "a store can start with the archivist's table, if it's valid" with scenario
     write_file("table", "U+202F")
     expect run_command("other init --table table") == CommandResult {}
     expect run_command("other show-table").stdout == "U+202F\n"
+  })
+}
+
+fn damage(path: Str, at: Size) {
+  var contents = read_file_bytes(path) else panic("{path} exists")
+  contents[at % contents.size] ^= 0x10
+  write_file(path, contents)
+}
+
+test "check names the manuscripts in a damaged segment, and replacing them mends it"
+    with scenarios {
+  with_store(() => {
+    change("add a")
+    change("add b")
+    damage("db/segment-1", 0)
+    expect run_command("db check") == CommandResult {
+      ..refusal("to mend the store, replace or remove those manuscripts"),
+      stdout: "\"db/segment-1\" is damaged, which affects:\n  a\n",
+    }
+
+    expect run_command("db merge") == refusal(`"db/segment-1" is damaged`)
+    expect output("show b") == "ban\u{180B}dana"
+    change("add --replace a")
+    expect output("check") == "no damage found\n"
+  })
+}
+
+test "damage anywhere is found by check, and never changes an answer" (in_catalog: Bool, at: u16)
+    with scenarios {
+  with_store(() => {
+    write_file("long", "ᠨᠣᠮ ᠪᠢᠴᠢᠭ\u{180c} ".repeat(100) + "ᠲᠡᠭᠦᠰᠪᠡ")
+    change("add long")
+    found = output("find ᠲᠡᠭ")
+    path = if in_catalog { "db/catalog" } else { "db/segment-1" }
+    damage(path, Int(at) * 97)
+    outcome = run_command("db find ᠲᠡᠭ")
+    expect outcome == CommandResult { stdout: found } or outcome == refusal("\"{path}\" is damaged")
+    expect run_command("db check").exit_code == 1
   })
 }

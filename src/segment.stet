@@ -34,6 +34,9 @@ fn read_directory(file: BlockFile) -> Directory? {
   bytes.try_decode<Directory>(file.read(Extent { start, size: try Size.of(footer.start - start) }))
 }
 
+// Fails if any part of the file is damaged.
+pub fn Segment.verify(self) { @file.verify() }
+
 pub fn Segment.entries(self) -> [Entry] { @directory.entries }
 
 // The index of the entry that a position belongs to.

@@ -23,6 +23,9 @@ const catalog_id = 0
 
 pub data Store { folder: Path, segment_bytes: Size = default_segment_bytes }
 
+// A segment that can't be read in full, and the manuscripts that depend on it.
+pub data Fault { problem: Text, manuscripts: List<Name> }
+
 pub type Refusal = not_a_store(Text) | not_empty(Text) | already_stored(Name) | not_stored(Name)
 
 Refusal is Shown {
@@ -74,6 +77,20 @@ pub fn Store.transcription(self, name: Name) -> Text {
     listing = catalog.listings.get(name) else fail Refusal.not_stored(name)
     @open_segment(listing.segment).original(name)
   })
+}
+
+// Reads every segment from start to end.
+pub fn Store.faults(self) -> List<Fault> {
+  _lock = @lock()  // Otherwise a segment that a change deletes meanwhile would seem lost.
+  catalog = @read_catalog()
+  var faults = List<Fault>()
+  for id in catalog.segments().keys().sorted() {
+    @open_segment(id).verify() catch e {
+      faults.push(Fault { problem: "{e}", manuscripts: catalog.names_in(id) })
+    }
+  }
+
+  faults
 }
 
 // Adds a batch of manuscripts. Each one's text is read from its source only as it's sealed.
