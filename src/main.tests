@@ -1,5 +1,7 @@
 // These tests run the real main on a simulated machine.
-import server/scenarios { CommandResult, read_file_bytes, run_command, write_file }
+import server/scenarios {
+  CommandResult, check_all_or_nothing, check_concurrent, read_file_bytes, run_command, write_file,
+}
 
 // Runs a test on a machine that has an empty store, db, and a few transcriptions.
 fn with_store(scene: fn()) {
@@ -208,4 +210,48 @@ test "damage anywhere is found by check, and never changes an answer" (in_catalo
     expect outcome == CommandResult { stdout: found } or outcome == refusal("\"{path}\" is damaged")
     expect run_command("db check").exit_code == 1
   })
+}
+
+// Runs a test on a store that has two segments.
+fn with_segments(scene: fn()) {
+  with_store(() => {
+    change("add a")
+    change("add b")
+    write_file("table", "U+0062")
+    scene()
+  })
+}
+
+const changes: List<Text> = [
+  "db add --replace new/a",
+  "db remove a",
+  "db merge",
+  "db set-table table",
+]
+
+const reads: List<Text> = ["db find an", "db count ban", "db show a", "db check"]
+
+test "whatever fails during a change, it's made whole or not at all" with scenarios {
+  command = each(changes)
+
+  // A fault may leave an old segment behind until the next change. While it's in use, `check` reads
+  // it.
+  old_segments: List<Text> = ["db/segment-1", "db/segment-2"]
+  with_segments(() => check_all_or_nothing(command, reads: reads, ignored_files: old_segments))
+}
+
+test "whatever fails during init, it can be run again" with scenarios {
+  with_store(() => check_all_or_nothing("other init", reads: ["other show-table"]))
+}
+
+test "two changes at once act as if one ran after the other" with scenarios {
+  set_time_limit(120s)
+  (first, second) = (each(changes), each(changes))
+  with_segments(() => check_concurrent(first, second, reads: reads))
+}
+
+test "a reader sees the store as it was before a change or after it" with scenarios {
+  (reader, writer) = (each(reads), each(changes))
+  (first, second) = each((reader, writer), (writer, reader))
+  with_segments(() => check_concurrent(first, second, reads: ["db list"]))
 }

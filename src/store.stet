@@ -167,7 +167,7 @@ fn Store.delete_unused(self, catalog: Catalog) {
   _ = file_changes.remove_temps(@folder)
 }
 
-fn Store.delete_segment(self, id: SegmentId) { io.remove(@segment_path(id), durable: false) }
+fn Store.delete_segment(self, id: SegmentId) { io.remove(@segment_path(id)) }
 
 // Writers take turns.
 fn Store.lock(self) -> io.Lock {
