@@ -8,6 +8,7 @@ import ./segment as segments { Segment, Slots }
 import ./segment_format { Position }
 import ./source_map { Passage }
 import ./store as stores { Store }
+import ./suffix_order { Comparer }
 
 pub type Positive = Size where it >= 1
 
@@ -55,10 +56,17 @@ pub fn find(store: Store, query: Str, request: PageRequest) -> Page {
 
 fn places_on_page(runs: [Run], request: PageRequest) -> List<Place> {
   sizes = runs.map(run => Size(run.positions.size))
+  var comparers = Map<(Size, Size), Comparer>()
   paging.page(sizes, (request.number - 1) * request.size, request.size, (a, b) => {
     ours = runs[a.run]
     theirs = runs[b.run]
-    ours.segment.is_before(ours.positions[a.index], theirs.segment, theirs.positions[b.index])
+    edit comparer = comparers.get_or_insert((a.run, b.run), Comparer.new())
+    comparer.is_before(
+      ours.segment,
+      ours.positions[a.index],
+      theirs.segment,
+      theirs.positions[b.index],
+    )
   })
 }
 

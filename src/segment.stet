@@ -89,25 +89,31 @@ pub fn Segment.quote(
   window.quote(ignored, first, text.char_list(), span, context)
 }
 
-// Compares a suffix here with one in another segment, in the order that they would have in one
-// suffix array: by their letters, and then by their manuscripts' names.
-pub fn Segment.is_before(
+// Counts the letters that a suffix here and one in another segment begin with, up to `limit`.
+pub fn Segment.shared_length(
   self,
   position: Position,
   other: Segment,
   other_position: Position,
-) -> Bool {
-  (ours, theirs) = (@suffix(position), other.suffix(other_position))
-  var offset = 0, read_size = first_read_size
-  while offset <= ours.size {
-    our_part = @file.read(ours.part(offset, read_size))
-    their_part = other.file.read(theirs.part(offset, read_size))
-    if our_part != their_part { return our_part < their_part }
-    offset += read_size
+  limit: u32,
+) -> u32 {
+  theirs = other.suffix(other_position).part(0, Int(limit) * letter_size)
+  ours = @suffix(position).part(0, theirs.size)
+  var shared = 0, read_size = first_read_size
+  while shared < ours.size {
+    our_part = @file.read(ours.part(shared, read_size))
+    agreed = our_part.common_prefix(other.file.read(theirs.part(shared, read_size))).size
+    shared += agreed
+    if agreed < our_part.size { break }
     read_size = min(2 * read_size, max_read_size)
   }
 
-  @entry_at(position).name < other.entry_at(other_position).name
+  u32(shared / letter_size)
+}
+
+// Returns a letter's encoding, or no bytes at the end of a manuscript.
+pub fn Segment.letter_at(self, position: Position) -> List<u8> {
+  @file.read(@suffix(position).part(0, letter_size))
 }
 
 // Where the letters are stored from a position to the end of its manuscript, and no further.
