@@ -3,6 +3,31 @@
 // The item at `index` in one of the runs.
 pub data Place { run: Size, index: Size }
 
+// A cut takes the first `cut[run]` items of each run.
+pub spec fn is_within(place: Place, cut: [Size]) -> Bool {
+  place.run < cut.size and place.index < cut[place.run]
+}
+
+// Every item within the cut comes before every other, so they're the first `cut.sum()` items of the
+// merged order.
+pub spec fn is_clean_cut<E>(
+  cut: [Size],
+  sizes: [Size],
+  is_before: fn(Place, Place) -> Bool fails E,
+) -> Bool {
+  fits_in(cut, sizes) and every a: Place {
+    every b: Place {
+      if is_within(a, cut) and is_within(b, sizes) and not is_within(b, cut) {
+        is_before(a, b) returns true and is_before(b, a) returns false
+      }
+    }
+  }
+}
+
+pub spec fn fits_in(inner: [Size], outer: [Size]) -> Bool {
+  inner.size == outer.size and every run in 0..inner.size { inner[run] <= outer[run] }
+}
+
 // Returns up to `count` items of the merged order, after the first `skip`. `sizes` has the size of
 // each run, and `is_before` is a total order.
 pub fn page<E>(
@@ -11,24 +36,74 @@ pub fn page<E>(
   count: Size,
   is_before: fn(Place, Place) -> Bool fails E,
 ) -> List<Place> {
-  var passed = List.filled(sizes.size, Size(0)), skipped = 0
-  while skipped < skip {
-    // If every run looks this far ahead, they see no more items than are left to skip. So the least
-    // item that any of them reaches still comes before the page.
-    stride = max((skip - skipped) / max(sizes.size, 1), 1)
-    least = least_ahead(sizes, passed, stride, is_before) else return []
-    skipped += least.index + 1 - passed[least.run]
-    passed[least.run] = least.index + 1
+  claim if succeeds { result.size == min(count, max(sizes.sum() - skip, 0)) }
+
+  // Item i is among the first skip + i + 1 of the merged order, and not among the first skip + i.
+  claim if succeeds {
+    every cut: [Size] {
+      if is_clean_cut(cut, sizes, is_before) and cut.sum() >= skip {
+        every i, place in result { is_within(place, cut) == (skip + i < cut.sum()) }
+      }
+    }
   }
 
-  var places = List<Place>()
+  var passed = cut_after(sizes, skip, is_before), places = List<Place>()
   while places.size < count {
+    invariant fits_in(passed, sizes) and places.size <= count
+    invariant passed.sum() == min(skip, sizes.sum()) + places.size
+    invariant every cut: [Size] {
+      if is_clean_cut(cut, sizes, is_before) and cut.sum() >= skip {
+        (if cut.sum() >= passed.sum() { fits_in(passed, cut) } else { fits_in(cut, passed) })
+          and every i, place in places { is_within(place, cut) == (skip + i < cut.sum()) }
+      }
+    }
+
     least = least_ahead(sizes, passed, 1, is_before) else break
     places.push(least)
     passed[least.run] = least.index + 1
   }
 
   places
+}
+
+// Returns how many of the first `skip` items are in each run.
+fn cut_after<E>(
+  sizes: [Size],
+  skip: Size,
+  is_before: fn(Place, Place) -> Bool fails E,
+) -> List<Size> {
+  claim if succeeds {
+    fits_in(result, sizes) and result.sum() == min(skip, sizes.sum())
+  }
+
+  claim if succeeds {
+    every cut: [Size] {
+      if is_clean_cut(cut, sizes, is_before) and cut.sum() >= skip { fits_in(result, cut) }
+    }
+  }
+
+  var passed = List.filled(sizes.size, Size(0)), skipped = 0
+  while skipped < skip {
+    invariant fits_in(passed, sizes) and skipped == passed.sum() and skipped <= skip
+    invariant every cut: [Size] {
+      if is_clean_cut(cut, sizes, is_before) and cut.sum() >= skip { fits_in(passed, cut) }
+    }
+
+    // If every run looks this far ahead, they see no more items than are left to skip. So the least
+    // item that any of them reaches still comes before the page.
+    stride = max((skip - skipped) / max(sizes.size, 1), 1)
+    least = least_ahead(sizes, passed, stride, is_before) else break
+    prove every cut: [Size] {
+      if is_clean_cut(cut, sizes, is_before) and cut.sum() >= skip { is_within(least, cut) }
+    } by {
+      some_run_has_room(passed, cut, stride)
+    }
+
+    skipped += least.index + 1 - passed[least.run]
+    passed[least.run] = least.index + 1
+  }
+
+  passed
 }
 
 // Looks `stride` items ahead in each unfinished run, or to its last, and returns the least of
@@ -39,8 +114,38 @@ fn least_ahead<E>(
   stride: Size,
   is_before: fn(Place, Place) -> Bool fails E,
 ) -> Place? {
+  proved require fits_in(passed, sizes) and stride >= 1
+  claim if succeeds and result is none { passed == sizes }
+  claim if succeeds and result is some(found) {
+    is_within(found, sizes) and passed[found.run] <= found.index < passed[found.run] + stride
+  }
+
+  claim if succeeds and result is some(found) {
+    every cut: [Size] {
+      if is_clean_cut(cut, sizes, is_before) and not is_within(found, cut) {
+        every run in 0..sizes.size { cut[run] < passed[run] + stride }
+      }
+    }
+  }
+
   var least: Place? = none
   for run, size in sizes {
+    invariant if least is none {
+      every r in 0..run { passed[r] == sizes[r] }
+    }
+
+    invariant if least is some(found) {
+      is_within(found, sizes) and passed[found.run] <= found.index < passed[found.run] + stride
+    }
+
+    invariant if least is some(found) {
+      every cut: [Size] {
+        if is_clean_cut(cut, sizes, is_before) and not is_within(found, cut) {
+          every r in 0..run { cut[r] < passed[r] + stride }
+        }
+      }
+    }
+
     if passed[run] == size { continue }
     ahead = Place { run, index: min(passed[run] + stride, size) - 1 }
     if least is some(other) and is_before(other, ahead) { continue }
@@ -48,4 +153,24 @@ fn least_ahead<E>(
   }
 
   least
+}
+
+proof fn fitting_cut_is_smaller(inner: [Size], outer: [Size]) {
+  about fits_in(inner, outer)
+  claim if fits_in(inner, outer) { inner.sum() < outer.sum() or inner == outer }
+
+  if inner.size > 0 and outer.size > 0 {
+    fitting_cut_is_smaller(inner[..inner.size - 1], outer[..outer.size - 1])
+  }
+}
+
+proof fn some_run_has_room(passed: [Size], cut: [Size], stride: Int) {
+  claim if passed.size == cut.size
+      and (every run in 0..cut.size { cut[run] < passed[run] + stride }) {
+    cut.sum() <= passed.sum() + cut.size * (stride - 1)
+  }
+
+  if passed.size > 0 and cut.size > 0 {
+    some_run_has_room(passed[..passed.size - 1], cut[..cut.size - 1], stride)
+  }
 }
