@@ -17,10 +17,14 @@ Damaged is Shown {
 // A run of bytes in a file's contents.
 pub data Extent { start: Size, size: Size }
 
+pub spec fn Extent.is_inside(self, outer: Extent) -> Bool {
+  outer.start <= @start and @start + @size <= outer.start + outer.size
+}
+
 // Returns up to `max_size` bytes of this extent, from `offset` on.
 pub fn Extent.part(self, offset: Size, max_size: Size) -> Extent {
   require offset <= @size
-  claim @start <= result.start and result.start + result.size <= @start + @size
+  claim result.is_inside(self)
 
   Extent { start: @start + offset, size: min(max_size, @size - offset) }
 }

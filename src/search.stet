@@ -33,6 +33,8 @@ type Matches { segment: Segment, slots: Slots, is_current: List<Bool> }
 type Run { segment: Segment, positions: List<Position> }
 
 pub fn count(store: Store, query: Str) -> Int {
+  claim never uses files except [files.read]
+
   store.read(catalog => {
     letters = letters_of(query, catalog)
     catalog.segments().keys().sum(id => Matches.find(store, catalog, id, letters).count())
@@ -41,6 +43,8 @@ pub fn count(store: Store, query: Str) -> Int {
 
 // Lists matches in order of the text that follows them.
 pub fn find(store: Store, query: Str, request: PageRequest) -> Page {
+  claim never uses files except [files.read]
+
   store.read(catalog => {
     letters = letters_of(query, catalog)
     runs = catalog.segments().keys().map(id => Matches.find(store, catalog, id, letters).into_run())

@@ -118,6 +118,8 @@ pub fn Segment.letter_at(self, position: Position) -> List<u8> {
 
 // Where the letters are stored from a position to the end of its manuscript, and no further.
 fn Segment.suffix(self, position: Position) -> Extent {
+  claim any each in @directory.entries { result.is_inside(each.letters) }
+
   entry = @entry_at(position)
   entry.letters.part(Int(position - entry.first_position) * letter_size, entry.letters.size)
 }

@@ -136,6 +136,8 @@ pub fn Store.set_table(self, ignored: IgnoreTable) {
 
 // Every change to an existing store goes through here.
 fn Store.change<E>(self, apply: fn(edit Catalog) fails E) {
+  claim if succeeds { Store.save_catalog returned _ }
+
   _lock = @lock()
   var catalog = @read_catalog()
   apply(edit catalog)
@@ -216,6 +218,9 @@ fn Store.seal_all<S: Copy, E>(
 }
 
 fn Store.seal(self, edit catalog: Catalog, batch: [Manuscript]) {
+  // The catalog only lists a segment that has been saved.
+  claim before Catalog.add_segment(_, listed) { segment.seal(manuscripts: listed) returned _ }
+
   id = catalog.next_segment
   segment.seal(@segment_path(id), id, catalog.ignored, batch)
   catalog.add_segment(batch)
