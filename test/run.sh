@@ -18,3 +18,30 @@ printf 'ᠨᠠᠷᠠᠨ ᠰᠠᠷ%sᠠ\n' "$mvs" > sky.txt
 "$PROGRAM" archive add horse.txt
 "$PROGRAM" archive add sky.txt
 expect_output 'horse.txt\t29\t1\nsky.txt\t32\t2\n' list
+expect_output '3\n' count ᠷᠠ
+
+found="sky.txt:1:9\tᠰᠠ\tᠷ${mvs}ᠠ\t\\\\n
+horse.txt:1:3\tᠬᠠ\tᠷ${mvs}ᠠ\t ᠮ
+sky.txt:1:3\tᠨᠠ\tᠷᠠ\tᠨ \npage 1 of 1, 3 matches\n"
+expect_output "$found" find ᠷᠠ --context 2
+"$PROGRAM" archive merge
+expect_output "$found" find ᠷᠠ --context 2
+"$PROGRAM" archive show sky.txt | cmp - sky.txt
+
+# A query that isn't UTF-8 is refused, and not just reported as absent.
+code=0
+"$PROGRAM" archive count "$(printf '\341\240')" 2> error || code=$?
+test "$code" = 2
+grep -q 'has to be UTF-8' error
+
+# Twenty writers and their readers at once, which sets off merges too.
+writers=
+for number in $(seq 20); do
+  printf 'ᠷᠠ' > "leaf-$number"
+  { "$PROGRAM" archive add "leaf-$number" && "$PROGRAM" archive find ᠷᠠ > /dev/null; } &
+  writers="$writers $!"
+done
+
+for writer in $writers; do wait "$writer"; done
+expect_output '23\n' count ᠷᠠ
+expect_output 'no damage found\n' check
