@@ -10,7 +10,7 @@ import ./source_map { Passage }
 import ./store as stores { Store }
 import ./suffix_order { Comparer }
 
-pub type Positive = Size where it >= 1
+pub type Positive = Int where 1 <= it <= 1 << 56  // Any Size but 0.
 
 // Pages are numbered from 1. `context` is the number of letters to quote on each side of a match.
 pub data PageRequest { number: Positive, size: Positive, context: Size }
