@@ -16,3 +16,24 @@
    list each match once.
 6. A change is saved whole or not at all, and is never lost once the command has reported it.
 7. A damaged file is reported, and never gives a wrong answer.
+
+## Other rules
+- Matches are ordered by the code points of the stripped text that follows, up to the end of the
+  manuscript. A text that ends sooner comes first, and ties go by manuscript name.
+- Nothing but the table is applied to text. There's no Unicode normalization, and a space, a line
+  break or a byte-order mark is an ordinary character unless the table lists it.
+- A query that's empty, or has only ignored characters, is refused.
+- An ignored character is quoted with the character before it, and doesn't count toward `--context`.
+- Lines end at LF. Columns count the original's code points from 1, including ignored ones.
+- Finding nothing isn't a failure, and a page past the last one is empty.
+- Each page comes from the store as it is then, so adding or removing a manuscript can shift pages.
+- A manuscript's name is its file's name without the folders, and can't hold control characters.
+- `add` refuses a name that's already stored unless it's given `--replace`, and a batch in which two
+  files have the same name. `remove` refuses a name that isn't stored. Nothing changes then.
+- Earlier versions of a transcription can't be read back, but may stay on disk until `merge`.
+- A segment takes up to 128 MiB of text, so a larger batch or merge gives several. A larger
+  manuscript gets a segment to itself, and has to be just under 4 GiB, as positions have 32 bits.
+- `add` also merges any eight segments of similar size that have at most 16 MiB of text each.
+- A command fails if it reads a damaged block. Replacing or removing all the manuscripts that
+  `check` names, in one command, mends the store. A damaged catalog needs a backup of the store.
+- An interrupted change may leave unused files, which the next successful change deletes.
