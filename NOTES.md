@@ -32,7 +32,7 @@
   files have the same name. `remove` refuses a name that isn't stored. Nothing changes then.
 - Earlier versions of a transcription can't be read back, but may stay on disk until `merge`.
 - A segment takes up to 128 MiB of text, so a larger batch or merge gives several. A larger
-  manuscript gets a segment to itself, and has to be just under 4 GiB, as positions have 32 bits.
+  manuscript gets a segment to itself, up to a limit of about 4 GiB, as positions have 32 bits.
 - `add` also merges any eight segments of similar size that have at most 16 MiB of text each.
 - A command fails if it reads a damaged block. Replacing or removing all the manuscripts that
   `check` names, in one command, mends the store. A damaged catalog needs a backup of the store.

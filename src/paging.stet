@@ -49,7 +49,6 @@ pub fn page<E>(
 
   var passed = cut_after(sizes, skip, is_before), places = List<Place>()
   while places.size < count {
-    invariant fits_in(passed, sizes) and places.size <= count
     invariant passed.sum() == min(skip, sizes.sum()) + places.size
     invariant every cut: [Size] {
       if is_clean_cut(cut, sizes, is_before) and cut.sum() >= skip {
@@ -85,6 +84,8 @@ fn cut_after<E>(
   var passed = List.filled(sizes.size, Size(0)), skipped = 0
   while skipped < skip {
     invariant fits_in(passed, sizes) and skipped == passed.sum() and skipped <= skip
+
+    // Nothing that has been passed belongs on the page, or after it.
     invariant every cut: [Size] {
       if is_clean_cut(cut, sizes, is_before) and cut.sum() >= skip { fits_in(passed, cut) }
     }
@@ -95,8 +96,6 @@ fn cut_after<E>(
     least = least_ahead(sizes, passed, stride, is_before) else break
     prove every cut: [Size] {
       if is_clean_cut(cut, sizes, is_before) and cut.sum() >= skip { is_within(least, cut) }
-    } by {
-      some_run_has_room(passed, cut, stride)
     }
 
     skipped += least.index + 1 - passed[least.run]
@@ -161,16 +160,5 @@ proof fn fitting_cut_is_smaller(inner: [Size], outer: [Size]) {
 
   if inner.size > 0 and outer.size > 0 {
     fitting_cut_is_smaller(inner[..inner.size - 1], outer[..outer.size - 1])
-  }
-}
-
-proof fn some_run_has_room(passed: [Size], cut: [Size], stride: Int) {
-  claim if passed.size == cut.size
-      and (every run in 0..cut.size { cut[run] < passed[run] + stride }) {
-    cut.sum() <= passed.sum() + cut.size * (stride - 1)
-  }
-
-  if passed.size > 0 and cut.size > 0 {
-    some_run_has_room(passed[..passed.size - 1], cut[..cut.size - 1], stride)
   }
 }

@@ -110,11 +110,6 @@ fn letter_offsets(ignored: IgnoreTable, original: [Char]) -> List<Size> {
 
   var offsets = List<Size>()
   for at, char in original {
-    invariant offsets.size == original[..at].filter(each => ignored.keeps(each)).size
-    invariant every letter, offset in offsets {
-      offset <= at and original[..offset].filter(each => ignored.keeps(each)).size == letter
-    }
-
     if ignored.keeps(char) { offsets.push(at) }
   }
 

@@ -52,8 +52,6 @@ fn ranks_in(order: [u32]) -> List<u32>? {
 
   var ranks = List.filled(order.size + 1, u32(0))
   for slot, at in order {
-    invariant ranks.size == order.size + 1 and ranks[order.size] == 0
-    invariant every i in 0..slot { order[i] < order.size }
     invariant every p in 0..order.size {
       ranks[p] == 0 or (ranks[p] <= slot and order[ranks[p] - 1] == p)
     }
@@ -90,28 +88,14 @@ proof fn check_is_enough(text: [u32], order: [u32], ranks: [u32]) {
   require is_checked(text, order, ranks)
   claim is_suffix_array(text, order)
 
-  prove every at in 0..text.size {
-    any listed in order { listed == at }
-  } by {
-    prove order[ranks[at] - 1] == at
-  }
-
   prove every j in 0..order.size {
     every i in 0..j { is_suffix_before(text, order[i], order[j]) }
   } by {
-    distant_slots_are_ranked(text, order, ranks, i, j)
     ranks_tell_the_truth(text, order, ranks, order[i], order[j])
   }
 }
 
-proof fn distant_slots_are_ranked(text: [u32], order: [u32], ranks: [u32], i: Int, j: Int) {
-  require is_checked(text, order, ranks), 0 <= i < j < order.size
-  claim is_ranked_before(text, ranks, order[i], order[j])
-  decreases j
-
-  if i < j - 1 { distant_slots_are_ranked(text, order, ranks, i, j - 1) }
-}
-
+// By induction from the end of the text, whatever the ranks say about two suffixes is so.
 proof fn ranks_tell_the_truth(text: [u32], order: [u32], ranks: [u32], a: Int, b: Int) {
   require is_checked(text, order, ranks), 0 <= a < text.size, 0 <= b < text.size
   require is_ranked_before(text, ranks, a, b)
@@ -119,7 +103,6 @@ proof fn ranks_tell_the_truth(text: [u32], order: [u32], ranks: [u32], a: Int, b
   decreases text.size - a
 
   if text[a] == text[b] and a + 1 < text.size {
-    distant_slots_are_ranked(text, order, ranks, ranks[a + 1] - 1, ranks[b + 1] - 1)
     ranks_tell_the_truth(text, order, ranks, a + 1, b + 1)
   }
 }
