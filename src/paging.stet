@@ -96,6 +96,9 @@ fn cut_after<E>(
     least = least_ahead(sizes, passed, stride, is_before) else break
     prove every cut: [Size] {
       if is_clean_cut(cut, sizes, is_before) and cut.sum() >= skip { is_within(least, cut) }
+    } by {
+      // A cut that stopped short of every run's lookahead would have fewer than `skip` items.
+      short_cut_is_small(passed, cut, stride)
     }
 
     skipped += least.index + 1 - passed[least.run]
@@ -160,5 +163,16 @@ proof fn fitting_cut_is_smaller(inner: [Size], outer: [Size]) {
 
   if inner.size > 0 and outer.size > 0 {
     fitting_cut_is_smaller(inner[..inner.size - 1], outer[..outer.size - 1])
+  }
+}
+
+proof fn short_cut_is_small(passed: [Size], cut: [Size], stride: Int) {
+  claim if passed.size == cut.size
+      and (every run in 0..cut.size { cut[run] < passed[run] + stride }) {
+    cut.sum() <= passed.sum() + cut.size * (stride - 1)
+  }
+
+  if passed.size > 0 and cut.size > 0 {
+    short_cut_is_small(passed[..passed.size - 1], cut[..cut.size - 1], stride)
   }
 }
