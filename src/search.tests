@@ -64,28 +64,45 @@ fn random_batch(edit rng: random.Rng, ending: Str) -> Map<Name, Text> {
   batch
 }
 
-fn expect_same_results(store: Store, model: Model, edit rng: random.Rng) {
-  query_size = 1 + rng.below(3)
-  query = random_text(edit rng, query_size)
+fn new_store(segment_bytes: Size) -> Store {
+  store = Store { folder: "db", segment_bytes }
+  store.create(ignore_table.parse("U+180B"))
+  store
+}
+
+fn add_to_both(store: Store, edit model: Model, batch: Map<Name, Text>) {
+  store.add(batch, true, text => text)
+  for name, text in batch { model.texts[name] = text }
+}
+
+// Compares the count and every page, including the empty one after the last.
+fn expect_same_pages(store: Store, model: Model, query: Str, size: Positive, context: Size) {
   if query.char_list().all(char => char == model.ignored) {
     expect count(store, query) fails EmptyQuery {}
     return
   }
 
-  (size, context) = (1 + rng.below(20), rng.below(5))
   hits = model.hits(query, context)
   expect count(store, query) == hits.size
   pages = hits.chunks(size).list()
-  for index, on_page in pages {
-    expect find(store, query, PageRequest { number: index + 1, size, context })
-      == Page { total: hits.size, number: index + 1, page_count: pages.size, hits: on_page }
+  for number in 1..=pages.size + 1 {
+    on_page = pages.get(number - 1) else []
+    expect find(store, query, PageRequest { number, size, context })
+      == Page { total: hits.size, number, page_count: pages.size, hits: on_page }
   }
+}
+
+fn expect_same_results(store: Store, model: Model, edit rng: random.Rng) {
+  query_size = 1 + rng.below(3)
+  query = random_text(edit rng, query_size)
+  expect_same_pages(store, model, query, size: 1 + rng.below(20), context: rng.below(5))
+  expect store.read_catalog().listings.keys().sorted() == model.texts.keys().sorted()
+  for name, text in model.texts { expect store.transcription(name) == text }
 }
 
 test "after any changes, every count and page is the model's" (seed: Int, splits_batches: Bool) {
   var rng = random.new(seed), model = Model {}
-  store = Store { folder: "db", segment_bytes: if splits_batches { 20 } else { 1 << 20 } }
-  store.create(ignore_table.parse("U+180B"))
+  store = new_store(segment_bytes: if splits_batches { 20 } else { 1 << 20 })
   ending = random_text(edit rng, 200)
   for _ in 0..8 {
     match rng.below(8) {
@@ -98,13 +115,48 @@ test "after any changes, every count and page is the model's" (seed: Int, splits
         store.remove(Set.of([name]))
         _ = model.texts.swap_remove(name)
       }
-      else => {
-        batch = random_batch(edit rng, ending)
-        store.add(batch, true, text => text)
-        for name, text in batch { model.texts[name] = text }
-      }
+      else => add_to_both(store, edit model, random_batch(edit rng, ending))
     }
 
     expect_same_results(store, model, edit rng)
+  }
+}
+
+// A scribe's copy of a work, which may lack its beginning and has a few slips.
+fn random_copy(edit rng: random.Rng, work: [Char]) -> Text {
+  var chars = copy work[rng.below(200)..]
+  for _ in 0..rng.below(3) { chars[rng.below(chars.size)] = 'x' }
+  Text.from_chars(chars)
+}
+
+test "matches and contexts that cross several landmarks are the model's" (seed: Int) {
+  var rng = random.new(seed), model = Model {}
+  store = new_store(segment_bytes: 1 << 20)
+  work = random_text(edit rng, 1500).char_list()
+  for names in [["m0", "m3"], ["m1", "m2"]] {
+    add_to_both(store, edit model, Map.of(names, name => (Name(name), random_copy(edit rng, work))))
+  }
+
+  for (query_size, context) in [(400, 0), (400, 300), (6, 128), (6, 129 + rng.below(1500))] {
+    start = rng.below(work.size - query_size)
+    for query in [work[start..][..query_size], work.last_items(query_size)] {
+      expect_same_pages(store, model, Text.from_chars(query), size: 3, context: context)
+    }
+  }
+}
+
+test "the merge that an addition sets off keeps the model's results" (seed: Int) {
+  var rng = random.new(seed), model = Model {}
+  store = new_store(segment_bytes: 1 << 20)
+
+  // Each batch has a new manuscript, and replaces one from the batch before. Their names are in a
+  // different order from their segments, and they all end alike.
+  for round in 1..=8 {
+    names: List<Name> = ["m{round * 3 % 8}", "m4-revised"]
+    batch = Map.of(names, name => (name, random_text(edit rng, 5) + "ᠠᠭᠠ"))
+    add_to_both(store, edit model, batch)
+    expect store.read_catalog().segments().size == if round < 8 { round } else { 1 }
+    expect_same_results(store, model, edit rng)
+    expect_same_pages(store, model, "ᠭᠠ", size: 7, context: 2)
   }
 }
