@@ -231,12 +231,13 @@ const changes: List<Text> = [
 
 const reads: List<Text> = ["db find an", "db count ban", "db show a", "db check"]
 
-test "whatever fails during a change, it's made whole or not at all" with scenarios {
-  command = each(changes)
+// A fault may leave an old segment behind until the next change. While it's in use, `check` reads
+// it.
+const old_segments: List<Text> = ["db/segment-1", "db/segment-2"]
 
-  // A fault may leave an old segment behind until the next change. While it's in use, `check` reads
-  // it.
-  old_segments: List<Text> = ["db/segment-1", "db/segment-2"]
+test "whatever fails during a change, it's made whole or not at all" with scenarios {
+  set_time_limit(120s)
+  command = each(changes)
   with_segments(() => check_all_or_nothing(command, reads: reads, ignored_files: old_segments))
 }
 
@@ -254,4 +255,98 @@ test "a reader sees the store as it was before a change or after it" with scenar
   (reader, writer) = (each(reads), each(changes))
   (first, second) = each((reader, writer), (writer, reader))
   with_segments(() => check_concurrent(first, second, reads: ["db list"]))
+}
+
+// Runs a test on a store that has seven small segments, so that adding "last" sets off a merge.
+fn with_a_merge_due(scene: fn()) {
+  with_store(() => {
+    for number in 1..=7 {
+      write_file("leaf-{number}", "banana{number % 3}")
+      change("add leaf-{number}")
+    }
+
+    write_file("last", "cabana")
+    scene()
+  })
+}
+
+// The segment that each manuscript is in.
+fn placement() -> List<Text> {
+  output("list").lines().map(line => line.cut_last('\t').1 else panic("a line has three fields"))
+}
+
+const whole_store: List<Text> = ["db list", "db find an", "db check"]
+
+test "the eighth small batch is merged with the other seven" with scenarios {
+  with_a_merge_due(() => {
+    change("add last")
+    expect placement() == ["9"; 8]
+    expect output("count an") == "15\n"
+  })
+}
+
+test "whatever fails, an addition and the merge that it sets off are made together or not at all"
+    with scenarios {
+  set_time_limit(120s)
+  merged_segments = List.filled_by(8, index => "db/segment-{index + 1}")
+  with_a_merge_due(
+    () => check_all_or_nothing("db add last", reads: whole_store, ignored_files: merged_segments)
+  )
+}
+
+test "the merge that an addition sets off disturbs no other command" with scenarios {
+  set_time_limit(120s)
+  other = each("db find an", "db remove leaf-3")
+  (first, second) = each(("db add last", other), (other, "db add last"))
+  with_a_merge_due(() => check_concurrent(first, second, reads: whole_store))
+}
+
+// The same as main, except that a segment takes just ten bytes of text.
+fn main_with_small_segments() -> u8 {
+  options = cli.read<Options>("concordance") catch e { return cli.report(e) }
+  run(Store { folder: options.store.path(), segment_bytes: 10 }, options.command) catch e {
+    return io.report(1, "concordance: {e}")
+  }
+
+  0
+}
+
+// Runs a test on a store in which no two manuscripts fit in one segment.
+fn with_small_segments(scene: fn()) {
+  files: List<(Str, [u8])> = [
+    ("a", "banana"),
+    ("b", "bandana"),
+    ("c", "savanna"),
+    ("d", "ananas"),
+    ("new/a", "cabana"),
+    ("table", "U+0062"),
+  ]
+  scenarios.run(main_with_small_segments, autostart: false, files: files, () => {
+    change("init")
+    change("add a b")
+    scene()
+  })
+}
+
+const splitting_changes: List<Text> = ["add --replace new/a c d", "merge", "set-table table"]
+
+test "one change can seal several segments" with scenarios {
+  command = each(splitting_changes)
+  with_small_segments(() => {
+    change(command)
+    expect placement() == if command.starts_with("add") { ["3", "2", "4", "5"] } else { ["3", "4"] }
+  })
+}
+
+test "whatever fails, a change that seals several segments is made whole or not at all"
+    with scenarios {
+  set_time_limit(120s)
+  command = each(splitting_changes)
+  with_small_segments(
+    () => check_all_or_nothing(
+      "db {command}",
+      reads: whole_store + ["db show-table"],
+      ignored_files: old_segments,
+    )
+  )
 }

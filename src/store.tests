@@ -43,3 +43,24 @@ test "small batches are merged as they pile up" {
   expect store.read_catalog().segment_sizes().values().sorted() == [2, 128]
   for number in 10..75 { expect store.transcription("{number}") == "{number}" }
 }
+
+data Unreadable {}
+
+test "a batch that fails after it has sealed a segment leaves nothing for a later one to find" {
+  store = new_store(segment_bytes: 2)
+  store.add_named(["aa"])
+  names: List<Name> = ["bb", "cc", "dd", "ee"]
+  sources = Map.of(names, name => (name, name))
+  expect store.add(sources, true, name => if name == "ee" {
+    fail Unreadable {}
+  } else {
+    name
+  }) fails Unreadable {}
+
+  expect io.list_names("db") == ["catalog", "segment-1", "segment-2", "segment-3"]
+  expect store.placement() == [1]
+
+  store.add_named(["zz"])
+  expect io.list_names("db") == ["catalog", "segment-1", "segment-2"]
+  expect store.placement() == [1, 2] and store.transcription("zz") == "zz"
+}
