@@ -2,10 +2,9 @@
 import bytes
 import ./block_file { BlockFile, Extent }
 import ./ignore_table { IgnoreTable }
+import ./letter_format { encode_letters, letter_size }
 import ./manuscript { Manuscript }
-import ./segment_format {
-  Directory, Entry, Position, footer_size, landmark_size, letter_size, position_size,
-}
+import ./segment_format { Directory, Entry, Position, footer_size, landmark_size, position_size }
 import ./source_map { Landmark, Passage, Span, Window }
 
 // Most suffixes differ within a few letters, so a comparison starts with a small read.
@@ -58,7 +57,7 @@ pub fn Segment.original(self, name: Str) -> Text {
 
 // Finds the suffixes that begin with these letters.
 pub fn Segment.slots_matching(self, letters: [Char]) -> Slots {
-  pattern = segment_format.encode_letters(letters)
+  pattern = encode_letters(letters)
   slot_count = @directory.suffixes.size / position_size
   start = bisect(0, slot_count, slot => @beginning_of(slot, pattern.size) < pattern)
   end = bisect(start, slot_count, slot => @beginning_of(slot, pattern.size) == pattern)

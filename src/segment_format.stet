@@ -6,12 +6,12 @@
 import bytes { Bytes }
 import ./block_file { Extent }
 import ./ignore_table { IgnoreTable }
+import ./letter_format { encode_letters, letter_size }
 import ./manuscript { Manuscript, Name }
 import ./source_map { Landmark }
 import ./suffix_array
 
 // Sizes in bytes.
-pub const letter_size = 3
 pub const position_size = 4
 pub const landmark_size = 12
 pub const footer_size = 8
@@ -33,14 +33,6 @@ pub data Directory { entries: List<Entry>, suffixes: Extent }
 pub Directory is Bytes { is_saved = true }
 
 pub fn Entry.letter_count(self) -> Size { @letters.size / letter_size }
-
-// Every letter takes three bytes, as Mongolian letters do in UTF-8. So a letter is found by its
-// position, and with the high byte first, comparing bytes compares code points.
-pub fn encode_letters(letters: [Char]) -> List<u8> {
-  var encoded = List<u8>()
-  for letter in letters { encoded.extend(u32(letter).be_bytes()[1..]) }
-  encoded
-}
 
 fn encode_landmarks(landmarks: [Landmark]) -> List<u8> {
   var encoded = List<u8>()
