@@ -21,6 +21,11 @@ pub spec fn Extent.is_inside(self, outer: Extent) -> Bool {
   outer.start <= @start and @start + @size <= outer.start + outer.size
 }
 
+// These bytes are what the contents have in this extent.
+pub spec fn Extent.holds(self, contents: [u8], part: [u8]) -> Bool {
+  @start + @size <= contents.size and contents[@start..@start + @size] == part
+}
+
 // Returns up to `max_size` bytes of this extent, from `offset` on.
 pub fn Extent.part(self, offset: Size, max_size: Size) -> Extent {
   require offset <= @size

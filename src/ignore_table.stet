@@ -25,6 +25,12 @@ pub fn IgnoreTable.keeps(self, char: Char) -> Bool {
 
 // Returns the text as searches see it.
 pub fn IgnoreTable.strip(self, original: [Char]) -> List<Char> {
+  claim result == @letters_in(original)
+
+  original.filter(char => @keeps(char))
+}
+
+pub spec fn IgnoreTable.letters_in(self, original: [Char]) -> [Char] {
   original.filter(char => @keeps(char))
 }
 

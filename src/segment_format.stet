@@ -3,13 +3,18 @@
 // - one suffix array for all the manuscripts
 // - a Directory, which says where those parts are
 // - a footer, which says where the Directory starts
+part proofs/end_marks, proofs/layout
+
 import bytes { Bytes }
 import ./block_file { Extent }
 import ./ignore_table { IgnoreTable }
-import ./letter_format { encode_letters, letter_size }
+import ./letter_format { encode_letters, letter_bytes, letter_size }
 import ./manuscript { Manuscript, Name }
+import ./sealed as sealed_segments {
+  Sealed, are_apart, describe, stores_directory, stores_letters, stores_positions, suffix_within,
+}
 import ./source_map { Landmark }
-import ./suffix_array
+import ./suffix_array { is_suffix_array, is_suffix_before }
 
 // Sizes in bytes.
 pub const position_size = 4
@@ -61,35 +66,88 @@ pub fn decode_landmark(encoded: [u8]) -> Landmark {
 // else is in the segment, which is why merging segments can't change the order.
 pub fn encode(ignored: IgnoreTable, manuscripts: [Manuscript]) -> List<u8> {
   require every i in 1..manuscripts.size { manuscripts[i - 1].name < manuscripts[i].name }
+  claim any sealed: Sealed {
+    sealed.contents == result and sealed.is_sound() and sealed.is_made_from(ignored, manuscripts)
+  }
 
   mark_count = u32(manuscripts.size)
   var contents = List<u8>(), entries = List<Entry>(), symbols = List<u32>()
+  spec var texts = List<List<Char>>()
   for index, each in manuscripts {
+    invariant describe(entries, texts, ignored, manuscripts[..index])
+    invariant are_marked(symbols, entries, texts, mark_count)
+    invariant are_apart(entries, texts)
+    invariant stores_letters(contents, entries, texts)
+
+    spec (earlier_contents, earlier_symbols) = (contents, symbols)
     original = each.text.char_list()
     letters = ignored.strip(original)
-    entries.push(Entry {
+    entry = Entry {
       name: each.name,
       first_position: u32(symbols.size),
       original: add_part(edit contents, each.text),
       landmarks: add_part(edit contents, encode_landmarks(source_map.landmarks(ignored, original))),
       letters: add_part(edit contents, encode_letters(letters)),
-    })
+    }
 
-    for letter in letters { symbols.push(mark_count + u32(letter)) }
-    symbols.push(u32(index))
+    add_marked(edit symbols, letters, u32(index), mark_count)
+    proof {
+      one_more_marked(earlier_symbols, symbols, entries, texts, entry, letters, mark_count)
+      one_more_apart(entries, texts, entry, letters)
+      letters_stay(earlier_contents, contents, entries, texts)
+      one_more_stored(contents, entries, texts, entry, letters)
+    }
+
+    entries.push(entry)
+    spec texts = texts + [letters]
   }
 
   order = suffix_array.build(symbols, (symbols.max() else 0) + 1)
   positions = order[mark_count..]  // The end marks sort first, and nobody searches for them.
+  spec parts = contents
+  add_index(edit contents, entries, positions)
+  spec sealed = Sealed {
+    contents,
+    entries,
+    texts,
+    suffixes: Extent { start: parts.size, size: positions.size * position_size },
+    positions,
+  }
+
+  prove sealed.is_sound() and sealed.is_made_from(ignored, manuscripts) by {
+    letters_stay(parts, contents, entries, texts)
+    end_marks_sort_suffixes(sealed, symbols, order)
+  }
+
+  contents
+}
+
+fn add_marked(edit symbols: List<u32>, letters: [Char], mark: u32, mark_count: u32) {
+  claim symbols.size == old symbols.size + letters.size + 1 and (old symbols).is_prefix_of(symbols)
+  claim has_marked(symbols, old symbols.size, letters, mark, mark_count)
+
+  for letter in letters { symbols.push(mark_count + u32(letter)) }
+  symbols.push(mark)
+}
+
+// Adds all that comes after the manuscripts.
+fn add_index(edit contents: List<u8>, entries: [Entry], positions: [Position]) {
+  spec extent = Extent { start: old contents.size, size: positions.size * position_size }
+  claim (old contents).is_prefix_of(contents)
+  claim stores_positions(contents, extent, positions)
+  claim stores_directory(contents, entries, extent)
+
   suffixes = Extent { start: contents.size, size: positions.size * position_size }
   contents.put_le32s(positions, position => position)
 
   directory = add_part(edit contents, bytes.encode(Directory { entries, suffixes }))
   contents.put_le_i64(directory.start)
-  contents
 }
 
 fn add_part(edit contents: List<u8>, part: [u8]) -> Extent {
+  claim contents == old contents + part
+  claim result.start == old contents.size and result.size == part.size
+
   start = contents.size
   contents.extend(part)
   Extent { start, size: part.size }

@@ -13,6 +13,7 @@ pub spec fn is_suffix_before(text: [u32], a: Int, b: Int) -> Bool {
 // `order` lists every position in `text` once, sorted by the text that follows it.
 pub spec fn is_suffix_array(text: [u32], order: [u32]) -> Bool {
   order.size == text.size
+    and (every at in order { at < text.size })
     and (every at in 0..text.size {
       any listed in order { listed == at }
     })
