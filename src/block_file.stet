@@ -35,7 +35,7 @@ pub fn Extent.part(self, offset: Size, max_size: Size) -> Extent {
 }
 
 // `size` is that of the contents, without the checksums.
-pub type BlockFile { file: io.File, id: Int, pub readonly size: Size }
+pub type BlockFile { file: io.File, pub readonly id: Int, pub readonly size: Size }
 
 // Covering more than the payload exposes a block that's in the wrong place or the wrong file, and a
 // file that was cut between two blocks.
@@ -68,6 +68,15 @@ pub fn open(path: Path, id: Int) -> BlockFile {
 }
 
 pub fn BlockFile.damaged(self) -> Damaged { Damaged { file: @file.name } }
+
+// Each read of the file with this id has so far agreed with `contents`. A proof can't know that of
+// a disk, so it's the condition of the claims about what's read. The checksums are there to enforce
+// it.
+pub spec fn reads_as(id: Int, contents: [u8]) -> Bool {
+  every BlockFile.read(file, extent) returned found {
+    file.id != id or extent.holds(contents, found)
+  }
+}
 
 pub fn BlockFile.read(self, extent: Extent) -> List<u8> {
   claim if succeeds { result.size == extent.size }

@@ -1,9 +1,12 @@
 // A sealed batch of manuscripts. It's searched on disk, and only its directory is held in memory.
+part proofs/bisection
+
 import bytes
 import ./block_file { BlockFile, Extent }
 import ./ignore_table { IgnoreTable }
-import ./letter_format { encode_letters, letter_size }
+import ./letter_format { encode_letters, letter_bytes, letter_size }
 import ./manuscript { Manuscript }
+import ./sealed as sealed_segments { Sealed }
 import ./segment_format { Directory, Entry, Position, footer_size, landmark_size, position_size }
 import ./source_map { Landmark, Passage, Span, Window }
 
@@ -15,6 +18,17 @@ pub type Segment { file: BlockFile, directory: Directory }
 
 // A run of neighbors in a suffix array, from `start` up to `end`.
 pub data Slots { start: Size, end: Size } where start <= end
+
+// This segment was opened on a sound file, which has read back as it was written.
+pub spec fn Segment.reads_as(self, sealed: Sealed) -> Bool {
+  @is_open_on(sealed) and block_file.reads_as(@file.id, sealed.contents)
+}
+
+pub spec fn Segment.is_open_on(self, sealed: Sealed) -> Bool {
+  sealed.is_sound()
+    and @directory.entries == sealed.entries
+    and @directory.suffixes == sealed.suffixes
+}
 
 // The manuscripts have to be in order of name.
 pub fn seal(path: Path, id: Int, ignored: IgnoreTable, manuscripts: [Manuscript]) {
@@ -40,6 +54,10 @@ pub fn Segment.entries(self) -> [Entry] { @directory.entries }
 
 // The index of the entry that a position belongs to.
 pub fn Segment.entry_index(self, position: Position) -> Size {
+  claim every sealed: Sealed {
+    if @is_open_on(sealed) { sealed.owner(position) == result }
+  }
+
   @entries().partition_point(entry => entry.first_position <= position) - 1
 }
 
@@ -57,14 +75,31 @@ pub fn Segment.original(self, name: Str) -> Text {
 
 // Finds the suffixes that begin with these letters.
 pub fn Segment.slots_matching(self, letters: [Char]) -> Slots {
+  // The slots have every suffix that begins with the letters, and no other.
+  claim every sealed: Sealed {
+    if succeeds and @reads_as(sealed) { result.are_matches(sealed, letters) }
+  } by {
+    matches_lie_between(sealed, letters, result)
+  }
+
   pattern = encode_letters(letters)
-  slot_count = @directory.suffixes.size / position_size
-  start = bisect(0, slot_count, slot => @beginning_of(slot, pattern.size) < pattern)
-  end = bisect(start, slot_count, slot => @beginning_of(slot, pattern.size) == pattern)
-  Slots { start, end }
+  start = @bisect(0, pattern, :before_matches)
+  Slots { start, end: @bisect(start, pattern, :after_matches) }
+}
+
+pub spec fn Slots.are_matches(self, sealed: Sealed, letters: [Char]) -> Bool {
+  @end <= sealed.positions.size and every slot, position in sealed.positions {
+    letters.is_prefix_of(sealed.suffix(position).letters) == (@start <= slot < @end)
+  }
 }
 
 pub fn Segment.positions(self, slots: Slots) -> List<Position> {
+  claim every sealed: Sealed {
+    if succeeds and @reads_as(sealed) and slots.end <= sealed.positions.size {
+      result == sealed.positions[slots.start..slots.end]
+    }
+  }
+
   extent =
     @directory.suffixes.part(slots.start * position_size, (slots.end - slots.start) * position_size)
   @file.read(extent).load_le32s(position => position)
@@ -118,12 +153,25 @@ pub fn Segment.letter_at(self, position: Position) -> List<u8> {
 // Where the letters are stored from a position to the end of its manuscript, and no further.
 fn Segment.suffix(self, position: Position) -> Extent {
   claim any each in @directory.entries { result.is_inside(each.letters) }
+  claim every sealed: Sealed {
+    if @is_open_on(sealed) {
+      result.holds(sealed.contents, letter_bytes(sealed.suffix(position).letters))
+    }
+  } by {
+    suffix_is_stored(sealed, position, result)
+  }
 
   entry = @entry_at(position)
   entry.letters.part(Int(position - entry.first_position) * letter_size, entry.letters.size)
 }
 
 fn Segment.beginning_of(self, slot: Size, max_bytes: Size) -> List<u8> {
+  claim every sealed: Sealed {
+    if succeeds and @reads_as(sealed) and slot < sealed.positions.size {
+      result == stored_beginning(sealed, slot, max_bytes)
+    }
+  }
+
   position = @positions(Slots { start: slot, end: slot + 1 })[0]
   @file.read(@suffix(position).part(0, max_bytes))
 }
@@ -138,12 +186,36 @@ fn Segment.read_text(self, extent: Extent) -> Text {
   @file.read(extent).into_text() else fail @file.damaged()
 }
 
-// Returns the first number from `start` up to `end` that isn't too low, or else `end`.
-fn bisect<E>(start: Size, end: Size, is_too_low: fn(Size) -> Bool fails E) -> Size {
-  var low = start, high = end
+type Boundary = before_matches | after_matches
+
+fn is_too_low(beginning: [u8], pattern: [u8], boundary: Boundary) -> Bool {
+  match boundary {
+    :before_matches => beginning < pattern
+    :after_matches => beginning <= pattern
+  }
+}
+
+// Returns the first slot from `start` on whose suffix isn't too low, or else the number of slots.
+fn Segment.bisect(self, start: Size, pattern: [u8], boundary: Boundary) -> Size {
+  claim every sealed: Sealed {
+    if succeeds and @reads_as(sealed) and start <= sealed.positions.size {
+      start <= result <= sealed.positions.size
+        and is_narrowed(sealed, pattern, boundary, start, result, result)
+    }
+  }
+
+  var low = start, high = @directory.suffixes.size / position_size
   while low < high {
+    invariant every sealed: Sealed {
+      if @reads_as(sealed) and start <= sealed.positions.size {
+        start <= low <= high <= sealed.positions.size
+          and is_narrowed(sealed, pattern, boundary, start, low, high)
+      }
+    }
+
     middle = low + (high - low) / 2
-    if is_too_low(middle) { low = middle + 1 } else { high = middle }
+    beginning = @beginning_of(middle, pattern.size)
+    if is_too_low(beginning, pattern, boundary) { low = middle + 1 } else { high = middle }
   }
 
   low
