@@ -74,7 +74,7 @@ pub fn BlockFile.damaged(self) -> Damaged { Damaged { file: @file.name } }
 // it.
 pub spec fn reads_as(id: Int, contents: [u8]) -> Bool {
   every BlockFile.read(file, extent) returned found {
-    file.id != id or extent.holds(contents, found)
+    file.id != id or (file.size == contents.size and extent.holds(contents, found))
   }
 }
 

@@ -62,6 +62,9 @@ pub fn Catalog.names_in(self, segment: SegmentId) -> List<Name> {
 // The segments that have a current transcription. Any other can be deleted.
 pub fn Catalog.segments(self) -> Set<SegmentId> {
   claim every _, listing in @listings { result.has(listing.segment) }
+  claim every id in result {
+    any _, listing in @listings { listing.segment == id }
+  }
 
   var ids = Set<SegmentId>()
   for _, listing in @listings { ids.add(listing.segment) }

@@ -4,7 +4,7 @@ import bytes
 import ./block_file { Extent }
 import ./ignore_table { IgnoreTable }
 import ./letter_format { letter_bytes }
-import ./manuscript { Manuscript }
+import ./manuscript { Manuscript, Name }
 import ./segment_format { Directory, Entry, Position, footer_size, position_size }
 
 // The letters from some place in a manuscript up to its end, and that manuscript's name.
@@ -17,12 +17,20 @@ pub spec fn Suffix.is_before(self, other: Suffix) -> Bool {
 
 // `texts` has each entry's stripped text, and `positions` is the suffix array.
 pub spec data Sealed {
-  contents: List<u8>,
-  entries: List<Entry>,
-  texts: List<List<Char>>,
-  suffixes: Extent,
-  positions: List<Position>,
+  contents: List<u8> = [],
+  entries: List<Entry> = [],
+  texts: List<List<Char>> = [],
+  suffixes: Extent = Extent { start: 0, size: 0 },
+  positions: List<Position> = [],
 } where texts.size == entries.size
+
+pub spec fn Sealed.index_of(self, name: Name) -> Int? {
+  @entries.find_where(entry => entry.name == name)
+}
+
+pub spec fn Sealed.text_of(self, name: Name) -> [Char] {
+  if @index_of(name) is some(index) { @texts[index] } else { [] }
+}
 
 // The index of the entry that a position belongs to.
 pub spec fn Sealed.owner(self, position: Int) -> Int? {

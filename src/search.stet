@@ -1,9 +1,14 @@
 // Searches all the segments of a store, as if they were one.
+part proofs/matches
+
 import json { Json }
+import ./archive as archives { Archive }
+import ./block_file
 import ./catalog as catalogs { Catalog, SegmentId }
 import ./ignore_table { IgnoreTable }
 import ./manuscript { Name }
 import ./paging { Place }
+import ./sealed as sealed_segments { Sealed }
 import ./segment as segments { Segment, Slots }
 import ./segment_format { Position }
 import ./source_map { Passage }
@@ -35,10 +40,48 @@ type Run { segment: Segment, positions: List<Position> }
 pub fn count(store: Store, query: Str) -> Int {
   claim never uses files except [files.read]
 
-  store.read(catalog => {
-    letters = letters_of(query, catalog)
-    catalog.segments().keys().sum(id => Matches.find(store, catalog, id, letters).count())
-  })
+  // The count has every occurrence in the current transcriptions, and nothing else.
+  claim every archive: Archive {
+    if succeeds and has_read(archive) { result == archive.occurrences(archive.letters_of(query)) }
+  }
+
+  store.read(catalog => count_in(store, catalog, letters_of(query, catalog)))
+}
+
+// The search ended up reading this state of the store, and its segments were as they were written.
+spec fn has_read(archive: Archive) -> Bool {
+  (last Store.read_catalog returned catalog and identical(catalog, archive.catalog))
+    and archive.reads_back()
+}
+
+fn count_in(store: Store, catalog: Catalog, letters: [Char]) -> Int {
+  claim every archive: Archive {
+    if succeeds and identical(archive.catalog, catalog) and archive.reads_back() {
+      result == archive.occurrences(letters)
+    }
+  }
+
+  ids = catalog.segments().keys()
+  var total = 0
+  for done, id in ids {
+    invariant every archive: Archive {
+      if identical(archive.catalog, catalog) and archive.reads_back() {
+        total == ids[..done].sum(each => archive.matches(each, letters).size)
+      }
+    }
+
+    total += Matches.find(store, catalog, id, letters).count()
+  }
+
+  prove every archive: Archive {
+    if identical(archive.catalog, catalog) and archive.reads_back() {
+      total == archive.occurrences(letters)
+    }
+  } by {
+    archives.matches_add_up(archive, ids, letters)
+  }
+
+  total
 }
 
 // Lists matches in order of the text that follows them.
@@ -81,6 +124,19 @@ fn letters_of(query: Str, catalog: Catalog) -> List<Char> {
 }
 
 fn Matches.find(store: Store, catalog: Catalog, id: SegmentId, letters: [Char]) -> Matches {
+  claim if succeeds { result.segment.id() == id }
+  claim every archive: Archive {
+    sealed = archive.segment(id)
+    if succeeds
+        and identical(archive.catalog, catalog)
+        and sealed.is_sound()
+        and block_file.reads_as(id, sealed.contents) {
+      result.are_in(sealed) and result.current(sealed) == archive.matches(id, letters)
+    }
+  } by {
+    current_slots_are_the_matches(result, archive, id, letters)
+  }
+
   segment = store.open_segment(id)
   slots = segment.slots_matching(letters)
   is_current = segment.entries().map(entry => catalog.is_current(entry.name, id))
@@ -88,10 +144,24 @@ fn Matches.find(store: Store, catalog: Catalog, id: SegmentId, letters: [Char]) 
 }
 
 fn Matches.count(self) -> Int {
+  claim every sealed: Sealed {
+    if succeeds and @are_in(sealed) and @segment.reads_as(sealed) {
+      result == @current(sealed).size
+    }
+  } by {
+    nothing_to_drop(self, sealed)
+  }
+
   if @is_current.has(false) { @current_positions().size } else { @slots.end - @slots.start }
 }
 
 fn Matches.current_positions(self) -> List<Position> {
+  claim every sealed: Sealed {
+    if succeeds and @are_in(sealed) and @segment.reads_as(sealed) { result == @current(sealed) }
+  } by {
+    nothing_to_drop(self, sealed)
+  }
+
   var positions = @segment.positions(@slots)
   if @is_current.has(false) {
     positions.retain(position => @is_current[@segment.entry_index(position)])

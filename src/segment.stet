@@ -24,6 +24,8 @@ pub spec fn Segment.reads_as(self, sealed: Sealed) -> Bool {
   @is_open_on(sealed) and block_file.reads_as(@file.id, sealed.contents)
 }
 
+pub spec fn Segment.id(self) -> Int { @file.id }
+
 pub spec fn Segment.is_open_on(self, sealed: Sealed) -> Bool {
   sealed.is_sound()
     and @directory.entries == sealed.entries
@@ -36,6 +38,13 @@ pub fn seal(path: Path, id: Int, ignored: IgnoreTable, manuscripts: [Manuscript]
 }
 
 pub fn open(path: Path, id: Int) -> Segment {
+  claim if succeeds { result.id() == id }
+  claim every sealed: Sealed {
+    if succeeds and sealed.is_sound() and block_file.reads_as(id, sealed.contents) {
+      result.is_open_on(sealed)
+    }
+  }
+
   file = block_file.open(path, id)
   directory = read_directory(file) else fail file.damaged()
   Segment { file, directory }
