@@ -43,6 +43,34 @@ pub proof fn encoding_keeps_order(a: [Char], b: [Char]) {
   }
 }
 
+// The number of letters that both texts begin with.
+pub spec fn common_length(a: [Char], b: [Char]) -> Int {
+  claim 0 <= result <= min(a.size, b.size)
+
+  if a.size > 0 and b.size > 0 and a[0] == b[0] { 1 + common_length(a[1..], b[1..]) } else { 0 }
+}
+
+// The first byte that differs is in the first letter that does.
+pub proof fn common_bytes_are_common_letters(a: [Char], b: [Char], agreed: Int, limit: Int) {
+  spec left = letter_bytes(a)
+  spec right = letter_bytes(b)
+  spec most = min(min(left.size, right.size), limit * letter_size)
+
+  require 0 <= agreed <= most, left[..agreed] == right[..agreed]
+  require agreed == most or left[agreed] != right[agreed]
+
+  claim agreed / letter_size == min(common_length(a, b), limit)
+
+  if most > 0 {
+    encodings_join(a[..1], a[1..])
+    encodings_join(b[..1], b[1..])
+    encoding_keeps_order(a[..1], b[..1])
+    if agreed >= letter_size {
+      common_bytes_are_common_letters(a[1..], b[1..], agreed - letter_size, limit - 1)
+    }
+  }
+}
+
 proof fn one_letter_keeps_order(a: Char, b: Char, after_a: [u8], after_b: [u8]) {
   spec left = letter_bytes([a]) + after_a
   spec right = letter_bytes([b]) + after_b

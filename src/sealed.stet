@@ -40,6 +40,8 @@ pub spec fn Sealed.owner(self, position: Int) -> Int? {
 pub spec fn Sealed.suffix(self, position: Int) -> Suffix {
   opaque
 
+  claim result.letters.size == 0 or any text in @texts { result.letters.size <= text.size }
+
   index = @owner(position) else return Suffix { letters: [], name: [] }
   start = min(position - @entries[index].first_position, @texts[index].size)
   Suffix { letters: @texts[index][start..], name: @entries[index].name.bytes }
@@ -63,6 +65,7 @@ pub spec fn describe(
 
 pub spec fn Sealed.is_sound(self) -> Bool {
   are_apart(@entries, @texts)
+    and (every text in @texts { text.size <= Position.max_value() })
     and stores_letters(@contents, @entries, @texts)
     and stores_positions(@contents, @suffixes, @positions)
     and stores_directory(@contents, @entries, @suffixes)
@@ -139,4 +142,17 @@ pub proof fn suffix_within(sealed: Sealed, index: Int, at: Int) {
   claim sealed.owner(position) == index
   claim sealed.suffix(position).letters == sealed.texts[index][at..]
   claim sealed.suffix(position).name == sealed.entries[index].name.bytes
+}
+
+// Moving along a suffix, even to its very end, stays in the same manuscript.
+pub proof fn suffix_after(sealed: Sealed, position: Int, count: Int) {
+  require sealed.is_sound(), 0 <= count <= sealed.suffix(position).letters.size
+  claim sealed.suffix(position + count).letters == sealed.suffix(position).letters[count..]
+  claim sealed.suffix(position + count).name == sealed.suffix(position).name
+
+  if count > 0 and sealed.owner(position) is some(index) {
+    at = position - sealed.entries[index].first_position
+    suffix_within(sealed, index, at)
+    suffix_within(sealed, index, at + count)
+  }
 }

@@ -4,7 +4,7 @@ part proofs/bisection
 import bytes
 import ./block_file { BlockFile, Extent }
 import ./ignore_table { IgnoreTable }
-import ./letter_format { encode_letters, letter_bytes, letter_size }
+import ./letter_format { common_length, encode_letters, letter_bytes, letter_size }
 import ./manuscript { Manuscript }
 import ./sealed as sealed_segments { Sealed }
 import ./segment_format { Directory, Entry, Position, footer_size, landmark_size, position_size }
@@ -140,10 +140,33 @@ pub fn Segment.shared_length(
   other_position: Position,
   limit: u32,
 ) -> u32 {
+  claim every sealed: Sealed {
+    every other_sealed: Sealed {
+      if succeeds and @reads_as(sealed) and other.reads_as(other_sealed) {
+        result == min(
+          common_length(
+            sealed.suffix(position).letters,
+            other_sealed.suffix(other_position).letters,
+          ),
+          Int(limit),
+        )
+      }
+    }
+  }
+
   theirs = other.suffix(other_position).part(0, Int(limit) * letter_size)
   ours = @suffix(position).part(0, theirs.size)
   var shared = 0, read_size = first_read_size
   while shared < ours.size {
+    invariant every sealed: Sealed {
+      every other_sealed: Sealed {
+        if @reads_as(sealed) and other.reads_as(other_sealed) {
+          stored_suffix(sealed, position)[..shared]
+            == stored_suffix(other_sealed, other_position)[..shared]
+        }
+      }
+    }
+
     our_part = @file.read(ours.part(shared, read_size))
     agreed = our_part.common_prefix(other.file.read(theirs.part(shared, read_size))).size
     shared += agreed
@@ -151,11 +174,40 @@ pub fn Segment.shared_length(
     read_size = min(2 * read_size, max_read_size)
   }
 
+  prove every sealed: Sealed {
+    every other_sealed: Sealed {
+      if @reads_as(sealed) and other.reads_as(other_sealed) {
+        shared / letter_size == min(
+          common_length(
+            sealed.suffix(position).letters,
+            other_sealed.suffix(other_position).letters,
+          ),
+          Int(limit),
+        )
+      }
+    }
+  } by {
+    letter_format.common_bytes_are_common_letters(
+      sealed.suffix(position).letters,
+      other_sealed.suffix(other_position).letters,
+      shared,
+      limit,
+    )
+  }
+
   u32(shared / letter_size)
 }
 
 // Returns a letter's encoding, or no bytes at the end of a manuscript.
 pub fn Segment.letter_at(self, position: Position) -> List<u8> {
+  claim every sealed: Sealed {
+    letters = sealed.suffix(position).letters
+    if succeeds and @reads_as(sealed) { result == letter_bytes(letters[..min(letters.size, 1)]) }
+  } by {
+    following = sealed.suffix(position).letters
+    letter_format.letters_are_found_by_position(following, 0, min(following.size, 1))
+  }
+
   @file.read(@suffix(position).part(0, letter_size))
 }
 
@@ -164,7 +216,7 @@ fn Segment.suffix(self, position: Position) -> Extent {
   claim any each in @directory.entries { result.is_inside(each.letters) }
   claim every sealed: Sealed {
     if @is_open_on(sealed) {
-      result.holds(sealed.contents, letter_bytes(sealed.suffix(position).letters))
+      result.holds(sealed.contents, stored_suffix(sealed, position))
     }
   } by {
     suffix_is_stored(sealed, position, result)

@@ -24,7 +24,7 @@ pub spec fn is_suffix_array(text: [u32], order: [u32]) -> Bool {
 
 // Each symbol has to be less than `alphabet_size`.
 pub fn build(text: [u32], alphabet_size: Size) -> List<u32> {
-  claim is_suffix_array(text, result)
+  claim is_suffix_array(text, result) and text.size <= u32.max_value()
 
   order = induced_sort.sort_suffixes(text, alphabet_size)
   if not passes_check(text, order) { panic("the suffixes were sorted wrongly") }

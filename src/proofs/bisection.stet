@@ -3,11 +3,15 @@ part of segment
 
 spec fn first_of<T: Exact>(items: [T], count: Int) -> [T] { items[..count.clamp(0, items.size)] }
 
+spec fn stored_suffix(sealed: Sealed, position: Int) -> [u8] {
+  letter_bytes(sealed.suffix(position).letters)
+}
+
 spec fn stored_beginning(sealed: Sealed, slot: Int, max_bytes: Int) -> [u8] {
   opaque
 
   position = sealed.positions.get(slot) else return []
-  first_of(letter_bytes(sealed.suffix(position).letters), max_bytes)
+  first_of(stored_suffix(sealed, position), max_bytes)
 }
 
 spec fn is_below(sealed: Sealed, slot: Int, pattern: [u8], boundary: Boundary) -> Bool {
@@ -36,7 +40,7 @@ proof fn suffix_is_stored(sealed: Sealed, position: Int, extent: Extent) {
         + (position - sealed.entries[index].first_position) * letter_size
     and extent.start + extent.size
       == sealed.entries[index].letters.start + sealed.entries[index].letters.size
-  claim extent.holds(sealed.contents, letter_bytes(sealed.suffix(position).letters))
+  claim extent.holds(sealed.contents, stored_suffix(sealed, position))
 
   if sealed.owner(position) is some(owner) {
     (entry, text) = (sealed.entries[owner], sealed.texts[owner])
