@@ -8,9 +8,9 @@ import ./manuscript { Name }
 import ./sealed as sealed_segments { Sealed, Suffix }
 import ./segment_format { Position }
 
-pub spec data Archive { catalog: Catalog, files: SpecMap<SegmentId, Sealed> }
+pub spec data Archive { catalog: Catalog, files: SpecMap<Int, Sealed> }
 
-pub spec fn Archive.segment(self, id: SegmentId) -> Sealed {
+pub spec fn Archive.segment(self, id: Int) -> Sealed {
   opaque
 
   @files.get(id) else Sealed {}

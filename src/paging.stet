@@ -8,18 +8,12 @@ pub spec fn is_within(place: Place, cut: [Size]) -> Bool {
   place.run < cut.size and place.index < cut[place.run]
 }
 
-// Every item within the cut comes before every other, so they're the first `cut.sum()` items of the
-// merged order.
-pub spec fn is_clean_cut<E>(
-  cut: [Size],
-  sizes: [Size],
-  is_before: fn(Place, Place) -> Bool fails E,
-) -> Bool {
-  fits_in(cut, sizes) and every a: Place {
-    every b: Place {
-      if is_within(a, cut) and is_within(b, sizes) and not is_within(b, cut) {
-        is_before(a, b) returns true and is_before(b, a) returns false
-      }
+// Every comparison so far has put the items within the cut before all the others. A correct
+// comparison does that if they're the first `cut.sum()` items of the merged order.
+pub spec fn is_clean_cut(cut: [Size], sizes: [Size]) -> Bool {
+  fits_in(cut, sizes) and every compare(a, b, _) returned is_before {
+    if is_within(a, sizes) and is_within(b, sizes) and is_within(a, cut) != is_within(b, cut) {
+      is_before == is_within(a, cut)
     }
   }
 }
@@ -37,11 +31,14 @@ pub fn page<E>(
   is_before: fn(Place, Place) -> Bool fails E,
 ) -> List<Place> {
   claim if succeeds { result.size == min(count, max(sizes.sum() - skip, 0)) }
+  claim if succeeds {
+    every place in result { is_within(place, sizes) }
+  }
 
   // Item i is among the first skip + i + 1 of the merged order, and not among the first skip + i.
   claim if succeeds {
     every cut: [Size] {
-      if is_clean_cut(cut, sizes, is_before) and cut.sum() >= skip {
+      if is_clean_cut(cut, sizes) and cut.sum() >= skip {
         every i, place in result { is_within(place, cut) == (skip + i < cut.sum()) }
       }
     }
@@ -51,7 +48,7 @@ pub fn page<E>(
   while places.size < count {
     invariant passed.sum() == min(skip, sizes.sum()) + places.size
     invariant every cut: [Size] {
-      if is_clean_cut(cut, sizes, is_before) and cut.sum() >= skip {
+      if is_clean_cut(cut, sizes) and cut.sum() >= skip {
         (if cut.sum() >= passed.sum() { fits_in(passed, cut) } else { fits_in(cut, passed) })
           and every i, place in places { is_within(place, cut) == (skip + i < cut.sum()) }
       }
@@ -77,7 +74,7 @@ fn cut_after<E>(
 
   claim if succeeds {
     every cut: [Size] {
-      if is_clean_cut(cut, sizes, is_before) and cut.sum() >= skip { fits_in(result, cut) }
+      if is_clean_cut(cut, sizes) and cut.sum() >= skip { fits_in(result, cut) }
     }
   }
 
@@ -87,7 +84,7 @@ fn cut_after<E>(
 
     // Nothing that has been passed belongs on the page, or after it.
     invariant every cut: [Size] {
-      if is_clean_cut(cut, sizes, is_before) and cut.sum() >= skip { fits_in(passed, cut) }
+      if is_clean_cut(cut, sizes) and cut.sum() >= skip { fits_in(passed, cut) }
     }
 
     // If every run looks this far ahead, they see no more items than are left to skip. So the least
@@ -95,7 +92,7 @@ fn cut_after<E>(
     stride = max((skip - skipped) / max(sizes.size, 1), 1)
     least = least_ahead(sizes, passed, stride, is_before) else break
     prove every cut: [Size] {
-      if is_clean_cut(cut, sizes, is_before) and cut.sum() >= skip { is_within(least, cut) }
+      if is_clean_cut(cut, sizes) and cut.sum() >= skip { is_within(least, cut) }
     } by {
       // A cut that stopped short of every run's lookahead would have fewer than `skip` items.
       short_cut_is_small(passed, cut, stride)
@@ -124,7 +121,7 @@ fn least_ahead<E>(
 
   claim if succeeds and result is some(found) {
     every cut: [Size] {
-      if is_clean_cut(cut, sizes, is_before) and not is_within(found, cut) {
+      if is_clean_cut(cut, sizes) and not is_within(found, cut) {
         every run in 0..sizes.size { cut[run] < passed[run] + stride }
       }
     }
@@ -142,7 +139,7 @@ fn least_ahead<E>(
 
     invariant if least is some(found) {
       every cut: [Size] {
-        if is_clean_cut(cut, sizes, is_before) and not is_within(found, cut) {
+        if is_clean_cut(cut, sizes) and not is_within(found, cut) {
           every r in 0..run { cut[r] < passed[r] + stride }
         }
       }
@@ -150,11 +147,16 @@ fn least_ahead<E>(
 
     if passed[run] == size { continue }
     ahead = Place { run, index: min(passed[run] + stride, size) - 1 }
-    if least is some(other) and is_before(other, ahead) { continue }
+    if least is some(other) and compare(other, ahead, is_before) { continue }
     least = ahead
   }
 
   least
+}
+
+// Claims ask about these calls, so that they also cover a comparison that reads files.
+fn compare<E>(a: Place, b: Place, is_before: fn(Place, Place) -> Bool fails E) -> Bool {
+  is_before(a, b)
 }
 
 proof fn fitting_cut_is_smaller(inner: [Size], outer: [Size]) {

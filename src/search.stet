@@ -1,5 +1,5 @@
 // Searches all the segments of a store, as if they were one.
-part proofs/matches
+part proofs/matches, proofs/ranks
 
 import json { Json }
 import ./archive as archives { Archive }
@@ -7,8 +7,8 @@ import ./block_file
 import ./catalog as catalogs { Catalog, SegmentId }
 import ./ignore_table { IgnoreTable }
 import ./manuscript { Name }
-import ./paging { Place }
-import ./sealed as sealed_segments { Sealed }
+import ./paging { Place, fits_in, is_within }
+import ./sealed as sealed_segments { Sealed, Suffix }
 import ./segment as segments { Segment, Slots }
 import ./segment_format { Position }
 import ./source_map { Passage }
@@ -36,6 +36,9 @@ type Matches { segment: Segment, slots: Slots, is_current: List<Bool> }
 
 // One segment's current matches, in order.
 type Run { segment: Segment, positions: List<Position> }
+
+// There's one for each pair of runs, by their indexes.
+type Comparers = Map<(Size, Size), Comparer>
 
 pub fn count(store: Store, query: Str) -> Int {
   claim never uses files except [files.read]
@@ -93,7 +96,12 @@ pub fn find(store: Store, query: Str, request: PageRequest) -> Page {
     runs = catalog.segments().keys().map(id => Matches.find(store, catalog, id, letters).into_run())
     total = runs.sum(run => run.positions.size)
     page_count = total.ceil_div(request.size)
-    places = if request.number <= page_count { places_on_page(runs, request) } else { [] }
+    places = if request.number <= page_count {
+      places_on_page(runs, (request.number - 1) * request.size, request.size)
+    } else {
+      []
+    }
+
     hits = places.map(
       place => runs[place.run].hit(place.index, catalog.ignored, letters, request.context)
     )
@@ -101,20 +109,78 @@ pub fn find(store: Store, query: Str, request: PageRequest) -> Page {
   })
 }
 
-fn places_on_page(runs: [Run], request: PageRequest) -> List<Place> {
+fn places_on_page(runs: [Run], skip: Size, size: Size) -> List<Place> {
+  claim if succeeds {
+    result.size == min(size, max(runs.sum(run => run.positions.size) - skip, 0))
+  }
+
+  claim every archive: Archive {
+    lists = suffix_lists(runs, archive)
+    if succeeds and are_read_from(runs, archive) and can_merge(lists) {
+      every i, place in result { has_rank(lists, place, skip + i) }
+    }
+  }
+
   sizes = runs.map(run => Size(run.positions.size))
-  var comparers = Map<(Size, Size), Comparer>()
-  paging.page(sizes, (request.number - 1) * request.size, request.size, (a, b) => {
-    ours = runs[a.run]
-    theirs = runs[b.run]
-    edit comparer = comparers.get_or_insert((a.run, b.run), Comparer.new())
-    comparer.is_before(
-      ours.segment,
-      ours.positions[a.index],
-      theirs.segment,
-      theirs.positions[b.index],
+  places = merge_page(runs, sizes, skip, size)
+  prove every archive: Archive {
+    every i, place in places {
+      lists = suffix_lists(runs, archive)
+      if are_read_from(runs, archive) and can_merge(lists) { has_rank(lists, place, skip + i) }
+    }
+  } by {
+    merging = suffix_lists(runs, archive)
+    first_items_come_first(merging, sizes, skip + i)
+    first_items_come_first(merging, sizes, skip + i + 1)
+    prove paging.is_clean_cut(first_items(merging, skip + i), sizes)
+    prove paging.is_clean_cut(first_items(merging, skip + i + 1), sizes)
+    rank_is_between_cuts(
+      merging,
+      sizes,
+      place,
+      first_items(merging, skip + i),
+      first_items(merging, skip + i + 1),
     )
-  })
+  }
+
+  places
+}
+
+fn merge_page(runs: [Run], sizes: [Size], skip: Size, size: Size) -> List<Place> {
+  claim every archive: Archive {
+    if succeeds and are_read_from(runs, archive) {
+      has_compared_rightly(suffix_lists(runs, archive))
+    }
+  }
+
+  var comparers = Comparers()
+  places = paging.page(sizes, skip, size, (a, b) => is_before(runs, edit comparers, a, b))
+  prove every archive: Archive {
+    if are_read_from(runs, archive) {
+      are_right(comparers, runs, archive) and has_compared_rightly(suffix_lists(runs, archive))
+    }
+  }
+
+  places
+}
+
+fn is_before(runs: [Run], edit comparers: Comparers, a: Place, b: Place) -> Bool {
+  claim every archive: Archive {
+    lists = suffix_lists(runs, archive)
+    if succeeds and are_read_from(runs, archive) and are_right(old comparers, runs, archive) {
+      result == item(lists, a).is_before(item(lists, b)) and are_right(comparers, runs, archive)
+    }
+  }
+
+  ours = runs[a.run]
+  theirs = runs[b.run]
+  edit comparer = comparers.get_or_insert((a.run, b.run), Comparer.new())
+  comparer.is_before(
+    ours.segment,
+    ours.positions[a.index],
+    theirs.segment,
+    theirs.positions[b.index],
+  )
 }
 
 fn letters_of(query: Str, catalog: Catalog) -> List<Char> {
