@@ -3,6 +3,8 @@
 // A "letter" here is any character that the table keeps, so a position in the stripped text is a
 // count of letters. Ignored characters belong to the letter before them, whose shape they select.
 // The map has a landmark every `spacing` letters, and a passage is found by walking from one.
+part proofs/offsets
+
 import ./ignore_table { IgnoreTable }
 
 // Saved segments depend on this number.
@@ -20,7 +22,77 @@ pub data Passage { line: u32, column: u32, before: Text, matched: Text, after: T
 // The part of an original that lies between two landmarks, which are given by their indexes.
 pub data Window { first_landmark: Size, last_landmark: Size }
 
+// Where the letter with this index is in the original, or else where the original ends.
+spec fn offset_of(ignored: IgnoreTable, original: [Char], letter: Int) -> Int {
+  opaque
+
+  claim 0 <= result <= original.size
+
+  first = original.first() else return 0
+  if not ignored.keeps(first) { return 1 + offset_of(ignored, original[1..], letter) }
+  if letter <= 0 { 0 } else { 1 + offset_of(ignored, original[1..], letter - 1) }
+}
+
+// The right passage for a match, in terms of the whole original, with no landmarks or windows.
+pub spec fn Passage.is_quoted_from(
+  self,
+  ignored: IgnoreTable,
+  original: [Char],
+  span: Span,
+  context: Size,
+) -> Bool {
+  opaque
+
+  context_start = if context > span.start {
+    0
+  } else {
+    offset_of(ignored, original, span.start - context)
+  }
+
+  start = offset_of(ignored, original, span.start)
+  end = offset_of(ignored, original, span.end)
+  context_end = offset_of(ignored, original, span.end + context)
+  context_start <= start <= end <= context_end
+    and @before.chars.remaining() == original[context_start..start]
+    and @matched.chars.remaining() == original[start..end]
+    and @after.chars.remaining() == original[end..context_end]
+    and @line == line_after(original[..start])
+    and @column == column_after(original[..start])
+}
+
+spec fn line_after(text: [Char]) -> Int { 1 + text.count(char => char == '\n') }
+
+spec fn column_after(text: [Char]) -> Int {
+  text.size - (text.find_last_where(char => char == '\n') else -1)
+}
+
+pub spec fn byte_size(text: [Char]) -> Int { text.sum(char => char.utf8_size()) }
+
+pub spec fn Landmark.is_after(self, text: [Char]) -> Bool {
+  opaque
+
+  @byte_offset == byte_size(text) and @line == line_after(text) and @column == column_after(text)
+}
+
+// Where the landmark with this index belongs in the original.
+pub spec fn landmark_offset(ignored: IgnoreTable, original: [Char], index: Int) -> Int {
+  if index == 0 { 0 } else { offset_of(ignored, original, index * spacing) }
+}
+
+pub spec fn are_landmarks(found: [Landmark], ignored: IgnoreTable, original: [Char]) -> Bool {
+  found.size == max(ignored.letters_in(original).size.ceil_div(spacing), 1) + 1
+    and every index, landmark in found {
+      landmark.is_after(original[..landmark_offset(ignored, original, index)])
+    }
+}
+
 fn Landmark.pass(edit self, char: Char) {
+  claim every text: [Char] {
+    every at in 0..text.size {
+      if (old self).is_after(text[..at]) and text[at] == char { @is_after(text[..at + 1]) }
+    }
+  }
+
   @byte_offset += u32(char.utf8_size())
   if char == '\n' {
     @line += 1
@@ -32,10 +104,20 @@ fn Landmark.pass(edit self, char: Char) {
 
 // The first landmark is at the very start of the text, and the last is at its end.
 pub fn landmarks(ignored: IgnoreTable, original: [Char]) -> List<Landmark> {
+  claim are_landmarks(result, ignored, original)
+
   var here = Landmark {}, letter_count = 0
   var found: List<Landmark> = [here]
-  for char in original {
+  for at, char in original {
+    invariant here.is_after(original[..at])
+      and letter_count == ignored.letters_in(original[..at]).size
+    invariant found.size == max(letter_count.ceil_div(spacing), 1)
+    invariant every index, landmark in found {
+      landmark.is_after(original[..landmark_offset(ignored, original, index)])
+    }
+
     if ignored.keeps(char) {
+      proof offset_is_unique(ignored, original, letter_count, at)
       if letter_count > 0 and letter_count % spacing == 0 { found.push(here) }
       letter_count += 1
     }
@@ -43,16 +125,24 @@ pub fn landmarks(ignored: IgnoreTable, original: [Char]) -> List<Landmark> {
     here.pass(char)
   }
 
+  proof offset_is_unique(ignored, original, found.size * spacing, original.size)
   found.push(here)
   found
 }
 
 // The window that holds a match and its context, in a text that has `letter_count` letters.
 pub fn Window.around(span: Span, context: Size, letter_count: Size) -> Window {
+  claim result.covers(span, context, letter_count)
+
   Window {
     first_landmark: max(span.start - context, 0) / spacing,
     last_landmark: min(span.end + context, letter_count).ceil_div(spacing),
   }
+}
+
+pub spec fn Window.covers(self, span: Span, context: Size, letter_count: Int) -> Bool {
+  @first_landmark * spacing <= max(span.start - context, 0)
+    and min(span.end + context, letter_count) <= @last_landmark * spacing < letter_count + spacing
 }
 
 // Quotes a match from this window, given the window's first landmark and its characters.
@@ -64,19 +154,71 @@ pub fn Window.quote(
   span: Span,
   context: Size,
 ) -> Passage {
+  // A window gives the same passage as the whole text would.
+  claim every whole: [Char] {
+    letter_count = ignored.letters_in(whole).size
+    start = landmark_offset(ignored, whole, @first_landmark)
+    end = landmark_offset(ignored, whole, @last_landmark)
+    if span.start < span.end <= letter_count
+        and @covers(span, context, letter_count)
+        and start <= end
+        and original == whole[start..end]
+        and landmark.is_after(whole[..start]) {
+      result.is_quoted_from(ignored, whole, span, context)
+    }
+  } by {
+    window_keeps_offset(ignored, whole, self, max(span.start - context, 0))
+    window_keeps_offset(ignored, whole, self, span.start)
+    window_keeps_offset(ignored, whole, self, span.end)
+    window_keeps_offset(ignored, whole, self, span.end + context)
+    unfold result.is_quoted_from(ignored, whole, span, context)
+  }
+
   letters_before = @first_landmark * spacing
   inside = Span { start: span.start - letters_before, end: span.end - letters_before }
   parts = divide(ignored, original, inside, context)
-
-  var here = copy landmark
-  for char in parts.skipped + parts.before { here.pass(char) }
-  Passage {
+  here = landmark.past(original[..parts.skipped.size + parts.before.size])
+  passage = Passage {
     line: here.line,
     column: here.column,
     before: Text.from_chars(parts.before),
     matched: Text.from_chars(parts.matched),
     after: Text.from_chars(parts.after),
   }
+
+  proof {
+    same_code_points(passage.before.chars.remaining(), parts.before)
+    same_code_points(passage.matched.chars.remaining(), parts.matched)
+    same_code_points(passage.after.chars.remaining(), parts.after)
+    parts_are_slices(original, parts.skipped, parts.before, parts.matched, parts.after)
+  }
+
+  passage
+}
+
+fn Landmark.past(self, chars: [Char]) -> Landmark {
+  claim every text: [Char] {
+    every start in 0..=text.size - chars.size {
+      if @is_after(text[..start]) and chars == text[start..start + chars.size] {
+        result.is_after(text[..start + chars.size])
+      }
+    }
+  }
+
+  var here = copy self
+  for done, char in chars {
+    invariant every text: [Char] {
+      every start in 0..=text.size - chars.size {
+        if @is_after(text[..start]) and chars == text[start..start + chars.size] {
+          here.is_after(text[..start + done])
+        }
+      }
+    }
+
+    here.pass(char)
+  }
+
+  here
 }
 
 data Parts { skipped: [Char], before: [Char], matched: [Char], after: [Char] }
@@ -88,6 +230,17 @@ fn divide(ignored: IgnoreTable, original: [Char], span: Span, context: Size) -> 
   // What's marked as the match has just the letters that matched, at the place where they did.
   claim ignored.strip(result.skipped + result.before) == ignored.strip(original)[..span.start]
   claim ignored.strip(result.matched) == ignored.strip(original)[span.start..span.end]
+
+  // The context has as many letters as were asked for, each with the ignored characters after it.
+  spec match_start = result.skipped.size + result.before.size
+  spec match_end = match_start + result.matched.size
+  claim result.skipped.size
+    == if context > span.start { 0 } else { offset_of(ignored, original, span.start - context) }
+  claim match_start == offset_of(ignored, original, span.start)
+  claim match_end == offset_of(ignored, original, span.end)
+  claim match_end + result.after.size == offset_of(ignored, original, span.end + context) by {
+    offset_is_unique(ignored, original, span.end + context, original.size)
+  }
 
   offsets = letter_offsets(ignored, original)
   context_start = if context > span.start { 0 } else { offsets[span.start - context] }
@@ -108,11 +261,16 @@ fn letter_offsets(ignored: IgnoreTable, original: [Char]) -> List<Size> {
     at <= original.size and original[..at].filter(char => ignored.keeps(char)).size == letter
   }
 
+  claim result.size == ignored.letters_in(original).size + 1 and result.last() == original.size
+  claim every letter, at in result { at == offset_of(ignored, original, letter) }
+
   var offsets = List<Size>()
   for at, char in original {
+    proof offset_is_unique(ignored, original, offsets.size, at)
     if ignored.keeps(char) { offsets.push(at) }
   }
 
+  proof offset_is_unique(ignored, original, offsets.size, original.size)
   offsets.push(original.size)
   offsets
 }
