@@ -5,7 +5,8 @@ import ./block_file { Extent }
 import ./ignore_table { IgnoreTable }
 import ./letter_format { letter_bytes }
 import ./manuscript { Manuscript, Name }
-import ./segment_format { Directory, Entry, Position, footer_size, position_size }
+import ./segment_format { Directory, Entry, Position, footer_size, landmarks_in, position_size }
+import ./source_map
 
 // The letters from some place in a manuscript up to its end, and that manuscript's name.
 pub spec data Suffix { letters: List<Char>, name: List<u8> }
@@ -15,14 +16,17 @@ pub spec fn Suffix.is_before(self, other: Suffix) -> Bool {
   @letters < other.letters or (@letters == other.letters and @name < other.name)
 }
 
-// `texts` has each entry's stripped text, and `positions` is the suffix array.
+// A file's contents, and the table and manuscripts that it was made from. `texts` has each entry's
+// stripped text, and `positions` is the suffix array.
 pub spec data Sealed {
   contents: List<u8> = [],
+  ignored: IgnoreTable = IgnoreTable { ranges: [] },
+  manuscripts: List<Manuscript> = [],
   entries: List<Entry> = [],
   texts: List<List<Char>> = [],
   suffixes: Extent = Extent { start: 0, size: 0 },
   positions: List<Position> = [],
-} where texts.size == entries.size
+} where texts.size == entries.size and manuscripts.size == entries.size
 
 pub spec fn Sealed.index_of(self, name: Name) -> Int? {
   @entries.find_where(entry => entry.name == name)
@@ -47,10 +51,6 @@ pub spec fn Sealed.suffix(self, position: Int) -> Suffix {
   Suffix { letters: @texts[index][start..], name: @entries[index].name.bytes }
 }
 
-pub spec fn Sealed.is_made_from(self, ignored: IgnoreTable, manuscripts: [Manuscript]) -> Bool {
-  describe(@entries, @texts, ignored, manuscripts)
-}
-
 // The entries have these manuscripts' names, and the texts are what searches should see of them.
 pub spec fn describe(
   entries: [Entry],
@@ -64,8 +64,10 @@ pub spec fn describe(
 }
 
 pub spec fn Sealed.is_sound(self) -> Bool {
-  are_apart(@entries, @texts)
+  describe(@entries, @texts, @ignored, @manuscripts)
+    and are_apart(@entries, @texts)
     and (every text in @texts { text.size <= Position.max_value() })
+    and stores_originals(@contents, @entries, @ignored, @manuscripts)
     and stores_letters(@contents, @entries, @texts)
     and stores_positions(@contents, @suffixes, @positions)
     and stores_directory(@contents, @entries, @suffixes)
@@ -83,6 +85,29 @@ pub spec fn are_apart(entries: [Entry], texts: [List<Char>]) -> Bool {
         and entries[i].first_position + texts[i].size < entries[j].first_position
     }
   }
+}
+
+pub spec fn stores_originals(
+  contents: [u8],
+  entries: [Entry],
+  ignored: IgnoreTable,
+  manuscripts: [Manuscript],
+) -> Bool {
+  opaque
+
+  entries.size == manuscripts.size and every i, entry in entries {
+    stores_original(contents, entry, ignored, manuscripts[i].text)
+  }
+}
+
+pub spec fn stores_original(contents: [u8], entry: Entry, ignored: IgnoreTable, text: Str) -> Bool {
+  entry.original.holds(contents, text.bytes)
+    and entry.landmarks.start + entry.landmarks.size <= contents.size
+    and source_map.are_landmarks(
+      landmarks_in(contents[entry.landmarks.start..][..entry.landmarks.size]),
+      ignored,
+      text.chars.remaining(),
+    )
 }
 
 pub spec fn stores_letters(contents: [u8], entries: [Entry], texts: [List<Char>]) -> Bool {

@@ -1,14 +1,14 @@
 // A sealed batch of manuscripts. It's searched on disk, and only its directory is held in memory.
-part proofs/bisection
+part proofs/bisection, proofs/originals
 
 import bytes
 import ./block_file { BlockFile, Extent }
 import ./ignore_table { IgnoreTable }
 import ./letter_format { common_length, encode_letters, letter_bytes, letter_size }
 import ./manuscript { Manuscript }
-import ./sealed as sealed_segments { Sealed }
+import ./sealed as sealed_segments { Sealed, stores_original }
 import ./segment_format { Directory, Entry, Position, footer_size, landmark_size, position_size }
-import ./source_map { Landmark, Passage, Span, Window }
+import ./source_map { Landmark, Passage, Span, Window, byte_size, landmark_offset }
 
 // Most suffixes differ within a few letters, so a comparison starts with a small read.
 const first_read_size = 96
@@ -76,6 +76,12 @@ pub fn Segment.entry_at(self, position: Position) -> read Entry {
 
 // Returns the transcription of a manuscript that this segment is meant to have.
 pub fn Segment.original(self, name: Str) -> Text {
+  claim every sealed: Sealed {
+    if succeeds and @reads_as(sealed) {
+      any each in sealed.manuscripts { each.name == name and each.text == result }
+    }
+  }
+
   entry =
     @entries().get(@entries().partition_point(each => each.name < name)) else fail @file.damaged()
   if entry.name != name { fail @file.damaged() }
@@ -122,6 +128,16 @@ pub fn Segment.quote(
   length: Size,
   context: Size,
 ) -> Passage {
+  // The passage is the right one, from this position's own manuscript.
+  claim every sealed: Sealed {
+    if succeeds
+        and @reads_as(sealed)
+        and sealed.ignored == ignored
+        and 0 < length <= sealed.suffix(position).letters.size {
+      is_passage_at(result, sealed, position, length, context)
+    }
+  }
+
   entry = @entry_at(position)
   start = Int(position - entry.first_position)
   span = Span { start, end: start + length }
@@ -129,7 +145,59 @@ pub fn Segment.quote(
   first = @landmark(entry, window.first_landmark)
   last = @landmark(entry, window.last_landmark)
   text = @read_text(entry.original.part(first.byte_offset, last.byte_offset - first.byte_offset))
+  prove every sealed: Sealed {
+    every index, each in sealed.manuscripts {
+      whole = each.text.chars.remaining()
+      from = landmark_offset(ignored, whole, window.first_landmark)
+      to = landmark_offset(ignored, whole, window.last_landmark)
+      if @reads_as(sealed)
+          and sealed.ignored == ignored
+          and sealed.owner(position) == index
+          and 0 < length <= sealed.suffix(position).letters.size {
+        entry == sealed.entries[index]
+          and span.end <= entry.letter_count()
+          and entry.letter_count() == ignored.letters_in(whole).size
+          and from <= to
+          and text.chars.remaining() == whole[from..to]
+          and first.is_after(whole[..from])
+      }
+    }
+  } by {
+    chars = each.text.chars.remaining()
+    prove entry == sealed.entries[index]
+      and stores_original(sealed.contents, entry, ignored, each.text)
+    prove entry.letters.holds(sealed.contents, letter_bytes(sealed.texts[index]))
+    prove span.end <= entry.letter_count()
+    source_map.landmarks_rise(ignored, chars, window.first_landmark, window.last_landmark)
+    text_between(
+      each.text,
+      first,
+      last,
+      landmark_offset(ignored, chars, window.first_landmark),
+      landmark_offset(ignored, chars, window.last_landmark),
+      text,
+    )
+  }
+
   window.quote(ignored, first, text.char_list(), span, context)
+}
+
+pub spec fn is_passage_at(
+  passage: Passage,
+  sealed: Sealed,
+  position: Position,
+  length: Size,
+  context: Size,
+) -> Bool {
+  index = sealed.owner(position) else return false
+  start = position - sealed.entries[index].first_position
+  passage.is_quoted_from(
+    sealed.ignored,
+    sealed.manuscripts[index].text.chars.remaining(),
+    start,
+    length,
+    context,
+  )
 }
 
 // Counts the letters that a suffix here and one in another segment begin with, up to `limit`.
@@ -238,6 +306,17 @@ fn Segment.beginning_of(self, slot: Size, max_bytes: Size) -> List<u8> {
 }
 
 fn Segment.landmark(self, entry: Entry, index: Size) -> Landmark {
+  claim every sealed: Sealed {
+    every i, each in sealed.manuscripts {
+      whole = each.text.chars.remaining()
+      if succeeds and @reads_as(sealed) and sealed.entries[i] == entry {
+        result.is_after(whole[..landmark_offset(sealed.ignored, whole, index)])
+      }
+    }
+  } by {
+    landmark_is_stored(sealed, i, index, result)
+  }
+
   segment_format.decode_landmark(
     @file.read(entry.landmarks.part(index * landmark_size, landmark_size))
   )

@@ -11,7 +11,8 @@ import ./ignore_table { IgnoreTable }
 import ./letter_format { encode_letters, letter_bytes, letter_size }
 import ./manuscript { Manuscript, Name }
 import ./sealed as sealed_segments {
-  Sealed, are_apart, describe, stores_directory, stores_letters, stores_positions, suffix_within,
+  Sealed, are_apart, describe, stores_directory, stores_letters, stores_original, stores_originals,
+  stores_positions, suffix_within,
 }
 import ./source_map { Landmark }
 import ./suffix_array { is_suffix_array, is_suffix_before }
@@ -39,9 +40,33 @@ pub Directory is Bytes { is_saved = true }
 
 pub fn Entry.letter_count(self) -> Size { @letters.size / letter_size }
 
+pub spec fn landmarks_in(encoded: [u8]) -> [Landmark] {
+  opaque
+
+  claim result.size == encoded.size / landmark_size
+
+  range_list(0, encoded.size / landmark_size)
+    .map(index => landmark_at(encoded, index * landmark_size))
+}
+
+pub spec fn landmark_at(encoded: [u8], at: Int) -> Landmark {
+  require 0 <= at <= encoded.size - landmark_size
+
+  Landmark {
+    byte_offset: encoded.load_le32(at),
+    line: encoded.load_le32(at + 4),
+    column: encoded.load_le32(at + 8),
+  }
+}
+
 fn encode_landmarks(landmarks: [Landmark]) -> List<u8> {
+  claim landmarks_in(result) == landmarks
+
   var encoded = List<u8>()
-  for landmark in landmarks {
+  for done, landmark in landmarks {
+    invariant encoded.size == done * landmark_size
+    invariant every i in 0..done { landmark_at(encoded, i * landmark_size) == landmarks[i] }
+
     for number in [landmark.byte_offset, landmark.line, landmark.column] {
       encoded.put_le32(number)
     }
@@ -52,6 +77,7 @@ fn encode_landmarks(landmarks: [Landmark]) -> List<u8> {
 
 pub fn decode_landmark(encoded: [u8]) -> Landmark {
   require encoded.size == landmark_size
+  claim result == landmark_at(encoded, 0)
 
   Landmark {
     byte_offset: encoded.load_le32(0),
@@ -67,7 +93,10 @@ pub fn decode_landmark(encoded: [u8]) -> Landmark {
 pub fn encode(ignored: IgnoreTable, manuscripts: [Manuscript]) -> List<u8> {
   require every i in 1..manuscripts.size { manuscripts[i - 1].name < manuscripts[i].name }
   claim any sealed: Sealed {
-    sealed.contents == result and sealed.is_sound() and sealed.is_made_from(ignored, manuscripts)
+    sealed.contents == result
+      and sealed.ignored == ignored
+      and sealed.manuscripts == manuscripts
+      and sealed.is_sound()
   }
 
   mark_count = u32(manuscripts.size)
@@ -77,6 +106,7 @@ pub fn encode(ignored: IgnoreTable, manuscripts: [Manuscript]) -> List<u8> {
     invariant describe(entries, texts, ignored, manuscripts[..index])
     invariant are_marked(symbols, entries, texts, mark_count)
     invariant are_apart(entries, texts)
+    invariant stores_originals(contents, entries, ignored, manuscripts[..index])
     invariant stores_letters(contents, entries, texts)
 
     spec (earlier_contents, earlier_symbols) = (contents, symbols)
@@ -94,6 +124,8 @@ pub fn encode(ignored: IgnoreTable, manuscripts: [Manuscript]) -> List<u8> {
     proof {
       one_more_marked(earlier_symbols, symbols, entries, texts, entry, letters, mark_count)
       one_more_apart(entries, texts, entry, letters)
+      originals_stay(earlier_contents, contents, entries, ignored, manuscripts[..index])
+      one_more_original(contents, entries, entry, ignored, manuscripts[..index + 1])
       letters_stay(earlier_contents, contents, entries, texts)
       one_more_stored(contents, entries, texts, entry, letters)
     }
@@ -108,13 +140,16 @@ pub fn encode(ignored: IgnoreTable, manuscripts: [Manuscript]) -> List<u8> {
   add_index(edit contents, entries, positions)
   spec sealed = Sealed {
     contents,
+    ignored,
+    manuscripts,
     entries,
     texts,
     suffixes: Extent { start: parts.size, size: positions.size * position_size },
     positions,
   }
 
-  prove sealed.is_sound() and sealed.is_made_from(ignored, manuscripts) by {
+  prove sealed.is_sound() by {
+    originals_stay(parts, contents, entries, ignored, manuscripts)
     letters_stay(parts, contents, entries, texts)
     end_marks_sort_suffixes(sealed, symbols, order)
   }

@@ -33,25 +33,22 @@ spec fn offset_of(ignored: IgnoreTable, original: [Char], letter: Int) -> Int {
   if letter <= 0 { 0 } else { 1 + offset_of(ignored, original[1..], letter - 1) }
 }
 
-// The right passage for a match, in terms of the whole original, with no landmarks or windows.
+// The right passage for the `length` letters from index `letter` on. It's in terms of the whole
+// original, with no landmarks or windows.
 pub spec fn Passage.is_quoted_from(
   self,
   ignored: IgnoreTable,
   original: [Char],
-  span: Span,
-  context: Size,
+  letter: Int,
+  length: Int,
+  context: Int,
 ) -> Bool {
   opaque
 
-  context_start = if context > span.start {
-    0
-  } else {
-    offset_of(ignored, original, span.start - context)
-  }
-
-  start = offset_of(ignored, original, span.start)
-  end = offset_of(ignored, original, span.end)
-  context_end = offset_of(ignored, original, span.end + context)
+  context_start = if context > letter { 0 } else { offset_of(ignored, original, letter - context) }
+  start = offset_of(ignored, original, letter)
+  end = offset_of(ignored, original, letter + length)
+  context_end = offset_of(ignored, original, letter + length + context)
   context_start <= start <= end <= context_end
     and @before.chars.remaining() == original[context_start..start]
     and @matched.chars.remaining() == original[start..end]
@@ -84,6 +81,13 @@ pub spec fn are_landmarks(found: [Landmark], ignored: IgnoreTable, original: [Ch
     and every index, landmark in found {
       landmark.is_after(original[..landmark_offset(ignored, original, index)])
     }
+}
+
+pub proof fn landmarks_rise(ignored: IgnoreTable, original: [Char], earlier: Size, later: Size) {
+  require earlier <= later
+  claim landmark_offset(ignored, original, earlier) <= landmark_offset(ignored, original, later)
+
+  offsets_rise(ignored, original, earlier * spacing, later * spacing)
 }
 
 fn Landmark.pass(edit self, char: Char) {
@@ -164,14 +168,14 @@ pub fn Window.quote(
         and start <= end
         and original == whole[start..end]
         and landmark.is_after(whole[..start]) {
-      result.is_quoted_from(ignored, whole, span, context)
+      result.is_quoted_from(ignored, whole, span.start, span.end - span.start, context)
     }
   } by {
     window_keeps_offset(ignored, whole, self, max(span.start - context, 0))
     window_keeps_offset(ignored, whole, self, span.start)
     window_keeps_offset(ignored, whole, self, span.end)
     window_keeps_offset(ignored, whole, self, span.end + context)
-    unfold result.is_quoted_from(ignored, whole, span, context)
+    unfold result.is_quoted_from(ignored, whole, span.start, span.end - span.start, context)
   }
 
   letters_before = @first_landmark * spacing

@@ -39,3 +39,36 @@ proof fn one_more_stored(
     entry.letters.holds(contents, letter_bytes(text))
   claim stores_letters(contents, entries + [entry], texts + [text])
 }
+
+proof fn originals_stay(
+  earlier: [u8],
+  contents: [u8],
+  entries: [Entry],
+  ignored: IgnoreTable,
+  manuscripts: [Manuscript],
+) {
+  require stores_originals(earlier, entries, ignored, manuscripts), earlier.is_prefix_of(contents)
+  claim stores_originals(contents, entries, ignored, manuscripts)
+
+  prove entries.size == manuscripts.size
+  prove every i, entry in entries {
+    stores_original(contents, entry, ignored, manuscripts[i].text)
+  } by {
+    prove stores_original(earlier, entry, ignored, manuscripts[i].text)
+    prove contents[entry.landmarks.start..][..entry.landmarks.size]
+      == earlier[entry.landmarks.start..][..entry.landmarks.size]
+  }
+}
+
+proof fn one_more_original(
+  contents: [u8],
+  entries: [Entry],
+  entry: Entry,
+  ignored: IgnoreTable,
+  manuscripts: [Manuscript],
+) {
+  require manuscripts.size == entries.size + 1
+  require stores_originals(contents, entries, ignored, manuscripts[..entries.size])
+  require stores_original(contents, entry, ignored, manuscripts[entries.size].text)
+  claim stores_originals(contents, entries + [entry], ignored, manuscripts)
+}
