@@ -23,16 +23,36 @@ pub spec fn Archive.reads_back(self) -> Bool {
   }
 }
 
+pub spec fn Archive.is_read_by(self, catalog: Catalog) -> Bool {
+  identical(@catalog, catalog) and @reads_back()
+}
+
 pub spec fn Archive.is_sound(self) -> Bool {
-  every _, listing in @catalog.listings { @segment(listing.segment).is_sound() }
+  every _, listing in @catalog.listings {
+    @segment(listing.segment).is_sound() and @segment(listing.segment).ignored == @catalog.ignored
+  }
+}
+
+// A manuscript's current transcription, which is the one in the segment that the catalog names.
+pub spec fn Archive.original(self, name: Name) -> [Char] {
+  opaque
+
+  listing = @catalog.listings.get(name) else return []
+  sealed = @segment(listing.segment)
+  index = sealed.index_of(name) else return []
+  sealed.manuscripts[index].text.chars.remaining()
+}
+
+// The same, as searches see it.
+pub spec fn Archive.text(self, name: Name) -> [Char] {
+  @catalog.ignored.letters_in(@original(name))
 }
 
 // Counts the letters of current transcriptions at which a wanted suffix starts.
 pub spec fn Archive.count(self, is_wanted: fn(Suffix) -> Bool) -> Int {
   opaque
 
-  @catalog.listings.entry_list()
-    .sum(each => count_in(each.key, @segment(each.value.segment).text_of(each.key), is_wanted))
+  @catalog.listings.entry_list().sum(each => count_in(each.key, @text(each.key), is_wanted))
 }
 
 spec fn count_in(name: Name, text: [Char], is_wanted: fn(Suffix) -> Bool) -> Int {
@@ -47,6 +67,11 @@ pub spec fn Archive.letters_of(self, query: Str) -> [Char] {
 // Every place counts, so occurrences may overlap.
 pub spec fn Archive.occurrences(self, letters: [Char]) -> Int {
   @count(suffix => letters.is_prefix_of(suffix.letters))
+}
+
+// The number of occurrences that come before this one in the results.
+pub spec fn Archive.rank(self, letters: [Char], occurrence: Suffix) -> Int {
+  @count(suffix => letters.is_prefix_of(suffix.letters) and suffix.is_before(occurrence))
 }
 
 pub spec fn Archive.is_current(self, id: SegmentId, position: Position) -> Bool {
@@ -85,4 +110,42 @@ pub proof fn matches_add_up(archive: Archive, ids: [SegmentId], letters: [Char])
     suffix => letters.is_prefix_of(suffix.letters),
     id => archive.matches(id, letters).size,
   )
+}
+
+// The same goes for those that come before any one of them.
+pub proof fn ranks_add_up(archive: Archive, ids: [SegmentId], letters: [Char], occurrence: Suffix) {
+  require archive.is_sound(), archive.has_segments(ids)
+  claim ids.sum(id => archive.rank_in(id, letters, occurrence)) == archive.rank(letters, occurrence)
+
+  prove every id in ids {
+    archive.rank_in(id, letters, occurrence) == archive.listed(
+      id,
+      suffix => letters.is_prefix_of(suffix.letters) and suffix.is_before(occurrence),
+    )
+  }
+
+  segments_add_up(
+    archive,
+    ids,
+    suffix => letters.is_prefix_of(suffix.letters) and suffix.is_before(occurrence),
+    id => archive.rank_in(id, letters, occurrence),
+  )
+}
+
+pub spec fn Archive.rank_in(self, id: SegmentId, letters: [Char], occurrence: Suffix) -> Int {
+  @matches(id, letters).count(position => @segment(id).suffix(position).is_before(occurrence))
+}
+
+pub proof fn current_entry_has_the_text(archive: Archive, id: SegmentId, index: Int) {
+  spec sealed = archive.segment(id)
+
+  require archive.is_sound(), 0 <= index < sealed.entries.size
+  require archive.catalog.is_current(sealed.entries[index].name, id)
+
+  claim archive.original(sealed.entries[index].name)
+    == sealed.manuscripts[index].text.chars.remaining()
+  claim archive.text(sealed.entries[index].name) == sealed.texts[index]
+
+  prove sealed.is_sound() and sealed.ignored == archive.catalog.ignored
+  prove sealed.index_of(sealed.entries[index].name) == index
 }

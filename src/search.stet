@@ -1,5 +1,5 @@
 // Searches all the segments of a store, as if they were one.
-part proofs/matches, proofs/ranks
+part proofs/matches, proofs/ranks, proofs/hits
 
 import json { Json }
 import ./archive as archives { Archive }
@@ -59,16 +59,14 @@ spec fn has_read(archive: Archive) -> Bool {
 
 fn count_in(store: Store, catalog: Catalog, letters: [Char]) -> Int {
   claim every archive: Archive {
-    if succeeds and identical(archive.catalog, catalog) and archive.reads_back() {
-      result == archive.occurrences(letters)
-    }
+    if succeeds and archive.is_read_by(catalog) { result == archive.occurrences(letters) }
   }
 
   ids = catalog.segments().keys()
   var total = 0
   for done, id in ids {
     invariant every archive: Archive {
-      if identical(archive.catalog, catalog) and archive.reads_back() {
+      if archive.is_read_by(catalog) {
         total == ids[..done].sum(each => archive.matches(each, letters).size)
       }
     }
@@ -77,9 +75,7 @@ fn count_in(store: Store, catalog: Catalog, letters: [Char]) -> Int {
   }
 
   prove every archive: Archive {
-    if identical(archive.catalog, catalog) and archive.reads_back() {
-      total == archive.occurrences(letters)
-    }
+    if archive.is_read_by(catalog) { total == archive.occurrences(letters) }
   } by {
     archives.matches_add_up(archive, ids, letters)
   }
@@ -91,22 +87,140 @@ fn count_in(store: Store, catalog: Catalog, letters: [Char]) -> Int {
 pub fn find(store: Store, query: Str, request: PageRequest) -> Page {
   claim never uses files except [files.read]
 
-  store.read(catalog => {
-    letters = letters_of(query, catalog)
-    runs = catalog.segments().keys().map(id => Matches.find(store, catalog, id, letters).into_run())
-    total = runs.sum(run => run.positions.size)
-    page_count = total.ceil_div(request.size)
-    places = if request.number <= page_count {
-      places_on_page(runs, (request.number - 1) * request.size, request.size)
-    } else {
-      []
+  // The page has the right occurrences, in the right order, each with the right passage.
+  claim every archive: Archive {
+    if succeeds and has_read(archive) {
+      result.is_right(archive, archive.letters_of(query), request)
+    }
+  }
+
+  store.read(catalog => find_in(store, catalog, letters_of(query, catalog), request))
+}
+
+spec fn Page.is_right(self, archive: Archive, letters: [Char], request: PageRequest) -> Bool {
+  skipped = (request.number - 1) * request.size
+  @total == archive.occurrences(letters)
+    and @number == request.number
+    and @page_count == @total.ceil_div(request.size)
+    and @hits.size == (@total - skipped).clamp(0, request.size)
+    and every i, hit in @hits { hit.is_right(archive, letters, request.context, skipped + i) }
+}
+
+// This quotes an occurrence, and just `rank` others come before it.
+spec fn Hit.is_right(self, archive: Archive, letters: [Char], context: Size, rank: Int) -> Bool {
+  opaque
+
+  text = archive.text(@manuscript)
+  any at in 0..text.size {
+    letters.is_prefix_of(text[at..])
+      and archive.rank(letters, Suffix { letters: text[at..], name: @manuscript.bytes }) == rank
+      and @passage.is_quoted_from(
+        archive.catalog.ignored,
+        archive.original(@manuscript),
+        at,
+        letters.size,
+        context,
+      )
+  }
+}
+
+fn find_in(store: Store, catalog: Catalog, letters: [Char], request: PageRequest) -> Page {
+  proved require not letters.is_empty()
+  claim every archive: Archive {
+    if succeeds and archive.is_read_by(catalog) { result.is_right(archive, letters, request) }
+  }
+
+  ids = catalog.segments().keys()
+  runs = find_runs(store, catalog, ids, letters)
+  total = runs.sum(run => run.positions.size)
+  prove every archive: Archive {
+    if archive.is_read_by(catalog) {
+      are_runs_of(runs, archive, ids, letters)
+        and archive.has_segments(ids)
+        and total == archive.occurrences(letters)
+    }
+  } by {
+    runs_add_up(runs, archive, ids, letters)
+  }
+
+  page_count = total.ceil_div(request.size)
+  hits = if request.number <= page_count {
+    places = places_on_page(runs, (request.number - 1) * request.size, request.size)
+    quoted = hits_at(runs, places, catalog.ignored, letters, request.context)
+    spec skipped = (request.number - 1) * request.size
+    prove every archive: Archive {
+      every i, hit in quoted {
+        if archive.is_read_by(catalog) {
+          hit.is_right(archive, letters, request.context, skipped + i)
+        }
+      }
+    } by {
+      prove are_runs_of(runs, archive, ids, letters) and are_read_from(runs, archive)
+      runs_can_merge(runs, archive, ids, letters)
+      hit_is_right(hit, runs, archive, ids, letters, request.context, places[i], skipped + i)
     }
 
-    hits = places.map(
-      place => runs[place.run].hit(place.index, catalog.ignored, letters, request.context)
-    )
-    Page { total, number: request.number, page_count, hits }
-  })
+    quoted
+  } else {
+    []
+  }
+
+  Page { total, number: request.number, page_count, hits }
+}
+
+fn hits_at(
+  runs: [Run],
+  places: [Place],
+  ignored: IgnoreTable,
+  letters: [Char],
+  context: Size,
+) -> List<Hit> {
+  claim if succeeds { result.size == places.size }
+  claim every archive: Archive {
+    if succeeds and are_read_from(runs, archive) and archive.catalog.ignored == ignored {
+      every i, hit in result { hit.is_at(places[i], runs, archive, letters, context) }
+    }
+  }
+
+  var hits = List<Hit>()
+  for done, place in places {
+    invariant hits.size == done
+    invariant every archive: Archive {
+      if are_read_from(runs, archive) and archive.catalog.ignored == ignored {
+        every i, hit in hits { hit.is_at(places[i], runs, archive, letters, context) }
+      }
+    }
+
+    hits.push(runs[place.run].hit(place.index, ignored, letters, context))
+  }
+
+  hits
+}
+
+fn find_runs(store: Store, catalog: Catalog, ids: [SegmentId], letters: [Char]) -> List<Run> {
+  proved require every id in ids {
+    any _, listing in catalog.listings { listing.segment == id }
+  }
+
+  claim if succeeds {
+    result.size == ids.size and every i, run in result { run.segment.id() == ids[i] }
+  }
+
+  claim every archive: Archive {
+    if succeeds and archive.is_read_by(catalog) { are_runs_of(result, archive, ids, letters) }
+  }
+
+  var runs = List<Run>()
+  for done, id in ids {
+    invariant runs.size == done and every i, run in runs { run.segment.id() == ids[i] }
+    invariant every archive: Archive {
+      if archive.is_read_by(catalog) { are_runs_of(runs, archive, ids[..done], letters) }
+    }
+
+    runs.push(Matches.find(store, catalog, id, letters).into_run())
+  }
+
+  runs
 }
 
 fn places_on_page(runs: [Run], skip: Size, size: Size) -> List<Place> {
@@ -242,6 +356,12 @@ fn Matches.into_run(take self) -> Run {
 }
 
 fn Run.hit(self, index: Size, ignored: IgnoreTable, letters: [Char], context: Size) -> Hit {
+  claim every sealed: Sealed {
+    if succeeds and @segment.reads_as(sealed) and sealed.ignored == ignored {
+      result.is_from(sealed, @positions[index], letters, context)
+    }
+  }
+
   position = @positions[index]
   passage = @segment.quote(ignored, position, letters.size, context)
   if ignored.strip(passage.matched.char_list()) != letters {

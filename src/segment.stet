@@ -186,7 +186,7 @@ pub spec fn is_passage_at(
   passage: Passage,
   sealed: Sealed,
   position: Position,
-  length: Size,
+  length: Int,
   context: Size,
 ) -> Bool {
   index = sealed.owner(position) else return false

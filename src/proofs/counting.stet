@@ -22,6 +22,14 @@ proof fn segments_add_up(
   claim ids.sum(found_in) == archive.count(is_wanted)
 
   listings = archive.catalog.listings.entry_list()
+  prove every each in listings {
+    archive.text(each.key) == archive.segment(each.value.segment).text_of(each.key)
+  } by {
+    if archive.segment(each.value.segment).index_of(each.key) is some(index) {
+      current_entry_has_the_text(archive, each.value.segment, index)
+    }
+  }
+
   prove every id in ids {
     found_in(id) == listings.sum(each => archive.share(id, each, is_wanted))
   } by {

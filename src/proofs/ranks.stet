@@ -4,7 +4,9 @@ part of search
 spec fn Run.file(self, archive: Archive) -> Sealed { archive.segment(@segment.id()) }
 
 spec fn are_read_from(runs: [Run], archive: Archive) -> Bool {
-  every run in runs { run.segment.reads_as(run.file(archive)) }
+  every run in runs {
+    run.segment.reads_as(run.file(archive)) and run.file(archive).ignored == archive.catalog.ignored
+  }
 }
 
 spec fn are_right(comparers: Comparers, runs: [Run], archive: Archive) -> Bool {
