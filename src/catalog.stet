@@ -26,6 +26,11 @@ pub fn Catalog.is_current(self, name: Name, segment: SegmentId) -> Bool {
   @listings.get(name) is some(listing) and listing.segment == segment
 }
 
+// The manuscript is listed, in a segment that's newer than all those of the earlier catalog.
+pub spec fn Catalog.is_sealed_since(self, name: Name, earlier: Catalog) -> Bool {
+  @listings.get(name) is some(listing) and listing.segment >= earlier.next_segment
+}
+
 // Records that these manuscripts have been sealed as segment `next_segment`.
 pub fn Catalog.add_segment(edit self, manuscripts: [Manuscript]) {
   // Each one's new transcription is current, and no earlier one is.
@@ -37,6 +42,8 @@ pub fn Catalog.add_segment(edit self, manuscripts: [Manuscript]) {
     manuscripts.any(each => each.name == other)
       or @listings.get(other) == (old @listings).get(other)
   }
+
+  claim @next_segment == old @next_segment + 1
 
   segment = @next_segment
   @next_segment += 1
@@ -56,6 +63,8 @@ pub fn Catalog.remove(edit self, name: Name) {
 
 // The manuscripts whose current transcriptions are in this segment.
 pub fn Catalog.names_in(self, segment: SegmentId) -> List<Name> {
+  claim every name: Name { result.has(name) == @is_current(name, segment) }
+
   @listings.keys().filter(name => @is_current(name, segment)).sorted()
 }
 
