@@ -212,6 +212,28 @@ test "damage anywhere is found by check, and never changes an answer" (in_catalo
   })
 }
 
+test "a segment that lacks a transcription which the catalog lists there is damaged"
+    with scenarios {
+  foreign_files = each("b", "a", "shorter/a b")
+  with_store(() => {
+    change("add a b")
+    write_file("shorter/a", "ban")
+    for command in ["init", "add {foreign_files}"] {
+      expect run_command("other {command}") == CommandResult {}
+    }
+
+    write_file("db/segment-1", read_file_bytes("other/segment-1") else panic("it was sealed"))
+    for command in ["count ana", "find ana", "show a", "merge"] {
+      expect run_command("db {command}") == refusal(`"db/segment-1" is damaged`)
+    }
+
+    expect run_command("db check").stdout
+      == "\"db/segment-1\" is damaged, which affects:\n  a\n  b\n"
+    change("add --replace a b")
+    expect output("count ana") == "3\n"
+  })
+}
+
 // Runs a test on a store that has two segments.
 fn with_segments(scene: fn()) {
   with_store(() => {

@@ -317,7 +317,7 @@ fn Matches.find(store: Store, catalog: Catalog, id: SegmentId, letters: [Char]) 
     current_slots_are_the_matches(result, archive, id, letters)
   }
 
-  segment = store.open_segment(id)
+  segment = store.open_segment(catalog, id)
   slots = segment.slots_matching(letters)
   is_current = segment.entries().map(entry => catalog.is_current(entry.name, id))
   Matches { segment, slots, is_current }

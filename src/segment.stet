@@ -82,10 +82,19 @@ pub fn Segment.original(self, name: Str) -> Text {
     }
   }
 
+  @read_text(@original_extent(name))
+}
+
+// Fails unless this segment has a transcription with this name and size.
+pub fn Segment.verify_entry(self, name: Str, size: Size) {
+  if @original_extent(name).size != size { fail @file.damaged() }
+}
+
+fn Segment.original_extent(self, name: Str) -> Extent {
   entry =
     @entries().get(@entries().partition_point(each => each.name < name)) else fail @file.damaged()
   if entry.name != name { fail @file.damaged() }
-  @read_text(entry.original)
+  entry.original
 }
 
 // Finds the suffixes that begin with these letters.

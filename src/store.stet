@@ -70,12 +70,21 @@ pub fn Store.read<R: Owned, E>(self, look: fn(Catalog) -> R fails E | io.Error) 
   }
 }
 
-pub fn Store.open_segment(self, id: SegmentId) -> Segment { segment.open(@segment_path(id), id) }
+// A file from another store has valid checksums. If it lacks a transcription that the catalog lists
+// there, a search would miss that without noticing.
+pub fn Store.open_segment(self, catalog: Catalog, id: SegmentId) -> Segment {
+  opened = segment.open(@segment_path(id), id)
+  for name, listing in catalog.listings {
+    if listing.segment == id { opened.verify_entry(name, listing.size) }
+  }
+
+  opened
+}
 
 pub fn Store.transcription(self, name: Name) -> Text {
   @read(catalog => {
     listing = catalog.listings.get(name) else fail Refusal.not_stored(name)
-    @open_segment(listing.segment).original(name)
+    @open_segment(catalog, listing.segment).original(name)
   })
 }
 
@@ -85,7 +94,7 @@ pub fn Store.faults(self) -> List<Fault> {
   catalog = @read_catalog()
   var faults = List<Fault>()
   for id in catalog.segments().keys().sorted() {
-    @open_segment(id).verify() catch e {
+    @open_segment(catalog, id).verify() catch e {
       faults.push(Fault { problem: "{e}", manuscripts: catalog.names_in(id) })
     }
   }
@@ -206,7 +215,7 @@ fn Store.reseal(self, edit catalog: Catalog, ids: Set<SegmentId>) {
 
   claim catalog.ignored == old catalog.ignored
 
-  sources = ids.keys().map(id => @open_segment(id))
+  sources = ids.keys().map(id => @open_segment(catalog, id))
   var source_of = Map<Name, Size>()
   for index, id in ids.keys() {
     invariant every name, listing in catalog.listings {
