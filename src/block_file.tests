@@ -24,6 +24,26 @@ test "any piece reads back, wherever the blocks end" {
   }
 }
 
+// The claims about searches take this for granted.
+test "any contents read back as they were saved" (
+  pattern: List<u8>,
+  size: u16,
+  start: u16,
+  length: u16,
+) {
+  cycle = pattern + [u8(0)]
+  contents = List.filled_by(Int(size) % 5000 + 1, at => cycle[at % cycle.size] +% u8.wrap(at / 7))
+  save("file", 7, contents)
+  file = open("file", 7)
+  expect file.size == contents.size
+  extent = Extent { start: 0, size: file.size }.part(Int(start) % (file.size + 1), length)
+  expect file.read(extent) == contents[extent.start..].first_items(length)
+  expect file.read(Extent {
+    start: extent.start,
+    size: file.size - extent.start + 1,
+  }) fails Damaged { .. }
+}
+
 test "a changed byte is noticed" (at: u16) {
   expect read_after((edit saved) => saved[Int(at) % 2512] ^= 1) fails Damaged { .. }
 }
