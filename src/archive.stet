@@ -117,13 +117,6 @@ pub proof fn ranks_add_up(archive: Archive, ids: [SegmentId], letters: [Char], o
   require archive.is_sound(), archive.has_segments(ids)
   claim ids.sum(id => archive.rank_in(id, letters, occurrence)) == archive.rank(letters, occurrence)
 
-  prove every id in ids {
-    archive.rank_in(id, letters, occurrence) == archive.listed(
-      id,
-      suffix => letters.is_prefix_of(suffix.letters) and suffix.is_before(occurrence),
-    )
-  }
-
   segments_add_up(
     archive,
     ids,
@@ -147,5 +140,4 @@ pub proof fn current_entry_has_the_text(archive: Archive, id: SegmentId, index: 
   claim archive.text(sealed.entries[index].name) == sealed.texts[index]
 
   prove sealed.is_sound() and sealed.ignored == archive.catalog.ignored
-  prove sealed.index_of(sealed.entries[index].name) == index
 }

@@ -25,9 +25,6 @@ pub proof fn letters_are_found_by_position(letters: [Char], start: Int, end: Int
   require 0 <= start <= end <= letters.size
   claim letter_bytes(letters)[start * letter_size..end * letter_size]
     == letter_bytes(letters[start..end])
-
-  encodings_join(letters[..end], letters[end..])
-  encodings_join(letters[..start], letters[start..end])
 }
 
 // Stored letters compare just as their code points do.
@@ -76,8 +73,6 @@ proof fn one_letter_keeps_order(a: Char, b: Char, after_a: [u8], after_b: [u8]) 
   spec right = letter_bytes([b]) + after_b
   claim (left < right) == if a == b { after_a < after_b } else { a < b }
   claim (left == right) == (a == b and after_a == after_b)
-
-  if a == b { less_past(left, right, 3) }
 }
 
 proof fn encodings_join(a: [Char], b: [Char]) {

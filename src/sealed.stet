@@ -174,10 +174,4 @@ pub proof fn suffix_after(sealed: Sealed, position: Int, count: Int) {
   require sealed.is_sound(), 0 <= count <= sealed.suffix(position).letters.size
   claim sealed.suffix(position + count).letters == sealed.suffix(position).letters[count..]
   claim sealed.suffix(position + count).name == sealed.suffix(position).name
-
-  if count > 0 and sealed.owner(position) is some(index) {
-    at = position - sealed.entries[index].first_position
-    suffix_within(sealed, index, at)
-    suffix_within(sealed, index, at + count)
-  }
 }

@@ -185,11 +185,6 @@ fn hits_at(
   var hits = List<Hit>()
   for done, place in places {
     invariant hits.size == done
-    invariant every archive: Archive {
-      if are_read_from(runs, archive) and archive.catalog.ignored == ignored {
-        every i, hit in hits { hit.is_at(places[i], runs, archive, letters, context) }
-      }
-    }
 
     hits.push(runs[place.run].hit(place.index, ignored, letters, context))
   }
@@ -269,6 +264,9 @@ fn merge_page(runs: [Run], sizes: [Size], skip: Size, size: Size) -> List<Place>
 
   var comparers = Comparers()
   places = paging.page(sizes, skip, size, (a, b) => is_before(runs, edit comparers, a, b))
+
+  // The prover takes this as the invariant of paging's loops. It can't be stated in the closure,
+  // where a step doesn't see the earlier reads.
   prove every archive: Archive {
     if are_read_from(runs, archive) {
       are_right(comparers, runs, archive) and has_compared_rightly(suffix_lists(runs, archive))
@@ -328,8 +326,6 @@ fn Matches.count(self) -> Int {
     if succeeds and @are_in(sealed) and @segment.reads_as(sealed) {
       result == @current(sealed).size
     }
-  } by {
-    nothing_to_drop(self, sealed)
   }
 
   if @is_current.has(false) { @current_positions().size } else { @slots.end - @slots.start }

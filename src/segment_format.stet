@@ -65,7 +65,6 @@ fn encode_landmarks(landmarks: [Landmark]) -> List<u8> {
   var encoded = List<u8>()
   for done, landmark in landmarks {
     invariant encoded.size == done * landmark_size
-    invariant every i in 0..done { landmark_at(encoded, i * landmark_size) == landmarks[i] }
 
     for number in [landmark.byte_offset, landmark.line, landmark.column] {
       encoded.put_le32(number)
@@ -109,7 +108,7 @@ pub fn encode(ignored: IgnoreTable, manuscripts: [Manuscript]) -> List<u8> {
     invariant stores_originals(contents, entries, ignored, manuscripts[..index])
     invariant stores_letters(contents, entries, texts)
 
-    spec (earlier_contents, earlier_symbols) = (contents, symbols)
+    spec earlier_contents = contents
     original = each.text.char_list()
     letters = ignored.strip(original)
     entry = Entry {
@@ -122,12 +121,8 @@ pub fn encode(ignored: IgnoreTable, manuscripts: [Manuscript]) -> List<u8> {
 
     add_marked(edit symbols, letters, u32(index), mark_count)
     proof {
-      one_more_marked(earlier_symbols, symbols, entries, texts, entry, letters, mark_count)
-      one_more_apart(entries, texts, entry, letters)
       originals_stay(earlier_contents, contents, entries, ignored, manuscripts[..index])
-      one_more_original(contents, entries, entry, ignored, manuscripts[..index + 1])
       letters_stay(earlier_contents, contents, entries, texts)
-      one_more_stored(contents, entries, texts, entry, letters)
     }
 
     entries.push(entry)
@@ -148,11 +143,7 @@ pub fn encode(ignored: IgnoreTable, manuscripts: [Manuscript]) -> List<u8> {
     positions,
   }
 
-  prove sealed.is_sound() by {
-    originals_stay(parts, contents, entries, ignored, manuscripts)
-    letters_stay(parts, contents, entries, texts)
-    end_marks_sort_suffixes(sealed, symbols, order)
-  }
+  prove sealed.is_sound() by { end_marks_sort_suffixes(sealed, symbols, order) }
 
   contents
 }

@@ -175,7 +175,6 @@ pub fn Window.quote(
     window_keeps_offset(ignored, whole, self, span.start)
     window_keeps_offset(ignored, whole, self, span.end)
     window_keeps_offset(ignored, whole, self, span.end + context)
-    unfold result.is_quoted_from(ignored, whole, span.start, span.end - span.start, context)
   }
 
   letters_before = @first_landmark * spacing

@@ -44,8 +44,6 @@ proof fn suffix_is_stored(sealed: Sealed, position: Int, extent: Extent) {
 
   if sealed.owner(position) is some(owner) {
     (entry, text) = (sealed.entries[owner], sealed.texts[owner])
-    prove entry.letters.holds(sealed.contents, letter_bytes(text))
-    sealed_segments.suffix_within(sealed, owner, position - entry.first_position)
     letter_format.letters_are_found_by_position(text, position - entry.first_position, text.size)
   }
 }
@@ -90,7 +88,6 @@ proof fn beginnings_are_sorted(sealed: Sealed, earlier: Int, later: Int, count: 
   a = sealed.suffix(sealed.positions[earlier]).letters
   b = sealed.suffix(sealed.positions[later]).letters
   beginning_is_encoded(sealed, earlier, count)
-  beginning_is_encoded(sealed, later, count)
   cutting_keeps_order(a, b, count)
   letter_format.encoding_keeps_order(first_of(b, count), first_of(a, count))
 }

@@ -73,17 +73,6 @@ proof fn manuscripts_add_up(archive: Archive, id: SegmentId, is_wanted: fn(Suffi
   claim archive.listed(id, is_wanted) == listings.sum(each => archive.share(id, each, is_wanted))
 
   sealed = archive.segment(id)
-  prove every position in sealed.positions {
-    Int(archive.is_current(id, position) and is_wanted(sealed.suffix(position))) == listings.sum(
-      each => Int(each.value.segment == id and is_wanted_in(sealed, position, each.key, is_wanted))
-    )
-  } by {
-    sum_of_one(
-      listings,
-      listings.find_where(each => is_in(sealed, position, each.key)) else -1,
-      each => Int(each.value.segment == id and is_wanted_in(sealed, position, each.key, is_wanted)),
-    )
-  }
 
   prove every each in listings {
     archive.share(id, each, is_wanted) == sealed.positions.sum(
@@ -131,7 +120,6 @@ proof fn letters_add_up(sealed: Sealed, name: Name, is_wanted: fn(Suffix) -> Boo
       Int(is_wanted_in(sealed, position, name, is_wanted))
         == places.sum(at => Int(position == first + at and is_wanted(sealed.suffix(position))))
     } by {
-      listed_position_is_in(sealed, position, index)
       sum_of_one(
         places,
         position - first,
@@ -145,11 +133,6 @@ proof fn letters_add_up(sealed: Sealed, name: Name, is_wanted: fn(Suffix) -> Boo
       )
     } by {
       letter_is_listed_once(sealed, index, at)
-      sum_of_one(
-        sealed.positions,
-        sealed.positions.find_where(position => position == first + at) else -1,
-        position => Int(position == first + at and is_wanted(sealed.suffix(position))),
-      )
     }
 
     sum_by_rows_or_columns(
@@ -161,22 +144,7 @@ proof fn letters_add_up(sealed: Sealed, name: Name, is_wanted: fn(Suffix) -> Boo
     )
     prove every at in places {
       sealed.suffix(first + at) == Suffix { letters: text[at..], name: name.bytes }
-    } by {
-      sealed_segments.suffix_within(sealed, index, at)
     }
-  }
-}
-
-proof fn listed_position_is_in(sealed: Sealed, position: Position, index: Int) {
-  require sealed.is_sound(), sealed.positions.has(position), 0 <= index < sealed.entries.size
-
-  spec entry = sealed.entries[index]
-  claim is_in(sealed, position, entry.name)
-    == (0 <= position - entry.first_position < sealed.texts[index].size)
-
-  prove sealed.suffix(position).letters.size > 0
-  if 0 <= position - entry.first_position < sealed.texts[index].size {
-    sealed_segments.suffix_within(sealed, index, position - entry.first_position)
   }
 }
 

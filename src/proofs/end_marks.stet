@@ -70,7 +70,6 @@ proof fn letter_is_listed(sealed: Sealed, symbols: [u32], order: [u32], at: Int)
 
   if order.find_where(listed => listed == at) is some(slot) {
     marks_come_first(sealed, symbols, order, slot)
-    prove sealed.positions[slot - sealed.texts.size] == at
   }
 }
 
@@ -90,14 +89,6 @@ proof fn symbol_at(sealed: Sealed, symbols: [u32], position: Int) {
       and suffix.name == sealed.entries[symbol].name.bytes
       and position == sealed.entries[symbol].first_position + sealed.texts[symbol].size
   }
-
-  prove sealed.entries[0].first_position == 0
-  if sealed.owner(position) is some(index) {
-    at = position - sealed.entries[index].first_position
-    prove if index + 1 < sealed.entries.size { sealed.entries[index + 1].first_position > position }
-    suffix_within(sealed, index, at)
-    if at < sealed.texts[index].size { suffix_within(sealed, index, at + 1) }
-  }
 }
 
 // A comparison is decided by the first end mark that it reaches, if not before.
@@ -108,7 +99,6 @@ proof fn marks_end_comparisons(sealed: Sealed, symbols: [u32], a: Int, b: Int) {
   decreases symbols.size - a
 
   symbol_at(sealed, symbols, a)
-  symbol_at(sealed, symbols, b)
   not_before_itself(symbols, a)
   if symbols[a] == symbols[b] and symbols[a] >= sealed.texts.size {
     marks_end_comparisons(sealed, symbols, a + 1, b + 1)

@@ -42,7 +42,6 @@ proof fn runs_add_up(runs: [Run], archive: Archive, ids: [SegmentId], letters: [
   claim runs.sum(run => run.positions.size) == archive.occurrences(letters)
 
   archives.matches_add_up(archive, ids, letters)
-  sums_agree(runs, run => run.positions.size, ids, id => archive.matches(id, letters).size)
 }
 
 proof fn runs_can_merge(runs: [Run], archive: Archive, ids: [SegmentId], letters: [Char]) {
@@ -109,11 +108,6 @@ proof fn hit_is_right(
   occurrence = sealed.suffix(position)
   lists = suffix_lists(runs, archive)
   prove item(lists, place) == occurrence
-  prove every r, list in lists {
-    list.count(other => other.is_before(occurrence)) == archive.rank_in(ids[r], letters, occurrence)
-  } by {
-    prove list == archive.matches(ids[r], letters).map(each => archive.segment(ids[r]).suffix(each))
-  }
 
   sums_agree(
     lists,
@@ -126,11 +120,7 @@ proof fn hit_is_right(
 
   match_is_current(archive, ids[place.run], letters, place.index)
   if sealed.owner(position) is some(index) {
-    at = position - sealed.entries[index].first_position
     archives.current_entry_has_the_text(archive, ids[place.run], index)
-    prove 0 <= at < archive.text(hit.manuscript).size
-    prove occurrence
-      == Suffix { letters: archive.text(hit.manuscript)[at..], name: hit.manuscript.bytes }
   }
 }
 

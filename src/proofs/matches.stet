@@ -22,11 +22,6 @@ proof fn nothing_to_drop(matches: Matches, sealed: Sealed) {
 
   spec found = sealed.positions[matches.slots.start..matches.slots.end]
   claim matches.is_current.has(false) or matches.current(sealed) == found
-
-  if not matches.is_current.has(false) {
-    prove every position in found { sealed.suffix(position).letters.size > 0 }
-    filter_all(found, position => matches.keeps(sealed, position))
-  }
 }
 
 proof fn current_slots_are_the_matches(
@@ -67,8 +62,4 @@ proof fn filter_within(
   claim positions.filter(outer) == positions[slots.start..slots.end].filter(inner)
 
   filter_none(positions[..slots.start], outer)
-  filter_none(positions[slots.end..], outer)
-  filter_same(positions[slots.start..slots.end], inner, outer)
-  filter_join(positions[..slots.start], positions[slots.start..slots.end], outer)
-  filter_join(positions[..slots.end], positions[slots.end..], outer)
 }

@@ -14,9 +14,7 @@ proof fn offset_is_unique(ignored: IgnoreTable, original: [Char], letter: Int, a
   require letter >= 0, 0 <= at <= original.size
   claim (offset_of(ignored, original, letter) == at) == is_offset(ignored, original, letter, at)
 
-  unfold offset_of(ignored, original, letter)
   if at > 0 {
-    filter_join(original[..1], original[1..at], char => ignored.keeps(char))
     rest = letter - Int(ignored.keeps(original[0]))
     if rest >= 0 { offset_is_unique(ignored, original[1..], rest, at - 1) }
   }
@@ -48,13 +46,10 @@ proof fn window_keeps_offset(ignored: IgnoreTable, whole: [Char], window: Window
   offset_is_unique(ignored, whole, skipped, start)
   offset_is_unique(ignored, whole, letter, at)
   offset_is_unique(ignored, whole, window.last_landmark * spacing, whole.size)
-  offsets_rise(ignored, whole, skipped, letter)
   if letter <= window.last_landmark * spacing {
     offsets_rise(ignored, whole, letter, window.last_landmark * spacing)
   }
 
-  prove start <= at <= end and ignored.letters_in(whole[..start]).size == skipped
-  filter_join(whole[..start], whole[start..at], char => ignored.keeps(char))
   offset_is_unique(ignored, whole[start..end], letter - skipped, at - start)
 }
 

@@ -13,12 +13,6 @@ proof fn landmark_is_stored(sealed: Sealed, owner: Int, index: Size, landmark: L
 
   claim landmark.is_after(whole[..landmark_offset(sealed.ignored, whole, index)])
 
-  prove stores_original(
-    sealed.contents,
-    sealed.entries[owner],
-    sealed.ignored,
-    sealed.manuscripts[owner].text,
-  )
   prove segment_format.landmarks_in(sealed.contents[extent.start..][..extent.size])[index]
     == landmark
 }
@@ -33,22 +27,16 @@ proof fn text_between(text: Str, first: Landmark, last: Landmark, from: Int, to:
 
   claim part.chars.remaining() == whole[from..to]
 
-  text_spells_its_chars(text)
   text_spells_its_chars(part)
   cut_between_chars(text.bytes, whole, to)
   cut_between_chars(text.bytes[..last.byte_offset], whole[..to], from)
-  prove spells(part.bytes, whole[from..to]) and spells(part.bytes, part.chars.remaining())
 }
 
 spec fn spells(encoded: [u8], chars: [Char]) -> Bool {
   is_utf8(encoded) and utf8_chars(encoded) == chars.map(char => Int(u32(char)))
 }
 
-proof fn text_spells_its_chars(text: Str) {
-  claim spells(text.bytes, text.chars.remaining())
-
-  prove text.char_list() == text.chars.remaining()
-}
+proof fn text_spells_its_chars(text: Str) { claim spells(text.bytes, text.chars.remaining()) }
 
 proof fn cut_between_chars(encoded: [u8], chars: [Char], count: Int) {
   require spells(encoded, chars), 0 <= count <= chars.size
@@ -62,9 +50,7 @@ proof fn cut_between_chars(encoded: [u8], chars: [Char], count: Int) {
     cut_between_chars(encoded, chars, count - 1)
     earlier = byte_size(chars[..count - 1])
     cut_after_first_char(encoded[earlier..], chars[count - 1..])
-    prove at == earlier + chars[count - 1].utf8_size()
     utf8_join(encoded[..earlier], encoded[earlier..at])
-    utf8_chars_join(encoded[..earlier], encoded[earlier..at])
   }
 }
 
@@ -75,7 +61,4 @@ proof fn cut_after_first_char(encoded: [u8], chars: [Char]) {
   claim at <= encoded.size
     and spells(encoded[..at], chars[..1])
     and spells(encoded[at..], chars[1..])
-
-  prove utf8_chars(encoded)[0] == Int(u32(chars[0]))
-  prove at == utf8_width(encoded[0])
 }

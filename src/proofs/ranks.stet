@@ -116,7 +116,6 @@ proof fn first_items_come_first(lists: [List<Suffix>], sizes: [Size], taken: Int
   claim comes_first(lists, sizes, first_items(lists, taken))
     and first_items(lists, taken).sum() == taken
 
-  unfold first_items(lists, taken)
   if taken == 0 { return }
   first_items_come_first(lists, sizes, taken - 1)
   cut = first_items(lists, taken - 1)
@@ -128,12 +127,8 @@ proof fn first_items_come_first(lists: [List<Suffix>], sizes: [Size], taken: Int
         lists[run][cut[run]].is_before(item(lists, b))
       }
     } by {
-      prove not lists[b.run][cut[b.run]].is_before(lists[run][cut[run]])
       prove b.index == cut[b.run] or lists[b.run][cut[b.run]].is_before(item(lists, b))
-      prove b.run == run or lists[run][cut[run]].name != item(lists, b).name
     }
-  } else {
-    prove cut == sizes
   }
 }
 

@@ -39,7 +39,6 @@ proof fn parting_decides(ours: Sealed, theirs: Sealed, our_start: Int, their_sta
       or (letter_bytes(our_next) == letter_bytes(their_next) and our_rest.name < their_rest.name))
 
   sealed.suffix_after(ours, our_start, shared)
-  sealed.suffix_after(theirs, their_start, shared)
   common_letters_can_be_skipped(
     ours.suffix(our_start).letters,
     theirs.suffix(their_start).letters,
