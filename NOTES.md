@@ -6,6 +6,10 @@
   it would need a second suffix array, over the reversed text.
 - **Should the narrow no-break space (U+202F) before an ending be ignored?** It changes letter
   shapes, but it's also a visible gap, so the standard table keeps it. An archivist can list it.
+- **Does rule 7 cover a segment file that's copied in from another store?** It's reported as damaged
+  unless it has the same number, and the same names and sizes of current manuscripts. One that
+  differs only in its letters or its table is believed. Telling those apart would take a checksum of
+  each segment in the catalog, which changes the saved format.
 
 ## Rules that must always hold
 1. A count includes every occurrence, even those that overlap, and only in current transcriptions.

@@ -58,16 +58,31 @@ is about 3.5 times the size of its text, and sealing a full segment takes about 
 
 ## What's proved
 
+**Searches.** These hold for any answer that `count` or `find` works out, provided that each segment
+in the catalog was sealed with the catalog's table, and reads back as it was written. The right
+answer is defined in [src/archive.stet](src/archive.stet), and the lemmas are in src/proofs/.
+
+- A count is the number of places in current transcriptions where the query occurs, overlapping or
+  not, once the table's characters are stripped from both. No match runs into another manuscript.
+- A page has just the occurrences that belong on it, in order of the text that follows and then of
+  name. So the pages list each one once, in the same order however the manuscripts are divided into
+  segments. This covers the real comparison, and the shared passages that it remembers.
+- Each passage is an unbroken piece of its own manuscript's original, with the right line and
+  column, and as much context as was asked for or as the manuscript has.
+
+The proofs stop before printing, and don't show that a search succeeds.
+
+**Sealing and changes.**
+
+- The contents that are made for a segment have all that those proofs need: the originals, the map
+  back to them, the stripped texts, and every letter's position in the order above. For the sort
+  itself this rests on the check below.
 - Putting a listed character anywhere in a text doesn't change what that text strips to.
-- A passage is cut in one unbroken piece from the original text that was read for it, and the part
-  that's marked as the match has just the letters at the place that was asked for. Choosing the text
-  to read, the length of the context and the printing are only tested.
 - Adding a manuscript makes its new segment the only current one, and removing it leaves none.
-  Neither affects another manuscript. That searches obey this is only tested.
-- The stored letters that make up a suffix all lie within one manuscript's letters.
-- Paging picks as many matches as a page should have. Given a correct comparison that only computes,
-  they're the right part of the merged order, however the matches are divided into segments. The
-  real comparison reads files, so the order that it gives is only tested.
+  Neither affects another manuscript.
+- However a batch is divided, all of it is listed. A merge keeps the same names listed, and a new
+  table has every manuscript sealed again with that table. That each name is given the right text on
+  the way is only tested.
 - A change succeeds only after the catalog has been saved. A new segment is saved before it's
   listed, and an old one is deleted only after saving a catalog that doesn't need it.
 - `count` and `find` change no file.
@@ -78,11 +93,17 @@ is about 3.5 times the size of its text, and sealing a full segment takes about 
   of every position.
 - Each quoted match is stripped again and compared with the query.
 - Each block that's read from the store has to match its checksum.
+- Each segment that's opened has to have the names and sizes that the catalog lists for it.
 
 ## What's only tested
 
+- That a saved file reads back as it was written, which is what joins the proofs about sealing to
+  those about searches.
+- That sorts and searches succeed, and how tables are parsed and results are printed.
 - Counts, order and passages from end to end, against a slow model, through random additions,
-  revisions, removals, merges and changes of table.
-- That a change is all or nothing under a kill, a power cut or a failing disk, in simulation.
+  revisions, removals, merges and changes of table. That includes passages of many hundreds of
+  characters, and the merge that `add` sets off.
+- That a change is all or nothing under a kill, a power cut or a failing disk, in simulation. That
+  includes one that seals several segments, and an addition that sets off a merge.
 - That commands which run at once act as if they took turns.
-- That damage is reported, and doesn't change an answer.
+- That damage is reported, and doesn't change an answer. [NOTES.md](NOTES.md) has one exception.
