@@ -234,6 +234,22 @@ test "a segment that lacks a transcription which the catalog lists there is dama
   })
 }
 
+test "another store's segment is damaged, even if only its letters or its table differ"
+    with scenarios {
+  commands = each(["init", "add new/a"], ["init --table table", "add a"])
+  with_store(() => {
+    change("add a")
+    write_file("table", "U+0061")
+    for command in commands { expect run_command("other {command}") == CommandResult {} }
+    write_file("db/segment-1", read_file_bytes("other/segment-1") else panic("it was sealed"))
+    for command in ["count ana", "find n", "show a", "merge"] {
+      expect run_command("db {command}") == refusal(`"db/segment-1" is damaged`)
+    }
+
+    expect run_command("db check").stdout == "\"db/segment-1\" is damaged, which affects:\n  a\n"
+  })
+}
+
 // Runs a test on a store that has two segments.
 fn with_segments(scene: fn()) {
   with_store(() => {

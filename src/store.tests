@@ -64,3 +64,12 @@ test "a batch that fails after it has sealed a segment leaves nothing for a late
   expect io.list_names("db") == ["catalog", "segment-1", "segment-2"]
   expect store.placement() == [1, 2] and store.transcription("zz") == "zz"
 }
+
+test "a catalog that's partly overwritten by an earlier one is damaged" {
+  store = new_store(segment_bytes: 10_000)
+  store.add_named(List.filled_by(200, number => Name("leaf-{100 + number}")))
+  earlier = io.read("db/catalog")
+  store.add_named(["leaf-100", "leaf-299"])
+  io.open_to_write("db/catalog").write_at(1024, earlier[1024..])
+  expect store.read_catalog() fails block_file.Damaged { .. }
+}
