@@ -1,4 +1,5 @@
 // Compares a store with a slow model that's written from the spec, and has no segments or index.
+import io
 import random
 import system { FakeDisk }
 import ./ignore_table
@@ -159,4 +160,48 @@ test "the merge that an addition sets off keeps the model's results" (seed: Int)
     expect_same_results(store, model, edit rng)
     expect_same_pages(store, model, "ᠭᠠ", size: 7, context: 2)
   }
+}
+
+// Any two of these stores have files of the same names and sizes, each of several blocks. They
+// differ in their letters, and in which manuscripts were revised.
+fn random_twin(folder: Path, edit rng: random.Rng) -> (Store, Model) {
+  store = Store { folder }
+  store.create(ignore_table.parse("U+180B"))
+  var model = Model {}, names = List.filled_by(10, number => Name("{number}".repeat(250)))
+  for batch_size in [10, 4] {
+    rng.shuffle(edit names)
+    batch = Map.of(names[..batch_size], name => (name, "ᠠ{rng.below(1000).zero_pad(3)}".repeat(9)))
+    add_to_both(store, edit model, batch)
+  }
+
+  (store, model)
+}
+
+test "whichever blocks come from another store, the answer is the model's or they're reported" (
+  seed: Int,
+) {
+  var rng = random.new(seed)
+  (store, model) = random_twin("db", edit rng)
+  _ = random_twin("twin", edit rng)
+  name = ["catalog", "segment-1", "segment-2"][rng.below(3)]
+  (ours, theirs) = (io.read("db/{name}"), io.read("twin/{name}"))
+  expect ours.size == theirs.size
+
+  var mixed = List<u8>()
+  one_in = 1 + rng.below(4)
+  for at in 0..ours.size by 1024 {
+    source = if rng.below(one_in) == 0 { theirs } else { ours }
+    mixed.extend(source[at..].first_items(1024))
+  }
+
+  io.save("db/{name}", mixed)
+  is_reported = (not store.faults().is_empty()) catch block_file.Damaged(_) { true }
+  expect is_reported == (mixed != ours)
+  request = PageRequest { number: 1, size: 100, context: 3 }
+  page = find(store, "ᠠ", request) catch block_file.Damaged(_) {
+    expect is_reported
+    return
+  }
+
+  expect page.hits == model.hits("ᠠ", request.context)
 }
