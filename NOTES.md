@@ -6,10 +6,6 @@
   it would need a second suffix array, over the reversed text.
 - **Should the narrow no-break space (U+202F) before an ending be ignored?** It changes letter
   shapes, but it's also a visible gap, so the standard table keeps it. An archivist can list it.
-- **Does rule 7 cover a segment file that's copied in from another store?** It's reported as damaged
-  unless it has the same number, and the same names and sizes of current manuscripts. One that
-  differs only in its letters or its table is believed. Telling those apart would take a checksum of
-  each segment in the catalog, which changes the saved format.
 
 ## Rules that must always hold
 1. A count includes every occurrence, even those that overlap, and only in current transcriptions.
@@ -40,4 +36,8 @@
 - `add` also merges any eight segments of similar size that have at most 16 MiB of text each.
 - A command fails if it reads a damaged block. Replacing or removing all the manuscripts that
   `check` names, in one command, mends the store. A damaged catalog needs a backup of the store.
+- A segment, or any block of a file, counts as damaged if it comes from another store or another
+  version of this one. Segments that were sealed before there were fingerprints are told apart only
+  by their manuscripts' names and sizes, until `merge` seals them again.
+- A build from before there were fingerprints calls a store damaged once this one has changed it.
 - An interrupted change may leave unused files, which the next successful change deletes.

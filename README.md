@@ -92,7 +92,8 @@ The proofs stop before printing, and don't show that a search succeeds.
 - Each suffix array is checked before it's saved. The check is proved to accept only a sorted list
   of every position.
 - Each quoted match is stripped again and compared with the query.
-- Each block that's read from the store has to match its checksum.
+- Each block that's read from the store has to match its checksum. That covers a fingerprint of the
+  whole file, and the catalog records each segment's.
 - Each segment that's opened has to have the names and sizes that the catalog lists for it.
 
 ## What's only tested

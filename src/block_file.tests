@@ -6,17 +6,17 @@ fn sample(size: Size) -> List<u8> { List.filled_by(size, at => u8(at % 251)) }
 
 // Saves three blocks, spoils the file, and reads it.
 fn read_after(spoil: fn(edit List<u8>)) -> List<u8> {
-  save("file", 7, sample(2500))
+  fingerprint = save("file", 7, sample(2500))
   var saved = io.read("file")
   spoil(edit saved)
   io.save("file", saved)
-  open("file", 7).read_all()
+  open("file", 7, fingerprint).read_all()
 }
 
 test "any piece reads back, wherever the blocks end" {
   contents = sample(each(1, 1019, 1020, 1021, 2040, 2500))
-  save("file", 7, contents)
-  file = open("file", 7)
+  fingerprint = save("file", 7, contents)
+  file = open("file", 7, fingerprint)
   expect file.read_all() == contents
   for start in 0..=contents.size by 170 {
     extent = Extent { start: 0, size: contents.size }.part(start, 1100)
@@ -33,8 +33,8 @@ test "any contents read back as they were saved" (
 ) {
   cycle = pattern + [u8(0)]
   contents = List.filled_by(Int(size) % 5000 + 1, at => cycle[at % cycle.size] +% u8.wrap(at / 7))
-  save("file", 7, contents)
-  file = open("file", 7)
+  fingerprint = save("file", 7, contents)
+  file = open("file", 7, fingerprint)
   expect file.size == contents.size
   extent = Extent { start: 0, size: file.size }.part(Int(start) % (file.size + 1), length)
   expect file.read(extent) == contents[extent.start..].first_items(length)
@@ -58,6 +58,19 @@ test "blocks that changed places are noticed" {
 }
 
 test "another file in this one's place is noticed" {
-  save("file", 7, sample(10))
-  expect open("file", 8).read_all() fails Damaged { .. }
+  fingerprint = save("file", 7, sample(10))
+  expect open("file", 8, fingerprint).read_all() fails Damaged { .. }
+  _ = save("file", 7, sample(10).reversed())
+  expect open("file", 7, fingerprint).read_all() fails Damaged { .. }
+}
+
+fn read_unrecorded() -> List<u8> { open_unrecorded("file", 7).read_all() }
+
+test "a file can be read without its fingerprint, unless it was cut short" {
+  contents = sample(each(1, 1020, 1021, 2500))
+  _ = save("file", 7, contents)
+  expect read_unrecorded() == contents
+  saved = io.read("file")
+  io.save("file", saved[..saved.size - each(1..=5)])
+  expect read_unrecorded() fails Damaged { .. }
 }

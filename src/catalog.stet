@@ -1,6 +1,7 @@
 // What a store holds now. A segment never changes, so it may still have transcriptions that were
 // replaced or removed. The catalog says which segment has each manuscript's current one.
 import bytes { Bytes }
+import ./block_file { Fingerprint, no_fingerprint }
 import ./ignore_table { IgnoreTable }
 import ./manuscript { Manuscript, Name }
 
@@ -13,6 +14,7 @@ pub type Catalog {
   pub ignored: IgnoreTable,
   pub readonly listings: Map<Name, Listing> = Map(),
   pub readonly next_segment: SegmentId = 1,
+  fingerprints: Map<SegmentId, Fingerprint> = Map(),
 }
   // A new segment never takes the place of one that's in use.
   claim every _, listing in @listings { listing.segment < @next_segment }
@@ -32,7 +34,7 @@ pub spec fn Catalog.is_sealed_since(self, name: Name, earlier: Catalog) -> Bool 
 }
 
 // Records that these manuscripts have been sealed as segment `next_segment`.
-pub fn Catalog.add_segment(edit self, manuscripts: [Manuscript]) {
+pub fn Catalog.add_segment(edit self, manuscripts: [Manuscript], fingerprint: Fingerprint) {
   // Each one's new transcription is current, and no earlier one is.
   claim every each in manuscripts {
     every id: SegmentId { @is_current(each.name, id) == (id == old @next_segment) }
@@ -50,6 +52,14 @@ pub fn Catalog.add_segment(edit self, manuscripts: [Manuscript]) {
   for each in manuscripts {
     @listings[each.name] = Listing { segment, size: each.text.size }
   }
+
+  in_use = @segments()
+  @fingerprints.retain((id, _) => in_use.has(id))
+  @fingerprints[segment] = fingerprint
+}
+
+pub fn Catalog.fingerprint(self, segment: SegmentId) -> Fingerprint {
+  @fingerprints.get(segment) else no_fingerprint
 }
 
 pub fn Catalog.remove(edit self, name: Name) {

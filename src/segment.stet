@@ -2,7 +2,7 @@
 part proofs/bisection, proofs/originals
 
 import bytes
-import ./block_file { BlockFile, Extent }
+import ./block_file { BlockFile, Extent, Fingerprint }
 import ./ignore_table { IgnoreTable }
 import ./letter_format { common_length, encode_letters, letter_bytes, letter_size }
 import ./manuscript { Manuscript }
@@ -33,11 +33,11 @@ pub spec fn Segment.is_open_on(self, sealed: Sealed) -> Bool {
 }
 
 // The manuscripts have to be in order of name.
-pub fn seal(path: Path, id: Int, ignored: IgnoreTable, manuscripts: [Manuscript]) {
+pub fn seal(path: Path, id: Int, ignored: IgnoreTable, manuscripts: [Manuscript]) -> Fingerprint {
   block_file.save(path, id, segment_format.encode(ignored, manuscripts))
 }
 
-pub fn open(path: Path, id: Int) -> Segment {
+pub fn open(path: Path, id: Int, fingerprint: Fingerprint) -> Segment {
   claim if succeeds { result.id() == id }
   claim every sealed: Sealed {
     if succeeds and sealed.is_sound() and block_file.reads_as(id, sealed.contents) {
@@ -45,7 +45,7 @@ pub fn open(path: Path, id: Int) -> Segment {
     }
   }
 
-  file = block_file.open(path, id)
+  file = block_file.open(path, id, fingerprint)
   directory = read_directory(file) else fail file.damaged()
   Segment { file, directory }
 }

@@ -5,8 +5,8 @@ with Fs, Disk, FileInfo, FileControl = FakeDisk.new()
 // The manuscripts are named m0, m1 and so on.
 fn sealed(texts: [Str]) -> Segment {
   manuscripts = List.filled_by(texts.size, i => Manuscript { name: "m{i}", text: texts[i] })
-  seal("segment", 1, ignore_table.standard(), manuscripts)
-  open("segment", 1)
+  fingerprint = seal("segment", 1, ignore_table.standard(), manuscripts)
+  open("segment", 1, fingerprint)
 }
 
 fn matches(texts: [Str], query: Str) -> List<Text> {

@@ -51,7 +51,8 @@ pub fn Store.create(self, take ignored: IgnoreTable) {
 }
 
 pub fn Store.read_catalog(self) -> Catalog {
-  file = block_file.open("{@folder}/catalog", catalog_id) catch io.Error { reason: :missing, .. } {
+  path = @catalog_path()
+  file = block_file.open_unrecorded(path, catalog_id) catch io.Error { reason: :missing, .. } {
     fail Refusal.not_a_store(@folder.display())
   }
 
@@ -70,10 +71,10 @@ pub fn Store.read<R: Owned, E>(self, look: fn(Catalog) -> R fails E | io.Error) 
   }
 }
 
-// A file from another store has valid checksums. If it lacks a transcription that the catalog lists
-// there, a search would miss that without noticing.
+// If a segment lacked a transcription that the catalog lists there, a search would miss that
+// without noticing. The checksums rule that out, except in a segment that has no fingerprint.
 pub fn Store.open_segment(self, catalog: Catalog, id: SegmentId) -> Segment {
-  opened = segment.open(@segment_path(id), id)
+  opened = segment.open(@segment_path(id), id, catalog.fingerprint(id))
   for name, listing in catalog.listings {
     if listing.segment == id { opened.verify_entry(name, listing.size) }
   }
@@ -195,7 +196,7 @@ fn Store.lock(self) -> io.Lock {
 }
 
 fn Store.save_catalog(self, catalog: Catalog) {
-  block_file.save("{@folder}/catalog", catalog_id, bytes.encode(catalog))
+  _ = block_file.save(@catalog_path(), catalog_id, bytes.encode(catalog))
 }
 
 // Moves the current transcriptions of these segments into new ones. Sorting them afresh takes
@@ -277,7 +278,7 @@ fn Store.seal_all<S: Copy, E>(
 
 fn Store.seal(self, edit catalog: Catalog, batch: [Manuscript]) {
   // The catalog only lists a segment that has been saved, under that number and with its table.
-  claim before Catalog.add_segment(listing, listed) {
+  claim before Catalog.add_segment(listing, listed, _) {
     segment.seal(id: listing.next_segment, ignored: listing.ignored, manuscripts: listed) returned _
   }
 
@@ -293,9 +294,11 @@ fn Store.seal(self, edit catalog: Catalog, batch: [Manuscript]) {
   }
 
   id = catalog.next_segment
-  segment.seal(@segment_path(id), id, catalog.ignored, batch)
-  catalog.add_segment(batch)
+  fingerprint = segment.seal(@segment_path(id), id, catalog.ignored, batch)
+  catalog.add_segment(batch, fingerprint)
 }
+
+fn Store.catalog_path(self) -> Path { "{@folder}/catalog" }
 
 fn Store.segment_path(self, id: SegmentId) -> Path { "{@folder}/segment-{id}" }
 

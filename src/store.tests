@@ -1,3 +1,4 @@
+import codec
 import system { FakeDisk }
 
 with Fs, Disk, FileInfo, FileControl = FakeDisk.new()
@@ -72,4 +73,28 @@ test "a catalog that's partly overwritten by an earlier one is damaged" {
   store.add_named(["leaf-100", "leaf-299"])
   io.open_to_write("db/catalog").write_at(1024, earlier[1024..])
   expect store.read_catalog() fails block_file.Damaged { .. }
+}
+
+// The files of a store from before there were fingerprints. Its one manuscript, a, is "banana".
+const early_catalog: Text =
+  "83abd436e150e502811468a402c090f8bb190b18190d18190e18190e18190f18190f18190c20190d2062416182"
+    + "25b1fcfa0106a9b6b5a1"
+
+const early_segment: Text =
+  "62616e616e6100000000010000000100000006000000010000000700000000006200006100006e00006100006e"
+    + "000061050000000300000001000000000000000400000002000000824010abed82f461fcfa18301818a1057608"
+    + "5922df30fecb3cd70082f461fcfa0006416182f461fcfa181e1282f461fcfa06181848000000000000008282ad"
+    + "fb"
+
+test "a store without fingerprints can be read and changed, and merging gives it them" {
+  store = Store { folder: "db" }
+  for (path, hex) in [("db/catalog", early_catalog), ("db/segment-1", early_segment)] {
+    Fs.files[path] = codec.from_hex(hex) else panic("it's hexadecimal")
+  }
+
+  store.add_named(["b"])
+  expect store.transcription("a") == "banana" and store.faults().is_empty()
+  store.merge()
+  expect store.transcription("a") == "banana" and store.placement() == [3, 3]
+  expect store.read_catalog().fingerprint(3) != block_file.no_fingerprint
 }
