@@ -205,3 +205,17 @@ test "whichever blocks come from another store, the answer is the model's or the
 
   expect page.hits == model.hits("ᠠ", request.context)
 }
+
+// Gives each text a segment of its own, and counts the reads that it takes to list every match.
+fn reads_per_match(texts: [Text], query: Str) -> Int {
+  store = new_store(segment_bytes: 1)
+  store.add(Map.of_pairs(List.filled_by(texts.size, i => (Name("m{i}"), i))), true, i => texts[i])
+  earlier_reads = Disk.read_at.calls.size
+  page = find(store, query, PageRequest { number: 1, size: 1_000_000, context: 0 })
+  (Disk.read_at.calls.size - earlier_reads) / page.total
+}
+
+test "a formula that's repeated in two segments isn't read again for each match" {
+  mantras = "ᠣᠮ ᠮᠠᠨᠢ ᠪᠠᠳᠮᠡ ᠬᠤᠩ\n".repeat(1000)
+  expect reads_per_match([mantras, mantras + "ᠲᠡᠭᠦᠰᠪᠡ"], "ᠮᠠᠨᠢ") <= 10
+}
