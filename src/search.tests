@@ -163,7 +163,8 @@ test "the merge that an addition sets off keeps the model's results" (seed: Int)
 }
 
 // Any two of these stores have files of the same names and sizes, each of several blocks. They
-// differ in their letters, and in which manuscripts were revised.
+// differ in their letters, and in which manuscripts were revised. (Rarely, a small fingerprint
+// makes a catalog a little shorter.)
 fn random_twin(folder: Path, edit rng: random.Rng) -> (Store, Model) {
   store = Store { folder }
   store.create(ignore_table.parse("U+180B"))
@@ -185,7 +186,6 @@ test "whichever blocks come from another store, the answer is the model's or the
   _ = random_twin("twin", edit rng)
   name = ["catalog", "segment-1", "segment-2"][rng.below(3)]
   (ours, theirs) = (io.read("db/{name}"), io.read("twin/{name}"))
-  expect ours.size == theirs.size
 
   var mixed = List<u8>()
   one_in = 1 + rng.below(4)
