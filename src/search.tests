@@ -219,3 +219,17 @@ test "a formula that's repeated in two segments isn't read again for each match"
   mantras = "ᠣᠮ ᠮᠠᠨᠢ ᠪᠠᠳᠮᠡ ᠬᠤᠩ\n".repeat(1000)
   expect reads_per_match([mantras, mantras + "ᠲᠡᠭᠦᠰᠪᠡ"], "ᠮᠠᠨᠢ") <= 10
 }
+
+test "however the manuscripts repeat themselves, a match takes a few reads for each segment" (
+  seed: Int,
+) {
+  set_time_limit(120s)
+  var rng = random.new(seed)
+  formula = "ᠣ" + random_text(edit rng, 20)
+  texts = List.filled_by(2 + rng.below(3), _ => {
+    work = formula.repeat(2000 + rng.below(500)) + random_text(edit rng, 2)
+    random_copy(edit rng, work.char_list())
+  })
+
+  expect reads_per_match(texts, "ᠣ") <= 6 * texts.size
+}
