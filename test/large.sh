@@ -17,3 +17,9 @@ test "$(head -n 2 before | cut -f 1 | tr '\n' ' ')" = 'first:1:1999998 second:1:
 "$PROGRAM" archive find ᠠᠠᠠ --page-size 10000 --page 401 > after
 cmp before after
 "$PROGRAM" archive show second | cmp - second
+
+# With a different last letter, all of this copy's matches come after all of the others'.
+{ cat first; printf ᠡ; } > third
+"$PROGRAM" archive add third
+"$PROGRAM" archive find ᠠ --page-size 100000 --page 80 > late
+test "$(tail -n 3 late | head -n 2 | cut -f 1 | tr '\n' ' ')" = 'first:1:1 second:1:1 '

@@ -17,6 +17,27 @@ spec fn are_right(comparers: Comparers, runs: [Run], archive: Archive) -> Bool {
   }
 }
 
+spec fn are_true(streaks: Streaks, lists: [List<Suffix>]) -> Bool {
+  every (winning, losing), streak in streaks {
+    all_come_before(lists, winning, streak.known_end, Place { run: losing, index: streak.loser })
+  }
+}
+
+spec fn all_come_before(lists: [List<Suffix>], run: Size, end: Size, loser: Place) -> Bool {
+  every index in 0..end {
+    item(lists, Place { run, index }).is_before(item(lists, loser))
+  }
+}
+
+// A run is sorted, so one comparison settles all that's earlier in the winner's.
+proof fn earlier_items_win_too(lists: [List<Suffix>], winner: Place, loser: Place) {
+  require can_merge(lists), winner.run != loser.run
+  require winner.run < lists.size and winner.index < lists[winner.run].size <= Size.max_items()
+  require loser.run < lists.size and loser.index < lists[loser.run].size
+  require not item(lists, loser).is_before(item(lists, winner))
+  claim all_come_before(lists, winner.run, winner.index + 1, loser)
+}
+
 // The suffix at each match in each run.
 spec fn suffix_lists(runs: [Run], archive: Archive) -> [List<Suffix>] {
   opaque
