@@ -98,3 +98,10 @@ test "a store without fingerprints can be read and changed, and merging gives it
   expect store.transcription("a") == "banana" and store.placement() == [3, 3]
   expect store.read_catalog().fingerprint(3) != block_file.no_fingerprint
 }
+
+test "a segment that this user may not read isn't a fault in the store" {
+  store = new_store(segment_bytes: 100)
+  store.add_named(["a"])
+  Fs.denied = ["db/segment-1"]
+  expect store.faults() fails io.Error { reason: :denied, .. }
+}
