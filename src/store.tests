@@ -105,3 +105,28 @@ test "a segment that this user may not read isn't a fault in the store" {
   Fs.denied = ["db/segment-1"]
   expect store.faults() fails io.Error { reason: :denied, .. }
 }
+
+type Condition = intact | forbidden | lost | spoiled
+
+test "only a segment that's lost or spoiled is a fault" (conditions: [Condition; 3]) {
+  store = new_store(segment_bytes: 100)
+  var affected = List<Name>()
+  for index, condition in conditions {
+    store.add_named(["m{index}"])
+    path = "db/segment-{index + 1}"
+    match condition {
+      :intact => {}
+      :forbidden => Fs.denied.push(path)
+      :lost => io.remove(store.segment_path(index + 1))
+      :spoiled => io.save(store.segment_path(index + 1), "spoiled")
+    }
+
+    if condition is :lost | :spoiled { affected.push("m{index}") }
+  }
+
+  if conditions.has(:forbidden) {
+    expect store.faults() fails io.Error { reason: :denied, .. }
+  } else {
+    expect store.faults().flat_map(fault => fault.manuscripts) == affected
+  }
+}
