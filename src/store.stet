@@ -96,11 +96,18 @@ pub fn Store.faults(self) -> List<Fault> {
   var faults = List<Fault>()
   for id in catalog.segments().keys().sorted() {
     @open_segment(catalog, id).verify() catch e {
+      if e is io.Error(failure) and not is_loss(failure) { fail failure }
       faults.push(Fault { problem: "{e}", manuscripts: catalog.names_in(id) })
     }
   }
 
   faults
+}
+
+// The file is gone, or its disk is failing. Any other failure, such as a lack of permission, says
+// nothing against the file.
+fn is_loss(failure: io.Error) -> Bool {
+  failure.reason is :missing | :is_folder | :not_file | :other
 }
 
 // Adds a batch of manuscripts. Each one's text is read from its source only as it's sealed.
