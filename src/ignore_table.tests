@@ -12,6 +12,8 @@ test "a table may have comments, blank lines, CR LF and a byte-order mark" {
     == "U+180B..U+180D\nU+000A\n"
 }
 
+test "a comment ends at a lone CR" { expect parse("# shapes\rU+180B\r").source() == "U+180B\n" }
+
 test "a line that isn't a code point or a range is refused" {
   line = each("180B", "U+", "U+D800", "U+110000", "U+42..U+41", "U+41..", "U+41 U+42", "U+-1", "ᠠ")
   expect parse("U+180E\n{line}\n") fails InvalidLine { line_number: 2 }
