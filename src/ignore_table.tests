@@ -22,3 +22,8 @@ test "a line that isn't a code point or a range is refused" {
 test "a table reads back as it was written" (ignored: IgnoreTable) {
   expect parse(ignored.source()) == ignored
 }
+
+test "comments and line endings don't change a table" (ignored: IgnoreTable) {
+  ending = each("", " # note") + each("\n", "\r\n", "\r")
+  expect parse(ignored.source().replace("\n", ending)) == ignored
+}
