@@ -24,7 +24,8 @@
   break or a byte-order mark is an ordinary character unless the table lists it.
 - A query that's empty, or has only ignored characters, is refused.
 - An ignored character is quoted with the character before it, and doesn't count toward `--context`.
-- Lines end at LF. Columns count the original's code points from 1, including ignored ones.
+- A transcription's lines end at LF. Columns count the original's code points from 1, including
+  ignored ones. A table's lines may end with LF, CR LF or CR.
 - Finding nothing isn't a failure, and a page past the last one is empty.
 - Each page comes from the store as it is then, so adding or removing a manuscript can shift pages.
 - A manuscript's name is its file's name without the folders, and can't hold control characters.

@@ -48,7 +48,7 @@ pub proof fn ignored_char_changes_nothing(
 // Reads a table that has one code point or range on each line. A # begins a comment.
 pub fn parse(source: Str) -> IgnoreTable {
   var ranges = List<CharRange>()
-  for index, line in source.lines() {
+  for index, line in source.replace("\r\n", "\n").replace("\r", "\n").lines() {
     entry = line.cut('#').0.trim()
     if entry.is_empty() { continue }
     ranges.push(parse_range(entry) else fail InvalidLine { line_number: index + 1 })
