@@ -34,6 +34,13 @@ code=0
 test "$code" = 2
 grep -q 'has to be UTF-8' error
 
+# A query may have the private-use characters that the runtime uses for such bytes, like U+10FE80.
+glyph=$(printf '\364\217\272\200')
+printf 'ᠨ%s' "$glyph" > glyph.txt
+"$PROGRAM" archive add glyph.txt
+expect_output '1\n' count "$glyph"
+expect_output 'glyph.txt:1:2\tᠨ\t\\u{10fe80}\t\npage 1 of 1, 1 match\n' find "$glyph"
+
 # Twenty writers and their readers at once, which sets off merges too.
 writers=
 for number in $(seq 20); do
