@@ -67,13 +67,18 @@ fn run(store: Store, command: Command) {
     :remove(names) => store.remove(Set.of(names))
     :list => list(store)
     :show(name) => print(store.transcription(name))
-    :count(query) => Console.print("{search.count(store, query)}")
-    :find(query, options) => find(store, query, options)
+    :count(query) => Console.print("{search.count(store, as_typed(query))}")
+    :find(query, options) => find(store, as_typed(query), options)
     :merge => store.merge()
     :show_table => print(store.read_catalog().ignored.source())
     :set_table(file) => store.set_table(inputs.read_table(file))
     :check => check(store)
   }
+}
+
+// An argument arrives with escapes in place of a few private-use characters.
+fn as_typed(query: Query) -> Text {
+  system.raw_name_bytes(query).into_text() else panic("a Query is UTF-8")
 }
 
 fn list(store: Store) {
