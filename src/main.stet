@@ -67,7 +67,7 @@ fn run(store: Store, command: Command) {
     :remove(names) => store.remove(Set.of(names))
     :list => list(store)
     :show(name) => print(store.transcription(name))
-    :count(query) => Console.print("{search.count(store, as_typed(query))}")
+    :count(query) => print("{search.count(store, as_typed(query))}\n")
     :find(query, options) => find(store, as_typed(query), options)
     :merge => store.merge()
     :show_table => print(store.read_catalog().ignored.source())
@@ -82,9 +82,8 @@ fn as_typed(query: Query) -> Text {
 }
 
 fn list(store: Store) {
-  for entry in store.read_catalog().listings.entry_list().sorted_by(each => each.key) {
-    Console.print("{entry.key}\t{entry.value.size}\t{entry.value.segment}")
-  }
+  entries = store.read_catalog().listings.entry_list().sorted_by(each => each.key)
+  print(entries.map(each => "{each.key}\t{each.value.size}\t{each.value.segment}\n").join(""))
 }
 
 fn find(store: Store, query: Str, options: FindOptions) {
@@ -96,15 +95,16 @@ fn find(store: Store, query: Str, options: FindOptions) {
 fn check(store: Store) {
   faults = store.faults()
   for fault in faults {
-    Console.print("{fault.problem}, which affects:")
-    for name in fault.manuscripts { Console.print("  {name}") }
+    print("{fault.problem}, which affects:\n")
+    for name in fault.manuscripts { print("  {name}\n") }
   }
 
   if not faults.is_empty() {
     fail error.other("to mend the store, replace or remove those manuscripts")
   }
 
-  Console.print("no damage found")
+  print("no damage found\n")
 }
 
+// Unlike Console.print, this fails if the output is lost.
 fn print(text: Str) { io.with_stdout(write => write(text)) }
