@@ -67,6 +67,7 @@ fn checksum(
 // fingerprint that's returned.
 pub fn save(path: Path, id: Int, contents: [u8]) -> Fingerprint {
   require not contents.is_empty()
+  claim if succeeds { io.save_with(path: path, durable: true) returned _ }
 
   fingerprint = crc.crc32c(0, contents)
   io.save_with(

@@ -49,6 +49,9 @@ type Query = Text where system.raw_name_bytes(it).utf8() is not none, "has to be
 Options is cli.Cli { store as "STORE", command as "COMMAND" }
 InitOptions is cli.Cli { table_file as "--table FILE" }
 
+// Only `commit` is proved to spare the segments that are in use.
+claim never uses io.remove except [Store.commit]
+
 fn main() -> u8 {
   options = cli.read<Options>("concordance") catch e { return cli.report(e) }
   run(Store { folder: options.store.path() }, options.command) catch e {

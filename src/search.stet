@@ -49,6 +49,7 @@ type Streaks = Map<(Size, Size), Streak>
 
 pub fn count(store: Store, query: Str) -> Int {
   claim never uses files except [files.read]
+  claim if succeeds { Store.read_catalog returned _ }
 
   // The count has every occurrence in the current transcriptions, and nothing else.
   claim every archive: Archive {
@@ -93,6 +94,7 @@ fn count_in(store: Store, catalog: Catalog, letters: [Char]) -> Int {
 // Lists matches in order of the text that follows them.
 pub fn find(store: Store, query: Str, request: PageRequest) -> Page {
   claim never uses files except [files.read]
+  claim if succeeds { Store.read_catalog returned _ }
 
   // The page has the right occurrences, in the right order, each with the right passage.
   claim every archive: Archive {

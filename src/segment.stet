@@ -34,6 +34,13 @@ pub spec fn Segment.is_open_on(self, sealed: Sealed) -> Bool {
 
 // The manuscripts have to be in order of name.
 pub fn seal(path: Path, id: Int, ignored: IgnoreTable, manuscripts: [Manuscript]) -> Fingerprint {
+  claim if succeeds { block_file.save(path: path, id: id) returned _ }
+  claim before block_file.save(_, _, contents) {
+    any segment_format.encode(used, batch) returned encoded {
+      used == ignored and batch == manuscripts and encoded == contents
+    }
+  }
+
   block_file.save(path, id, segment_format.encode(ignored, manuscripts))
 }
 

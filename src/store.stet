@@ -203,6 +203,8 @@ fn Store.lock(self) -> io.Lock {
 }
 
 fn Store.save_catalog(self, catalog: Catalog) {
+  claim if succeeds { block_file.save(id: catalog_id) returned _ }
+
   _ = block_file.save(@catalog_path(), catalog_id, bytes.encode(catalog))
 }
 
