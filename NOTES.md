@@ -6,6 +6,15 @@
   it would need a second suffix array, over the reversed text.
 - **Should the narrow no-break space (U+202F) before an ending be ignored?** It changes letter
   shapes, but it's also a visible gap, so the standard table keeps it. An archivist can list it.
+- **Should segments that are newer than the catalog be kept?** If only the file `catalog` is
+  restored from a backup, later manuscripts are no longer listed, `check` doesn't mention them, and
+  the next change deletes their segments. They look just like what an interrupted change leaves.
+  Setting such files aside would save them, but someone would have to clear them after each crash.
+- **Should an interrupted change's files be deleted before the next change, and not after it?**
+  Today a retry needs room for them as well as its own, which a nearly full disk may not have.
+- **Should `add` refuse a text that looks like UTF-16?** Without a byte-order mark, Mongolian script
+  in UTF-16 is also valid UTF-8. It's stored as controls and punctuation, and no word in it is found.
+  Refusing control characters would catch that, but today a transcription may have any character.
 
 ## Rules that must always hold
 1. A count includes every occurrence, even those that overlap, and only in current transcriptions.

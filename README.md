@@ -54,7 +54,8 @@ page that was asked for ([src/search.stet](src/search.stet)). Writers take turns
 wait for them.
 
 On 90 million characters (260 MB), a page took 0.02 to 0.35 s and a full merge took 30 s. A store
-is about 3.5 times the size of its text, and sealing a full segment takes about 1 GB of memory.
+of Mongolian script is about 3.5 times the size of its text, and sealing a full segment takes about
+1 GB of memory. For text in Latin letters, it's 8 times and 2.2 GB.
 
 ## What's proved
 
@@ -66,11 +67,12 @@ answer is defined in [src/archive.stet](src/archive.stet), and the lemmas are in
   not, once the table's characters are stripped from both. No match runs into another manuscript.
 - A page has just the occurrences that belong on it, in order of the text that follows and then of
   name. So the pages list each one once, in the same order however the manuscripts are divided into
-  segments. This covers the real comparison, and the shared passages that it remembers.
+  segments. This covers the real comparison, and all that it remembers.
 - Each passage is an unbroken piece of its own manuscript's original, with the right line and
   column, and as much context as was asked for or as the manuscript has.
 
-The proofs stop before printing, and don't show that a search succeeds.
+The proofs begin after the command line has been read, stop before printing, and don't show that a
+search succeeds.
 
 **Sealing and changes.**
 
@@ -84,7 +86,8 @@ The proofs stop before printing, and don't show that a search succeeds.
   table has every manuscript sealed again with that table. That each name is given the right text on
   the way is only tested.
 - A change succeeds only after the catalog has been saved. A new segment is saved before it's
-  listed, and an old one is deleted only after saving a catalog that doesn't need it.
+  listed, and an old one is deleted only after saving a catalog that doesn't need it. That the saved
+  catalog has just the change that was asked for is only tested.
 - `count` and `find` change no file.
 
 ## What's checked as it runs
@@ -100,11 +103,14 @@ The proofs stop before printing, and don't show that a search succeeds.
 
 - That a saved file reads back as it was written, which is what joins the proofs about sealing to
   those about searches.
-- That sorts and searches succeed, and how tables are parsed and results are printed.
+- That sorts and searches succeed, and how tables and queries are read and results are printed.
+- That a search stays quick however the manuscripts repeat themselves.
 - Counts, order and passages from end to end, against a slow model, through random additions,
   revisions, removals, merges and changes of table. That includes passages of many hundreds of
   characters, and the merge that `add` sets off.
 - That a change is all or nothing under a kill, a power cut or a failing disk, in simulation. That
   includes one that seals several segments, and an addition that sets off a merge.
 - That commands which run at once act as if they took turns.
-- That damage is reported, and doesn't change an answer. [NOTES.md](NOTES.md) has one exception.
+- That damage is reported, and doesn't change an answer. That includes files and blocks from
+  another store. [NOTES.md](NOTES.md) has the exceptions: an earlier catalog that's put back whole,
+  and segments from before there were fingerprints.
