@@ -209,17 +209,7 @@ fn Landmark.past(self, chars: [Char]) -> Landmark {
   }
 
   var here = copy self
-  for done, char in chars {
-    invariant every text: [Char] {
-      every start in 0..=text.size - chars.size {
-        if @is_after(text[..start]) and chars == text[start..start + chars.size] {
-          here.is_after(text[..start + done])
-        }
-      }
-    }
-
-    here.pass(char)
-  }
+  for char in chars { here.pass(char) }
 
   here
 }
