@@ -50,6 +50,27 @@ test "a batch with one bad file adds nothing" with scenarios {
   })
 }
 
+fn utf16_refusal(file: Str) -> CommandResult {
+  refusal("\"{file}\" looks like UTF-16, as it holds U+0000 or U+0018; save it as UTF-8")
+}
+
+test "a file that looks like UTF-16 is refused, with the rest of its batch" with scenarios {
+  with_store(() => {
+    write_file("good.txt", "ᠨᠣᠮ\t\u{1}\u{17}\u{19}\u{1B}\r\n\u{C}ᠨᠣ\u{180B}ᠮ\n")
+    write_file("wide.txt", "(\u{18}#\u{18}.\u{18}")
+    expect run_command("db add good.txt wide.txt") == utf16_refusal("wide.txt")
+    expect output("list") == ""
+
+    change("add good.txt")
+    write_file("revised/good.txt", "\u{18}(\u{18}#\u{18}.\u{0} \u{18}$\u{18}(\u{0}\n")
+    expect run_command("db add --replace revised/good.txt") == utf16_refusal("revised/good.txt")
+    write_file("latin.txt", "n\u{0}o\u{0}m\u{0}")
+    expect run_command("db add latin.txt") == utf16_refusal("latin.txt")
+    expect output("count ᠨᠣᠮ") == "2\n"
+    expect output("check") == "no damage found\n"
+  })
+}
+
 test "only init makes a store, and only in an empty folder" with scenarios {
   with_store(() => {
     expect run_command("db init") == refusal(`"db" isn't empty`)
