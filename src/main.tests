@@ -71,6 +71,35 @@ test "a file that looks like UTF-16 is refused, with the rest of its batch" with
   })
 }
 
+type Encoding = utf8 | utf16_le | utf16_be
+
+fn encode(text: Str, encoding: Encoding) -> List<u8> {
+  if encoding is :utf8 { return copy text.bytes }
+  var units = List<u16>(), encoded = List<u8>()
+  units.extend_utf16(text)
+  for unit in units {
+    if encoding is :utf16_le { encoded.put_le16(unit) } else { encoded.put_be16(unit) }
+  }
+
+  encoded
+}
+
+const letters: List<Char> = "ᠨᠣᠮᠤ᠂ᢀnomü".char_list()
+
+test "however a word is encoded, it's found if its file is accepted" (
+  first: u8,
+  rest: List<u8>,
+  encoding: Encoding,
+) with scenarios {
+  word = ([first] + rest).map(index => "{letters[index % letters.size]}").join("")
+  with_store(() => {
+    write_file("leaf", encode(word, encoding))
+    is_accepted = run_command("db add leaf").exit_code == 0
+    expect output("count {word}") == if is_accepted { "1\n" } else { "0\n" }
+    expect is_accepted == (encoding is :utf8)
+  })
+}
+
 test "only init makes a store, and only in an empty folder" with scenarios {
   with_store(() => {
     expect run_command("db init") == refusal(`"db" isn't empty`)
