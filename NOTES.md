@@ -12,9 +12,6 @@
   Setting such files aside would save them, but someone would have to clear them after each crash.
 - **Should an interrupted change's files be deleted before the next change, and not after it?**
   Today a retry needs room for them as well as its own, which a nearly full disk may not have.
-- **Should `add` refuse a text that looks like UTF-16?** Without a byte-order mark, Mongolian script
-  in UTF-16 is also valid UTF-8. It's stored as controls and punctuation, and no word in it is found.
-  Refusing control characters would catch that, but today a transcription may have any character.
 
 ## Rules that must always hold
 1. A count includes every occurrence, even those that overlap, and only in current transcriptions.

@@ -44,6 +44,10 @@ A table has one code point or range on each line, as in [tables/standard.txt](ta
 which is the default. Put `--` before a query that begins with a dash. The exit code is 2 for a wrong
 command line, and 1 for any other failure.
 
+`add` refuses a file that holds U+0000 or U+0018, and stores none of its batch. That's how UTF-16
+without a byte-order mark looks, and no word in it could be found. Every other character is allowed,
+and manuscripts that are already stored aren't affected.
+
 ## How it works
 
 A batch is sealed as a segment: one file that holds the original texts, the stripped texts, a map
@@ -104,6 +108,7 @@ search succeeds.
 - That a saved file reads back as it was written, which is what joins the proofs about sealing to
   those about searches.
 - That sorts and searches succeed, and how tables and queries are read and results are printed.
+- That `add` refuses UTF-16.
 - That a search stays quick however the manuscripts repeat themselves.
 - Counts, order and passages from end to end, against a slow model, through random additions,
   revisions, removals, merges and changes of table. That includes passages of many hundreds of

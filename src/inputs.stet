@@ -5,10 +5,32 @@ import io
 import ./ignore_table { IgnoreTable }
 import ./manuscript { Name }
 
+pub data LooksLikeUtf16 { file: Text }
+
+LooksLikeUtf16 is Shown {
+  fn text(self) -> LogLine {
+    "{@file} looks like UTF-16, as it holds U+0000 or U+0018; save it as UTF-8"
+  }
+}
+
 pub fn read_table(file: cli.File) -> IgnoreTable { ignore_table.parse(io.read_text(file.path())) }
 
 pub fn read_transcription(file: cli.File) -> Text {
-  io.read_text(file.path(), manuscript.max_bytes)
+  text = io.read_text(file.path(), manuscript.max_bytes)
+  if looks_like_utf16(text) { fail LooksLikeUtf16 { file: file.text() } }
+  text
+}
+
+// UTF-16 without a byte-order mark can be valid UTF-8. But one byte of each Mongolian letter then
+// reads as U+0018, and one byte of each ASCII character as U+0000.
+fn looks_like_utf16(text: Str) -> Bool { text.has('\u{0}') or text.has('\u{18}') }
+
+test "just two characters look like UTF-16" {
+  suspects = List
+    .filled_by(0x110000, code => Char.of(u32(code)))
+    .filter_map(char => char)
+    .filter(char => looks_like_utf16("a{char}b"))
+  expect suspects == ['\u{0}', '\u{18}']
 }
 
 // A manuscript takes the name of its file, without the folders.

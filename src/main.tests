@@ -121,7 +121,7 @@ test "manuscripts are removed together or not at all" with scenarios {
 
 test "a transcription comes back exactly" with scenarios {
   with_store(() => {
-    text = "\u{FEFF}ᠬᠠᠷ\u{180E}ᠠ\r\n\u{0}\t𑙠"
+    text = "\u{FEFF}ᠬᠠᠷ\u{180E}ᠠ\r\n\u{1}\t𑙠"
     write_file("odd", text)
     change("add odd")
     expect output("show odd") == text
