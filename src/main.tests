@@ -300,6 +300,39 @@ test "another store's segment is damaged, even if only its letters or its table 
   })
 }
 
+fn copy_file(from: Str, to: Str) {
+  write_file(to, read_file_bytes(from) else panic("{from} exists"))
+}
+
+// Runs a test on a store that was given a, b and c, and then the catalog that has only a. The one
+// that has all three is in the file "latest".
+fn with_old_catalog(scene: fn()) {
+  with_store(() => {
+    for (name, text) in [("a", "ᠨᠣᠮ"), ("b", "ᠨᠣᠮ ᠨᠣᠮ"), ("c", "ᠨᠣᠮ ᠤᠨ"), ("d", "ᠤᠨ")] {
+      write_file(name, text)
+    }
+
+    change("add a")
+    copy_file("db/catalog", "earlier")
+    change("add b")
+    change("add c")
+    copy_file("db/catalog", "latest")
+    copy_file("earlier", "db/catalog")
+    scene()
+  })
+}
+
+test "nothing is lost while an old catalog is in place" with scenarios {
+  with_old_catalog(() => {
+    outcome = run_command("db add d")
+    copy_file("latest", "db/catalog")
+    expect output("count ᠨᠣᠮ") == "4\n"
+    expect outcome.exit_code == 1
+    expect output("check") == "no damage found\n"
+    change("add d")
+  })
+}
+
 // Runs a test on a store that has two segments.
 fn with_segments(scene: fn()) {
   with_store(() => {
