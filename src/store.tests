@@ -1,4 +1,5 @@
 import codec
+import random
 import system { FakeDisk }
 import ./search
 
@@ -143,5 +144,99 @@ test "only a segment that's lost or spoiled is a fault" (conditions: [Condition;
     expect store.faults() fails io.Error { reason: :denied, .. }
   } else {
     expect store.faults().flat_map(fault => fault.manuscripts) == affected
+  }
+}
+
+type Change = add_a | add_b | add_all | remove_one | merge | set_table
+
+fn Store.make(self, change: Change) {
+  match change {
+    :add_a => @add_named(["a"])
+    :add_b => @add_named(["b"])
+    :add_all => @add_named(["a", "b", "c"])
+    :remove_one => @remove(Set.of(@read_catalog().listings.keys().first_items(1)))
+    :merge => @merge()
+    :set_table => @set_table(ignore_table.parse("U+0061"))
+  }
+}
+
+// Seals a few segments, and fails before they're listed.
+fn Store.abandon_batch(self) {
+  names: List<Name> = ["ww", "xx", "yy", "zz"]
+  @add(Map.of(names, name => (name, name)), true, name => {
+    if name == "zz" { fail Unreadable {} }
+    name
+  })
+}
+
+fn is_successful<E>(action: fn() fails E) -> Bool {
+  action() catch _ { return false }
+  true
+}
+
+type Step = change(Change) | abandon_batch | restore(time: Size) | move_out
+
+fn draw_step(edit rng: random.Rng, catalog_count: Size) -> Step {
+  match rng.below(10) {
+    0 => :abandon_batch
+    1..=2 => :restore(rng.below(catalog_count))
+    3..=5 => :move_out
+    else => :change(Change.all[rng.below(Change.all.size)])
+  }
+}
+
+// What really happened to a store. Time is counted in successful changes.
+data History {
+  catalogs: List<List<u8>>,
+  catalog_time: Size = 0,
+  sealed_at: Map<SegmentId, Size> = Map(),
+}
+
+fn History.record(edit self, store: Store) {
+  @catalog_time = @catalogs.size
+  @catalogs.push(io.read("db/catalog"))
+  in_use = store.read_catalog().segments()
+  @sealed_at.retain((id, _) => in_use.has(id))
+  for id in in_use { _ = @sealed_at.get_or_insert(id, @catalog_time) }
+}
+
+fn History.newer(self) -> List<SegmentId> {
+  @sealed_at.keys().filter(id => @sealed_at[id] > @catalog_time).sorted()
+}
+
+test "whichever catalog is restored, just the newer segments are reported and stop changes" (
+  seed: u64,
+) {
+  store = new_store(segment_bytes: 2)
+  var history = History { catalogs: [io.read("db/catalog")] }
+  var rng = random.new(seed)
+  for _ in 0..40 {
+    step = draw_step(edit rng, history.catalogs.size)
+    files = copy Fs.files
+    match step {
+      :change(change) => {
+        // An old catalog may also need a segment that has since been deleted.
+        can_succeed = change is not :merge | :set_table or store.faults().is_empty()
+        is_made = is_successful(() => store.make(change))
+        expect is_made == (history.newer().is_empty() and can_succeed)
+        if is_made { history.record(store) }
+      }
+      :abandon_batch => expect not is_successful(() => store.abandon_batch())
+      :restore(time) => {
+        history.catalog_time = time
+        io.save("db/catalog", history.catalogs[time])
+      }
+      :move_out => if history.newer().first() is some(id) {
+        io.remove(store.segment_path(id))
+        _ = history.sealed_at.swap_remove(id)
+      }
+    }
+
+    if step is :change(_) | :abandon_batch and not history.newer().is_empty() {
+      expect Fs.files == files
+    }
+
+    expect store.faults().map(fault => fault.problem).filter(problem => problem.contains("newer"))
+      == history.newer().map(id => "\"db/segment-{id}\" is newer than the catalog")
   }
 }
