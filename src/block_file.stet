@@ -45,7 +45,7 @@ pub fn Extent.part(self, offset: Size, max_size: Size) -> Extent {
 pub type BlockFile {
   file: io.File,
   pub readonly id: Int,
-  fingerprint: Fingerprint,
+  pub readonly fingerprint: Fingerprint,
   pub readonly size: Size,
 }
 

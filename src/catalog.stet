@@ -58,6 +58,11 @@ pub fn Catalog.add_segment(edit self, manuscripts: [Manuscript], fingerprint: Fi
   @fingerprints[segment] = fingerprint
 }
 
+// No new segment will have a number below this one.
+pub fn Catalog.skip_to(edit self, segment: SegmentId) {
+  @next_segment = max(@next_segment, segment)
+}
+
 pub fn Catalog.fingerprint(self, segment: SegmentId) -> Fingerprint {
   @fingerprints.get(segment) else no_fingerprint
 }
@@ -67,6 +72,9 @@ pub fn Catalog.remove(edit self, name: Name) {
   claim every other: Name {
     other == name or @listings.get(other) == (old @listings).get(other)
   }
+
+  // A removal needs no new receipt, since the catalog still agrees with the last one.
+  claim @fingerprints == old @fingerprints
 
   _ = @listings.swap_remove(name)
 }

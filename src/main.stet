@@ -10,6 +10,7 @@ import ./manuscript { Name }
 import ./report
 import ./search { PageRequest, Positive }
 import ./store as stores { Store }
+import ./segment
 
 // Keeps transcriptions in the folder STORE, and finds any sequence of characters in them.
 data Options { store: cli.File, command: Command }
@@ -51,6 +52,14 @@ InitOptions is cli.Cli { table_file as "--table FILE" }
 
 // Only `commit` is proved to spare the segments that are in use.
 claim never uses io.remove except [Store.commit]
+
+// No segment is written or deleted unless the folder was found to hold no newer one.
+claim before segment.seal(_, _, _, _) { has_no_newer_segment() }
+claim before Store.commit(_, _, _) { has_no_newer_segment() }
+
+spec fn has_no_newer_segment() -> Bool {
+  last Store.newer_segments returned found and found.is_empty()
+}
 
 fn main() -> u8 {
   options = cli.read<Options>("concordance") catch e { return cli.report(e) }
@@ -100,6 +109,13 @@ fn check(store: Store) {
   for fault in faults {
     print("{fault.problem}, which affects:\n")
     for name in fault.manuscripts { print("  {name}\n") }
+  }
+
+  // Damage can't be mended until this is, and the latest catalog may not have any.
+  if faults.any(fault => fault.is_newer) {
+    fail error.other(
+      "restore the latest catalog, or else move the newer files out of the folder and add their manuscripts again"
+    )
   }
 
   if not faults.is_empty() {

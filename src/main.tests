@@ -352,14 +352,14 @@ const changes: List<Text> = [
 
 const reads: List<Text> = ["db find an", "db count ban", "db show a", "db check"]
 
-// A fault may leave an old segment behind until the next change. While it's in use, `check` reads
-// it.
-const old_segments: List<Text> = ["db/segment-1", "db/segment-2"]
+// A fault may leave an old segment or receipt behind until the next change. While it's in use,
+// `check` reads it.
+const old_files: List<Text> = ["db/segment-1", "db/segment-2", "db/receipt-3"]
 
 test "whatever fails during a change, it's made whole or not at all" with scenarios {
   set_time_limit(120s)
   command = each(changes)
-  with_segments(() => check_all_or_nothing(command, reads: reads, ignored_files: old_segments))
+  with_segments(() => check_all_or_nothing(command, reads: reads, ignored_files: old_files))
 }
 
 test "whatever fails during init, it can be run again" with scenarios {
@@ -409,9 +409,9 @@ test "the eighth small batch is merged with the other seven" with scenarios {
 test "whatever fails, an addition and the merge that it sets off are made together or not at all"
     with scenarios {
   set_time_limit(120s)
-  merged_segments = List.filled_by(8, index => "db/segment-{index + 1}")
+  superseded = List.filled_by(8, index => "db/segment-{index + 1}") + ["db/receipt-8"]
   with_a_merge_due(
-    () => check_all_or_nothing("db add last", reads: whole_store, ignored_files: merged_segments)
+    () => check_all_or_nothing("db add last", reads: whole_store, ignored_files: superseded)
   )
 }
 
@@ -467,7 +467,7 @@ test "whatever fails, a change that seals several segments is made whole or not 
     () => check_all_or_nothing(
       "db {command}",
       reads: whole_store + ["db show-table"],
-      ignored_files: old_segments,
+      ignored_files: old_files,
     )
   )
 }

@@ -1,8 +1,11 @@
-// A store is a folder that holds a catalog and its segments.
+// A store is a folder that holds a catalog, its segments and a receipt.
 //
 // A change seals any new segments first, and then replaces the catalog in one atomic step. So
 // whenever it's interrupted, the store is either as it was or fully changed. Segments that are no
 // longer needed are deleted last.
+//
+// An interrupted change and a restored catalog both leave segments that the catalog doesn't list.
+// The first kind are deleted, and the second must be kept. The receipt tells them apart.
 import bytes
 import file_changes
 import file_trees
@@ -12,6 +15,7 @@ import ./catalog as catalogs { Catalog, SegmentId }
 import ./ignore_table { IgnoreTable }
 import ./manuscript { Manuscript, Name }
 import ./merge_policy
+import ./receipt as receipts { Receipt }
 import ./segment { Segment }
 
 // Sealing takes several times a segment's text in memory, so a larger batch becomes several
@@ -21,12 +25,26 @@ const default_segment_bytes = 128 << 20
 // The catalog's id as a block file, which no segment has.
 const catalog_id = 0
 
+// A receipt's id as a block file, which no other file has.
+fn receipt_id(number: SegmentId) -> Int { -number }
+
+// The kinds of file whose names end with a number, as in segment-3. A receipt has the number of the
+// next segment, so copying an old backup over the folder doesn't replace it. A pending file is a
+// catalog that hasn't taken effect, and it cancels the receipt with the same number.
+type FileKind = segment | receipt | pending
+
 pub data Store { folder: Path, segment_bytes: Size = default_segment_bytes }
 
-// A segment that can't be read in full, and the manuscripts that depend on it.
-pub data Fault { problem: Text, manuscripts: List<Name> }
+// A segment that can't be read in full or is newer than the catalog, and the manuscripts at stake.
+pub data Fault { problem: Text, manuscripts: List<Name>, is_newer: Bool = false }
 
-pub type Refusal = not_a_store(Text) | not_empty(Text) | already_stored(Name) | not_stored(Name)
+pub type Refusal =
+  | not_a_store(Text)
+  | not_empty(Text)
+  | already_stored(Name)
+  | not_stored(Name)
+  | old_catalog
+  | damaged_receipt(Text)
 
 Refusal is Shown {
   fn text(self) -> LogLine {
@@ -35,6 +53,8 @@ Refusal is Shown {
       :not_empty(folder) => "{folder} isn't empty"
       :already_stored(name) => "{name} is already in the store; --replace revises it"
       :not_stored(name) => "{name} isn't in the store"
+      :old_catalog => "the store has a segment that's newer than its catalog; run check"
+      :damaged_receipt(file) => "{file} is damaged; delete it, if the catalog is the latest one"
     }
   }
 }
@@ -89,7 +109,7 @@ pub fn Store.transcription(self, name: Name) -> Text {
   })
 }
 
-// Reads every segment from start to end.
+// Reads every segment in the catalog from start to end, and then looks for newer ones.
 pub fn Store.faults(self) -> List<Fault> {
   _lock = @lock()  // Otherwise a segment that a change deletes meanwhile would seem lost.
   catalog = @read_catalog()
@@ -101,7 +121,32 @@ pub fn Store.faults(self) -> List<Fault> {
     }
   }
 
+  receipt = @read_receipt()
+  for id in @newer_segments(catalog, receipt) {
+    problem: LogLine = "{@segment_path(id).display()} is newer than the catalog"
+    manuscripts = @names_in_newer(receipt, id) catch _ { [] }
+    faults.push(Fault { problem: "{problem}", manuscripts, is_newer: true })
+  }
+
   faults
+}
+
+// The segments in the folder that were sealed by successful changes after this catalog's, in order.
+fn Store.newer_segments(self, catalog: Catalog, receipt: Receipt) -> List<SegmentId> {
+  @numbers(:segment).filter(id => receipt.is_ahead_of(catalog, id) and not @belongs_to(catalog, id))
+}
+
+// A catalog's own segment may have been restored with it, in place of the one on the receipt.
+fn Store.belongs_to(self, catalog: Catalog, id: SegmentId) -> Bool {
+  if not catalog.segments().has(id) { return false }
+  _ = @open_segment(catalog, id) catch _ { return false }
+  true
+}
+
+fn Store.names_in_newer(self, receipt: Receipt, id: SegmentId) -> List<Name> {
+  path = @segment_path(id)
+  fingerprint = receipt.fingerprints.get(id) else block_file.open_unrecorded(path, id).fingerprint
+  segment.open(path, id, fingerprint).entries().map(entry => entry.name)
 }
 
 // The file is gone, or its disk is failing. Any other failure, such as a lack of permission, says
@@ -160,22 +205,33 @@ pub fn Store.set_table(self, ignored: IgnoreTable) {
 
 // Every change to an existing store goes through here.
 fn Store.change<E>(self, apply: fn(edit Catalog) fails E) {
-  claim if succeeds { Store.save_catalog returned _ }
+  claim if succeeds {
+    Store.save_catalog returned _ or Store.save_with_receipt returned _
+  }
 
   _lock = @lock()
   var catalog = @read_catalog()
+  receipt = @read_receipt()
+  if not @newer_segments(catalog, receipt).is_empty() { fail Refusal.old_catalog }
+
+  // If this change reused a number and was interrupted, what it left would seem to be newer.
+  catalog.skip_to(receipt.next_segment)
   apply(edit catalog)
-  @commit(catalog)
+  @commit(catalog, receipt)
 }
 
-fn Store.commit(self, catalog: Catalog) {
+fn Store.commit(self, catalog: Catalog, last_receipt: Receipt) {
   // A segment is only deleted once a catalog that doesn't need it has been saved.
   claim before Store.delete_segment(_, id) {
-    Store.save_catalog(_, catalog) returned _
+    (Store.save_catalog(_, catalog) returned _ or Store.save_with_receipt(_, catalog) returned _)
       and every _, listing in catalog.listings { listing.segment != id }
   }
 
-  @save_catalog(catalog)
+  if catalog.next_segment > last_receipt.next_segment {
+    @save_with_receipt(catalog)
+  } else {
+    @save_catalog(catalog)
+  }
 
   // The change has been made by now, so it mustn't be reported as a failure.
   @delete_unused(catalog) catch e {
@@ -186,14 +242,25 @@ fn Store.commit(self, catalog: Catalog) {
 // This also clears away whatever an interrupted change left behind.
 fn Store.delete_unused(self, catalog: Catalog) {
   in_use = catalog.segments()
-  for id in io.list_names(@folder).filter_map(name => segment_id_of(name)) {
+  for id in @numbers(:segment) {
     if not in_use.has(id) { @delete_segment(id) }
+  }
+
+  for number in @numbers(:pending) { @delete_pending(number) }
+  for number in @numbers(:receipt) {
+    if number < catalog.next_segment { io.remove(@receipt_path(number), durable: false) }
   }
 
   _ = file_changes.remove_temps(@folder)
 }
 
 fn Store.delete_segment(self, id: SegmentId) { io.remove(@segment_path(id)) }
+
+// The receipt has to go first, as it would count once the pending catalog was gone.
+fn Store.delete_pending(self, number: SegmentId) {
+  io.remove(@receipt_path(number))
+  io.remove(@pending_path(number))
+}
 
 // Writers take turns.
 fn Store.lock(self) -> io.Lock {
@@ -206,6 +273,36 @@ fn Store.save_catalog(self, catalog: Catalog) {
   claim if succeeds { block_file.save(id: catalog_id) returned _ }
 
   _ = block_file.save(@catalog_path(), catalog_id, bytes.encode(catalog))
+}
+
+// The rename both replaces the catalog and makes the receipt count. So no interruption can leave
+// a change that took effect without a receipt, or a receipt for a change that didn't.
+fn Store.save_with_receipt(self, catalog: Catalog) {
+  claim if succeeds { io.rename(durable: true) returned _ }
+  claim before io.rename(from, _, _) {
+    block_file.save(path: from, id: catalog_id) returned _
+      and block_file.save(id: receipt_id(catalog.next_segment)) returned _
+  }
+
+  number = catalog.next_segment
+  pending = @pending_path(number)
+  if io.exists(pending) { @delete_pending(number) }
+  _ = io.create_new(pending, replacing: @catalog_path())  // The catalog keeps its permissions.
+  _ = block_file.save(pending, catalog_id, bytes.encode(catalog))
+  _ = block_file.save(@receipt_path(number), receipt_id(number), bytes.encode(Receipt(catalog)))
+  io.rename(pending, @catalog_path())
+}
+
+// Reads the latest receipt that counts.
+fn Store.read_receipt(self) -> Receipt {
+  canceled = @numbers(:pending)
+  number = @numbers(:receipt).filter(each => not canceled.has(each)).max() else return Receipt {}
+  {
+    file = block_file.open_unrecorded(@receipt_path(number), receipt_id(number))
+    bytes.try_decode<Receipt>(file.read_all()) else fail file.damaged()
+  } catch block_file.Damaged(damaged) {
+    fail Refusal.damaged_receipt(damaged.file)
+  }
 }
 
 // Moves the current transcriptions of these segments into new ones. Sorting them afresh takes
@@ -311,7 +408,17 @@ fn Store.catalog_path(self) -> Path { "{@folder}/catalog" }
 
 fn Store.segment_path(self, id: SegmentId) -> Path { "{@folder}/segment-{id}" }
 
-fn segment_id_of(file_name: Str) -> SegmentId? {
-  digits = try file_name.strip_prefix("segment-")
+fn Store.receipt_path(self, number: SegmentId) -> Path { "{@folder}/receipt-{number}" }
+
+fn Store.pending_path(self, number: SegmentId) -> Path { "{@folder}/pending-{number}" }
+
+// The numbers of the folder's files of this kind, in order.
+fn Store.numbers(self, kind: FileKind) -> List<SegmentId> {
+  io.list_names(@folder).filter_map(name => number_of(name, kind)).sorted()
+}
+
+fn number_of(file_name: Str, kind: FileKind) -> SegmentId? {
+  digits = try file_name.strip_prefix("{kind.name}-")
+  if digits.starts_with("0") { return none }
   SegmentId.of(try digits.parse_digits(10))
 }

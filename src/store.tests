@@ -37,7 +37,7 @@ test "a change deletes the segments that nothing uses, and no other file" {
   io.save("db/segment-9", "left by a crash")
   io.save("db/segment-1.bak", "the archivist's")
   store.remove(Set.of(["a", "b"]))
-  expect io.list_names("db") == ["catalog", "segment-1.bak", "segment-2"]
+  expect io.list_names("db") == ["catalog", "receipt-3", "segment-1.bak", "segment-2"]
 }
 
 test "small batches are merged as they pile up" {
@@ -74,11 +74,11 @@ test "a batch that fails after it has sealed a segment leaves nothing for a late
     name
   }) fails Unreadable {}
 
-  expect io.list_names("db") == ["catalog", "segment-1", "segment-2", "segment-3"]
+  expect io.list_names("db") == ["catalog", "receipt-2", "segment-1", "segment-2", "segment-3"]
   expect store.placement() == [1]
 
   store.add_named(["zz"])
-  expect io.list_names("db") == ["catalog", "segment-1", "segment-2"]
+  expect io.list_names("db") == ["catalog", "receipt-3", "segment-1", "segment-2"]
   expect store.placement() == [1, 2] and store.transcription("zz") == "zz"
 }
 
@@ -195,9 +195,11 @@ data History {
 fn History.record(edit self, store: Store) {
   @catalog_time = @catalogs.size
   @catalogs.push(io.read("db/catalog"))
-  in_use = store.read_catalog().segments()
-  @sealed_at.retain((id, _) => in_use.has(id))
-  for id in in_use { _ = @sealed_at.get_or_insert(id, @catalog_time) }
+
+  // A catalog that was restored may list segments that are gone.
+  present = store.read_catalog().segments().keys().filter(id => Fs.files.has("db/segment-{id}"))
+  @sealed_at.retain((id, _) => present.has(id))
+  for id in present { _ = @sealed_at.get_or_insert(id, @catalog_time) }
 }
 
 fn History.newer(self) -> List<SegmentId> {
