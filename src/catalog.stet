@@ -14,6 +14,7 @@ pub type Catalog {
   pub ignored: IgnoreTable,
   pub readonly listings: Map<Name, Listing> = Map(),
   pub readonly next_segment: SegmentId = 1,
+  // These outlast their segments, so that one which turns up again isn't taken for a newer one.
   fingerprints: Map<SegmentId, Fingerprint> = Map(),
 }
   // A new segment never takes the place of one that's in use.
@@ -53,8 +54,6 @@ pub fn Catalog.add_segment(edit self, manuscripts: [Manuscript], fingerprint: Fi
     @listings[each.name] = Listing { segment, size: each.text.size }
   }
 
-  in_use = @segments()
-  @fingerprints.retain((id, _) => in_use.has(id))
   @fingerprints[segment] = fingerprint
 }
 

@@ -1,6 +1,7 @@
 // These tests run the real main on a simulated machine.
 import server/scenarios {
-  CommandResult, check_all_or_nothing, check_concurrent, read_file_bytes, run_command, write_file,
+  CommandResult, check_all_or_nothing, check_concurrent, read_file_bytes, remove_file, run_command,
+  write_file,
 }
 
 // Runs a test on a machine that has an empty store, db, and a few transcriptions.
@@ -330,6 +331,69 @@ test "nothing is lost while an old catalog is in place" with scenarios {
     expect outcome.exit_code == 1
     expect output("check") == "no damage found\n"
     change("add d")
+  })
+}
+
+fn newer_line(id: Int) -> Text {
+  "\"db/segment-{id}\" is newer than the catalog, which affects:\n"
+}
+
+fn old_catalog_report(stdout: Str) -> CommandResult {
+  advice = "restore the latest catalog, or else move the newer files out of the folder and add "
+    + "their manuscripts again"
+  CommandResult { ..refusal(advice), stdout }
+}
+
+test "with an old catalog, check names the newer manuscripts, and only changes are refused"
+    with scenarios {
+  with_old_catalog(() => {
+    write_file("table", "U+0062")
+    for command in [
+      "add d", "add --replace a", "remove a", "remove b", "merge", "set-table table",
+    ] {
+      expect run_command("db {command}")
+        == refusal("the store has a segment that's newer than its catalog; run check")
+    }
+
+    expect run_command("db check") == old_catalog_report("{newer_line(2)}  b\n{newer_line(3)}  c\n")
+    expect output("list") == "a\t9\t1\n"
+    expect output("count ᠨᠣᠮ") == "1\n"
+  })
+}
+
+test "once the newer segments are moved out, their manuscripts can be added again" with scenarios {
+  with_old_catalog(() => {
+    remove_file("db/segment-2")
+    expect run_command("db add b").exit_code == 1
+    remove_file("db/segment-3")
+    expect output("check") == "no damage found\n"
+    change("add b c")
+    expect output("count ᠨᠣᠮ") == "4\n"
+  })
+}
+
+test "check reports damage first, and lists no names that it can't read" with scenarios {
+  with_old_catalog(() => {
+    damage("db/segment-1", 0)
+    write_file("db/segment-2", "spoiled")
+    expect run_command("db check") == old_catalog_report(
+      "\"db/segment-1\" is damaged, which affects:\n  a\n{newer_line(2)}{newer_line(3)}  c\n"
+    )
+  })
+}
+
+test "a damaged receipt is reported, and stops changes until it's deleted" with scenarios {
+  with_store(() => {
+    change("add a")
+    damage("db/receipt-2", 0)
+    for command in ["check", "add b"] {
+      expect run_command("db {command}")
+        == refusal(`"db/receipt-2" is damaged; delete it, if the catalog is the latest one`)
+    }
+
+    expect output("count ana") == "2\n"
+    remove_file("db/receipt-2")
+    change("add b")
   })
 }
 

@@ -10,6 +10,16 @@ pub data Receipt { next_segment: SegmentId = 1, fingerprints: Map<SegmentId, Fin
 pub Receipt is Bytes { is_saved = true }
 
 pub fn Receipt.new(catalog: Catalog) -> Receipt {
+  // A change never makes its own catalog seem old.
+  claim every id: SegmentId { not result.is_ahead_of(catalog, id) }
+
+  // Whichever catalog is restored, no transcription that was sealed since then is overlooked.
+  claim every restored: Catalog {
+    every name, listing in catalog.listings {
+      if catalog.is_sealed_since(name, restored) { result.is_ahead_of(restored, listing.segment) }
+    }
+  }
+
   Receipt {
     next_segment: catalog.next_segment,
     fingerprints: Map.of(catalog.segments().keys(), id => (id, catalog.fingerprint(id))),

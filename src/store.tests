@@ -1,4 +1,5 @@
 import codec
+import file_details
 import random
 import system { FakeDisk }
 import ./search
@@ -241,4 +242,137 @@ test "whichever catalog is restored, just the newer segments are reported and st
     expect store.faults().map(fault => fault.problem).filter(problem => problem.contains("newer"))
       == history.newer().map(id => "\"db/segment-{id}\" is newer than the catalog")
   }
+}
+
+fn Store.newer_names(self) -> List<Name> {
+  @faults().filter(fault => fault.is_newer).flat_map(fault => fault.manuscripts)
+}
+
+// Adds b and c, with a power cut after this many writes and syncs. Returns whether they're listed.
+fn Store.add_until_power_cut(self, operations: Size, seed: Int) -> Bool {
+  Disk.power_loss_after = operations
+  _ = is_successful(() => @add_named(["b", "c"]))
+  Disk.restart(seed)
+  @read_catalog().listings.has("b")
+}
+
+// More writes and syncs than that addition makes.
+const max_operations = 45
+
+test "a change's segments are protected from the very moment that it takes effect" {
+  store = new_store(segment_bytes: 1)
+  store.add_named(["a"])
+  earlier = io.read("db/catalog")
+  operations = each(0..=max_operations)
+  took_effect = store.add_until_power_cut(operations, seed: each(0..4))
+  expect took_effect or operations < max_operations
+  expect store.faults().is_empty()
+
+  io.save("db/catalog", earlier)
+  expect store.newer_names() == if took_effect { ["b", "c"] } else { [] }
+  expect is_successful(() => store.add_named(["d"])) == not took_effect
+  if not took_effect {
+    expect io.list_names("db") == ["catalog", "receipt-3", "segment-1", "segment-2"]
+  }
+}
+
+test "however many changes in a row are cut short, the store takes the next one" (seed: u64) {
+  store = new_store(segment_bytes: 1)
+  var rng = random.new(seed)
+  for _ in 0..30 {
+    Disk.power_loss_after = rng.below(max_operations)
+    _ = is_successful(() => store.make(Change.all[rng.below(Change.all.size)]))
+    Disk.restart(rng.below(10))
+    expect store.faults().is_empty()
+  }
+
+  store.make(:add_all)
+  expect io.list_names("db").map(name => Text(name.cut('-').0))
+    == ["catalog", "receipt", "segment", "segment", "segment"]
+}
+
+type Backup = List<(Text, List<u8>)>
+
+fn back_up() -> Backup {
+  io.list_names("db").map(name => (name, io.read("db/{name}")))
+}
+
+fn copy_back(backup: Backup) {
+  io.make_folders("db")
+  for (name, contents) in backup { io.save("db/{name}", contents) }
+}
+
+test "a whole backup that's copied over the folder doesn't hide the newer segments" {
+  store = new_store(segment_bytes: 1)
+  store.add_named(["a"])
+  backup = back_up()
+  later = List.filled_by(10, number => Name("m{number}"))
+  store.add_named(later)
+  copy_back(backup)
+  expect store.newer_names() == later
+  expect store.merge() fails :old_catalog
+}
+
+test "a newer segment is kept even if the restored catalog had another with its number" {
+  store = new_store(segment_bytes: 100)
+  store.add_named(["a"])
+  first = back_up()
+  store.add_named(["b"])
+  if each(false, true) { store.merge() }
+  second = back_up()
+  abandoned = io.read("db/catalog")
+
+  io.remove_tree("db")
+  copy_back(first)
+  store.add_named(["d"])
+  io.save("db/catalog", abandoned)
+  expect store.newer_names() == ["d"]
+  expect store.remove(Set.of(["b"])) fails :old_catalog
+
+  copy_back(second)
+  expect store.faults().is_empty()
+}
+
+test "a segment that's restored with its catalog isn't newer, though the one that it replaced was" {
+  store = new_store(segment_bytes: 1)
+  first = back_up()
+  store.add_named(["a"])
+  second = back_up()
+  io.remove_tree("db")
+  copy_back(first)
+  store.add_named(["b", "c"])
+  copy_back(second)
+  expect store.newer_names() == ["c"]
+}
+
+test "a newer segment that's moved back in is named, though no receipt has its fingerprint" {
+  store = new_store(segment_bytes: 100)
+  empty = back_up()
+  store.add_named(["a"])
+  io.rename("db/segment-1", "db/segment-01")
+  copy_back(empty)
+  store.add_named(["b"])
+  copy_back(empty)
+  io.rename("db/segment-01", "db/segment-1")
+  expect store.newer_names() == ["a", "b"]
+}
+
+test "without a receipt, as in an earlier build's store, an unlisted segment is just cleared" {
+  store = new_store(segment_bytes: 1)
+  empty = back_up()
+  store.add_named(["a", "b"])
+  io.remove("db/receipt-3")
+  copy_back(empty)
+  expect store.faults().is_empty()
+  store.add_named(["c"])
+  expect io.list_names("db") == ["catalog", "receipt-2", "segment-1"]
+}
+
+test "a change keeps the catalog's permissions" {
+  store = new_store(segment_bytes: 100)
+  file_details.chmod("db/catalog", 0o440)
+  expect store.add_named(["a"]) fails io.Error { reason: :denied, .. }
+  file_details.chmod("db/catalog", 0o660)
+  store.add_named(["a"])
+  expect file_details.metadata("db/catalog", follow: true)?.mode == 0o660
 }
