@@ -49,6 +49,24 @@ for command in list 'show sky.txt' 'count ᠷ' 'find ᠷ' show-table check; do
   grep -q 'concordance: "standard output"' error
 done
 
+# While an old catalog is in place, no file changes.
+cp archive/catalog earlier
+printf 'ᠨᠣᠮ' > book.txt
+"$PROGRAM" archive add book.txt
+cp archive/catalog latest
+cp earlier archive/catalog
+cksum archive/* > sums
+for command in merge check; do
+  code=0
+  "$PROGRAM" archive $command > report 2> error || code=$?
+  test "$code" = 1
+done
+
+printf '"archive/segment-5" is newer than the catalog, which affects:\n  book.txt\n' | diff - report
+cksum archive/* | diff sums -
+cp latest archive/catalog
+expect_output '1\n' count ᠨᠣᠮ
+
 # Twenty writers and their readers at once, which sets off merges too.
 writers=
 for number in $(seq 20); do
