@@ -1,17 +1,7 @@
 # Notes
 
 ## Open questions
-- **Does "in order of surrounding text" include the text before a match?** SPEC.md describes only
-  an index by the text that follows, so that is the order here. Sorting an ending by the stems before
-  it would need a second suffix array, over the reversed text.
-- **Should the narrow no-break space (U+202F) before an ending be ignored?** It changes letter
-  shapes, but it's also a visible gap, so the standard table keeps it. An archivist can list it.
-- **Should segments that are newer than the catalog be kept?** If only the file `catalog` is
-  restored from a backup, later manuscripts are no longer listed, `check` doesn't mention them, and
-  the next change deletes their segments. They look just like what an interrupted change leaves.
-  Setting such files aside would save them, but someone would have to clear them after each crash.
-- **Should an interrupted change's files be deleted before the next change, and not after it?**
-  Today a retry needs room for them as well as its own, which a nearly full disk may not have.
+None.
 
 ## Rules that must always hold
 1. A count includes every occurrence, even those that overlap, and only in current transcriptions.
@@ -22,12 +12,19 @@
    list each match once.
 6. A change is saved whole or not at all, and is never lost once the command has reported it.
 7. A damaged file is reported, and never gives a wrong answer.
+8. Restoring an old catalog never leads the program to delete or overwrite a newer segment, unless an
+   earlier build sealed it. A segment is newer if it was sealed by a successful change that came
+   after the one that wrote the present catalog.
+9. After a kill or a power cut at any moment, the store is whole and takes the next change without
+   help.
+10. A refused command leaves every answer as it was.
 
 ## Other rules
 - Matches are ordered by the code points of the stripped text that follows, up to the end of the
   manuscript. A text that ends sooner comes first, and ties go by manuscript name.
 - Nothing but the table is applied to text. There's no Unicode normalization, and a space, a line
   break or a byte-order mark is an ordinary character unless the table lists it.
+- The standard table doesn't list the narrow no-break space (U+202F), since it's a visible gap.
 - A query that's empty, or has only ignored characters, is refused.
 - An ignored character is quoted with the character before it, and doesn't count toward `--context`.
 - A transcription's lines end at LF. Columns count the original's code points from 1, including
@@ -50,3 +47,12 @@
   by their manuscripts' names and sizes, until `merge` seals them again.
 - A build from before there were fingerprints calls a store damaged once this one has changed it.
 - An interrupted change may leave unused files, which the next successful change deletes.
+- A change counts as successful once it takes effect, even if it's killed before it can say so.
+- `check` lists every manuscript in a newer segment, including any that were later replaced or
+  removed. While there's a newer segment, it gives only the advice for that, and none for damage.
+- The numbers of newer segments that were moved out aren't used again. If such a file is put back
+  after a later change, it's no longer newer, and the next change deletes it.
+- A catalog from another store, or from a copy that has since gone its own way, counts as old: the
+  segments here that it doesn't know are kept as newer.
+- A damaged receipt stops `check` and every change until it's deleted. Searches don't read it.
+- A file that isn't valid UTF-8 is refused as that, even if it's UTF-16.

@@ -38,7 +38,7 @@ Each one follows `concordance STORE`, where STORE is a folder.
 | `find QUERY [--page N] [--page-size N] [--context N] [--json]` | Lists matches in order of the text that follows them |
 | `merge` | Merges the segments, and frees the space of old transcriptions |
 | `show-table`, `set-table FILE` | Prints or replaces the table of ignored characters |
-| `check` | Reads the whole store, and names the manuscripts in any damaged segment |
+| `check` | Reads the whole store, and names the manuscripts in any segment that's damaged, or newer than the catalog |
 
 A table has one code point or range on each line, as in [tables/standard.txt](tables/standard.txt),
 which is the default. Put `--` before a query that begins with a dash. The exit code is 2 for a wrong
@@ -48,14 +48,36 @@ command line, and 1 for any other failure.
 without a byte-order mark looks, and no word in it could be found. Every other character is allowed,
 and manuscripts that are already stored aren't affected.
 
+## Backing up and restoring
+
+Copy the whole folder while no change is running, as in `cp -a archive backup`. To restore it, move
+the present folder aside, and copy the whole backup to its place. The file `catalog` alone isn't a
+backup, since later changes may delete the segments that it needs.
+
+If an old catalog is put back anyway, the segments that later changes sealed are *newer* than it.
+While the folder holds one, `check` fails and names its manuscripts, and `add`, `remove`, `merge` and
+`set-table` are refused. The other commands answer from the old catalog. Either restore the latest
+catalog, or move those files out of the folder and add their manuscripts again.
+
+The files can't always show that a catalog is old:
+
+- A `remove` seals nothing. So an old catalog silently brings those manuscripts back, or `check`
+  reports their segment as missing if it has been deleted.
+- Newer segments are known from the file `receipt-N`, which earlier builds didn't write. Their
+  segments are protected once this build has changed the store. Until then, or if the receipt is
+  deleted, the next change clears any that the catalog doesn't list.
+- A backup that holds an unfinished change, and is copied over the folder, makes that change or its
+  retry look unfinished again.
+
 ## How it works
 
 A batch is sealed as a segment: one file that holds the original texts, the stripped texts, a map
 between them and a suffix array ([src/segment_format.stet](src/segment_format.stet)). A catalog says
 which segment has each manuscript's current text, and replacing it commits a change
-([src/store.stet](src/store.stet)). A search bisects each suffix array on disk, and merges just the
-page that was asked for ([src/search.stet](src/search.stet)). Writers take turns, and searches never
-wait for them.
+([src/store.stet](src/store.stet)). The same step puts a receipt for its segments into effect
+([src/receipt.stet](src/receipt.stet)). A search bisects each suffix array on disk, and merges just
+the page that was asked for ([src/search.stet](src/search.stet)). Writers take turns, and searches
+never wait for them.
 
 On 90 million characters (260 MB), a page took 0.02 to 0.35 s and a full merge took 30 s. A store
 of Mongolian script is about 3.5 times the size of its text, and sealing a full segment takes about
@@ -92,6 +114,8 @@ search succeeds.
 - A change succeeds only after the catalog has been saved. A new segment is saved before it's
   listed, and an old one is deleted only after saving a catalog that doesn't need it. That the saved
   catalog has just the change that was asked for is only tested.
+- No segment is sealed or deleted unless a search for newer segments has found none. That it finds
+  the right ones in the folder is only tested.
 - `count` and `find` change no file.
 
 ## What's checked as it runs
@@ -117,5 +141,7 @@ search succeeds.
   includes one that seals several segments, and an addition that sets off a merge.
 - That commands which run at once act as if they took turns.
 - That damage is reported, and doesn't change an answer. That includes files and blocks from
-  another store. [NOTES.md](NOTES.md) has the exceptions: an earlier catalog that's put back whole,
-  and segments from before there were fingerprints.
+  another store. [NOTES.md](NOTES.md) has the exception: segments from before there were
+  fingerprints.
+- That newer segments are reported and kept, through random changes and restored catalogs, and that
+  a change which is cut short at any step leaves none.
