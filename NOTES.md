@@ -5,7 +5,7 @@ None.
 
 ## Rules that must always hold
 1. A count includes every occurrence, even those that overlap, and only in current transcriptions.
-2. A character in the archivist's table never spoils a match, in a manuscript or in a query.
+2. A character that the archivist's table ignores never spoils a match, in a manuscript or in a query.
 3. No match, and no context, runs from one manuscript into another.
 4. A quoted passage has exactly the characters that were transcribed.
 5. Results come in the same order however the manuscripts are divided into segments, and the pages
@@ -18,13 +18,19 @@ None.
 9. After a kill or a power cut at any moment, the store is whole and takes the next change without
    help.
 10. A refused command leaves every answer as it was.
+11. Swapping a character for another on its `same` line, or a run of gaps for another, in a
+    manuscript or a query, never changes what `count` prints or the order of `find`'s matches.
+12. `spellings` counts each of `find`'s matches once, under the text that `find` quotes, so its first
+    column adds up to what `count` prints.
 
 ## Other rules
-- Matches are ordered by the code points of the stripped text that follows, up to the end of the
+- Matches are ordered by the code points that the text which follows counts as, up to the end of the
   manuscript. A text that ends sooner comes first, and ties go by manuscript name.
 - Nothing but the table is applied to text. There's no Unicode normalization, and a space, a line
   break or a byte-order mark is an ordinary character unless the table lists it.
 - The standard table doesn't list the narrow no-break space (U+202F), since it's a visible gap.
+- A table's `same` and `gap` are in lower case, and take no ranges. A character can't be repeated
+  even within one such line. Where two lines clash, the later one is named.
 - A query that's empty, or has only ignored characters, is refused.
 - An ignored character is quoted with the character before it, and doesn't count toward `--context`.
 - A transcription's lines end at LF. Columns count the original's code points from 1, including
