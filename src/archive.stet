@@ -29,7 +29,7 @@ pub spec fn Archive.is_read_by(self, catalog: Catalog) -> Bool {
 
 pub spec fn Archive.is_sound(self) -> Bool {
   every _, listing in @catalog.listings {
-    @segment(listing.segment).is_sound() and @segment(listing.segment).ignored == @catalog.ignored
+    @segment(listing.segment).is_sound() and @segment(listing.segment).rules == @catalog.rules
   }
 }
 
@@ -44,9 +44,7 @@ pub spec fn Archive.original(self, name: Name) -> [Char] {
 }
 
 // The same, as searches see it.
-pub spec fn Archive.text(self, name: Name) -> [Char] {
-  @catalog.ignored.letters_in(@original(name))
-}
+pub spec fn Archive.text(self, name: Name) -> [Char] { @catalog.rules.letters_in(@original(name)) }
 
 // Counts the letters of current transcriptions at which a wanted suffix starts.
 pub spec fn Archive.count(self, is_wanted: fn(Suffix) -> Bool) -> Int {
@@ -61,7 +59,7 @@ spec fn count_in(name: Name, text: [Char], is_wanted: fn(Suffix) -> Bool) -> Int
 }
 
 pub spec fn Archive.letters_of(self, query: Str) -> [Char] {
-  @catalog.ignored.letters_in(query.chars.remaining())
+  @catalog.rules.letters_in(query.chars.remaining())
 }
 
 // Every place counts, so occurrences may overlap.
@@ -139,5 +137,5 @@ pub proof fn current_entry_has_the_text(archive: Archive, id: SegmentId, index: 
     == sealed.manuscripts[index].text.chars.remaining()
   claim archive.text(sealed.entries[index].name) == sealed.texts[index]
 
-  prove sealed.is_sound() and sealed.ignored == archive.catalog.ignored
+  prove sealed.is_sound() and sealed.rules == archive.catalog.rules
 }

@@ -2,7 +2,7 @@
 // replaced or removed. The catalog says which segment has each manuscript's current one.
 import bytes { Bytes }
 import ./block_file { Fingerprint, no_fingerprint }
-import ./ignore_table { IgnoreTable }
+import ./char_table { CharTable }
 import ./manuscript { Manuscript, Name }
 
 pub type SegmentId = Int where it >= 1
@@ -11,7 +11,7 @@ pub type SegmentId = Int where it >= 1
 pub data Listing { segment: SegmentId, size: Size }
 
 pub type Catalog {
-  pub ignored: IgnoreTable,
+  pub rules: CharTable,
   pub readonly listings: Map<Name, Listing> = Map(),
   pub readonly next_segment: SegmentId = 1,
   // These outlast their segments, so that one which turns up again isn't taken for a newer one.
@@ -20,9 +20,12 @@ pub type Catalog {
   // A new segment never takes the place of one that's in use.
   claim every _, listing in @listings { listing.segment < @next_segment }
 
-pub Catalog is Bytes { is_saved = true }
+pub Catalog is Bytes {
+  is_saved = true
+  rules as "ignored"
+}
 
-pub fn Catalog.new(take ignored: IgnoreTable) -> Catalog { Catalog { ignored } }
+pub fn Catalog.new(take rules: CharTable) -> Catalog { Catalog { rules } }
 
 // Whether this segment's transcription of a manuscript is the one to search.
 pub fn Catalog.is_current(self, name: Name, segment: SegmentId) -> Bool {

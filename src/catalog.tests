@@ -1,5 +1,5 @@
 test "a segment is in use until its last transcription is replaced or removed" {
-  var catalog = Catalog.new(ignore_table.standard())
+  var catalog = Catalog.new(char_table.standard())
   catalog.add_segment([Manuscript { name: "b", text: "" }, Manuscript { name: "a", text: "" }], 11)
   catalog.add_segment([Manuscript { name: "a", text: "revised" }], 22)
   expect catalog.names_in(1) == ["b"] and catalog.names_in(2) == ["a"]

@@ -2,7 +2,7 @@
 import cli
 import error
 import io
-import ./ignore_table { IgnoreTable }
+import ./char_table { CharTable }
 import ./manuscript { Name }
 
 pub data LooksLikeUtf16 { file: Text }
@@ -13,7 +13,7 @@ LooksLikeUtf16 is Shown {
   }
 }
 
-pub fn read_table(file: cli.File) -> IgnoreTable { ignore_table.parse(io.read_text(file.path())) }
+pub fn read_table(file: cli.File) -> CharTable { char_table.parse(io.read_text(file.path())) }
 
 pub fn read_transcription(file: cli.File) -> Text {
   text = io.read_text(file.path(), manuscript.max_bytes)

@@ -4,7 +4,7 @@ import cli
 import error
 import io
 import system
-import ./ignore_table
+import ./char_table
 import ./inputs
 import ./manuscript { Name }
 import ./report
@@ -73,7 +73,7 @@ fn main() -> u8 {
 fn run(store: Store, command: Command) {
   match command {
     :init(options) =>
-      store.create(options.table_file.map(inputs.read_table) else ignore_table.standard())
+      store.create(options.table_file.map(inputs.read_table) else char_table.standard())
     :add(files, options) =>
       store.add(inputs.by_manuscript_name(files), options.replace, inputs.read_transcription)
     :remove(names) => store.remove(Set.of(names))
@@ -82,7 +82,7 @@ fn run(store: Store, command: Command) {
     :count(query) => print("{search.count(store, as_typed(query))}\n")
     :find(query, options) => find(store, as_typed(query), options)
     :merge => store.merge()
-    :show_table => print(store.read_catalog().ignored.source())
+    :show_table => print(store.read_catalog().rules.source())
     :set_table(file) => store.set_table(inputs.read_table(file))
     :check => check(store)
   }

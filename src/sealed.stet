@@ -2,7 +2,7 @@
 // segment, and searches are proved to give the right answer from any sound one.
 import bytes
 import ./block_file { Extent }
-import ./ignore_table { IgnoreTable }
+import ./char_table { CharTable }
 import ./letter_format { letter_bytes }
 import ./manuscript { Manuscript, Name }
 import ./segment_format { Directory, Entry, Position, footer_size, landmarks_in, position_size }
@@ -20,7 +20,7 @@ pub spec fn Suffix.is_before(self, other: Suffix) -> Bool {
 // stripped text, and `positions` is the suffix array.
 pub spec data Sealed {
   contents: List<u8> = [],
-  ignored: IgnoreTable = IgnoreTable { ranges: [] },
+  rules: CharTable = CharTable { ranges: [] },
   manuscripts: List<Manuscript> = [],
   entries: List<Entry> = [],
   texts: List<List<Char>> = [],
@@ -55,19 +55,19 @@ pub spec fn Sealed.suffix(self, position: Int) -> Suffix {
 pub spec fn describe(
   entries: [Entry],
   texts: [List<Char>],
-  ignored: IgnoreTable,
+  rules: CharTable,
   manuscripts: [Manuscript],
 ) -> Bool {
   entries.size == texts.size == manuscripts.size and every i, each in manuscripts {
-    entries[i].name == each.name and texts[i] == ignored.letters_in(each.text.chars.remaining())
+    entries[i].name == each.name and texts[i] == rules.letters_in(each.text.chars.remaining())
   }
 }
 
 pub spec fn Sealed.is_sound(self) -> Bool {
-  describe(@entries, @texts, @ignored, @manuscripts)
+  describe(@entries, @texts, @rules, @manuscripts)
     and are_apart(@entries, @texts)
     and (every text in @texts { text.size <= Position.max_value() })
-    and stores_originals(@contents, @entries, @ignored, @manuscripts)
+    and stores_originals(@contents, @entries, @rules, @manuscripts)
     and stores_letters(@contents, @entries, @texts)
     and stores_positions(@contents, @suffixes, @positions)
     and stores_directory(@contents, @entries, @suffixes)
@@ -90,22 +90,21 @@ pub spec fn are_apart(entries: [Entry], texts: [List<Char>]) -> Bool {
 pub spec fn stores_originals(
   contents: [u8],
   entries: [Entry],
-  ignored: IgnoreTable,
+  rules: CharTable,
   manuscripts: [Manuscript],
 ) -> Bool {
   opaque
 
-  entries.size == manuscripts.size and every i, entry in entries {
-    stores_original(contents, entry, ignored, manuscripts[i].text)
-  }
+  entries.size == manuscripts.size
+    and every i, entry in entries { stores_original(contents, entry, rules, manuscripts[i].text) }
 }
 
-pub spec fn stores_original(contents: [u8], entry: Entry, ignored: IgnoreTable, text: Str) -> Bool {
+pub spec fn stores_original(contents: [u8], entry: Entry, rules: CharTable, text: Str) -> Bool {
   entry.original.holds(contents, text.bytes)
     and entry.landmarks.start + entry.landmarks.size <= contents.size
     and source_map.are_landmarks(
       landmarks_in(contents[entry.landmarks.start..][..entry.landmarks.size]),
-      ignored,
+      rules,
       text.chars.remaining(),
     )
 }

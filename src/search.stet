@@ -5,7 +5,7 @@ import json { Json }
 import ./archive as archives { Archive }
 import ./block_file
 import ./catalog as catalogs { Catalog, SegmentId }
-import ./ignore_table { IgnoreTable }
+import ./char_table { CharTable }
 import ./manuscript { Name }
 import ./paging { Place, fits_in, is_within }
 import ./sealed as sealed_segments { Sealed, Suffix }
@@ -124,7 +124,7 @@ spec fn Hit.is_right(self, archive: Archive, letters: [Char], context: Size, ran
     letters.is_prefix_of(text[at..])
       and archive.rank(letters, Suffix { letters: text[at..], name: @manuscript.bytes }) == rank
       and @passage.is_quoted_from(
-        archive.catalog.ignored,
+        archive.catalog.rules,
         archive.original(@manuscript),
         at,
         letters.size,
@@ -155,7 +155,7 @@ fn find_in(store: Store, catalog: Catalog, letters: [Char], request: PageRequest
   page_count = total.ceil_div(request.size)
   hits = if request.number <= page_count {
     places = places_on_page(runs, (request.number - 1) * request.size, request.size)
-    quoted = hits_at(runs, places, catalog.ignored, letters, request.context)
+    quoted = hits_at(runs, places, catalog.rules, letters, request.context)
     spec skipped = (request.number - 1) * request.size
     prove every archive: Archive {
       every i, hit in quoted {
@@ -180,13 +180,13 @@ fn find_in(store: Store, catalog: Catalog, letters: [Char], request: PageRequest
 fn hits_at(
   runs: [Run],
   places: [Place],
-  ignored: IgnoreTable,
+  rules: CharTable,
   letters: [Char],
   context: Size,
 ) -> List<Hit> {
   claim if succeeds { result.size == places.size }
   claim every archive: Archive {
-    if succeeds and are_read_from(runs, archive) and archive.catalog.ignored == ignored {
+    if succeeds and are_read_from(runs, archive) and archive.catalog.rules == rules {
       every i, hit in result { hit.is_at(places[i], runs, archive, letters, context) }
     }
   }
@@ -195,7 +195,7 @@ fn hits_at(
   for done, place in places {
     invariant hits.size == done
 
-    hits.push(runs[place.run].hit(place.index, ignored, letters, context))
+    hits.push(runs[place.run].hit(place.index, rules, letters, context))
   }
 
   hits
@@ -371,7 +371,7 @@ fn is_text_before(runs: [Run], edit comparers: Comparers, a: Place, b: Place) ->
 }
 
 fn letters_of(query: Str, catalog: Catalog) -> List<Char> {
-  letters = catalog.ignored.strip(query.char_list())
+  letters = catalog.rules.strip(query.char_list())
   if letters.is_empty() { fail EmptyQuery {} }
   letters
 }
@@ -426,16 +426,16 @@ fn Matches.into_run(take self) -> Run {
   Run { segment: take @segment, positions }
 }
 
-fn Run.hit(self, index: Size, ignored: IgnoreTable, letters: [Char], context: Size) -> Hit {
+fn Run.hit(self, index: Size, rules: CharTable, letters: [Char], context: Size) -> Hit {
   claim every sealed: Sealed {
-    if succeeds and @segment.reads_as(sealed) and sealed.ignored == ignored {
+    if succeeds and @segment.reads_as(sealed) and sealed.rules == rules {
       result.is_from(sealed, @positions[index], letters, context)
     }
   }
 
   position = @positions[index]
-  passage = @segment.quote(ignored, position, letters.size, context)
-  if ignored.strip(passage.matched.char_list()) != letters {
+  passage = @segment.quote(rules, position, letters.size, context)
+  if rules.strip(passage.matched.char_list()) != letters {
     panic("the index led to a passage that doesn't match")
   }
 

@@ -2,7 +2,7 @@
 import io
 import random
 import system { FakeDisk }
-import ./ignore_table
+import ./char_table
 
 with Fs, Disk, FileInfo, FileControl = FakeDisk.new()
 
@@ -67,7 +67,7 @@ fn random_batch(edit rng: random.Rng, ending: Str) -> Map<Name, Text> {
 
 fn new_store(segment_bytes: Size) -> Store {
   store = Store { folder: "db", segment_bytes }
-  store.create(ignore_table.parse("U+180B"))
+  store.create(char_table.parse("U+180B"))
   store
 }
 
@@ -110,7 +110,7 @@ test "after any changes, every count and page is the model's" (seed: Int, splits
       0 => store.merge()
       1 => {
         model.ignored = alphabet[rng.below(alphabet.size)]
-        store.set_table(ignore_table.parse("U+{Int(model.ignored).hex(4)}"))
+        store.set_table(char_table.parse("U+{Int(model.ignored).hex(4)}"))
       }
       2 => if model.texts.keys().first() is some(name) {
         store.remove(Set.of([name]))
@@ -167,7 +167,7 @@ test "the merge that an addition sets off keeps the model's results" (seed: Int)
 // makes a catalog a little shorter.)
 fn random_twin(folder: Path, edit rng: random.Rng) -> (Store, Model) {
   store = Store { folder }
-  store.create(ignore_table.parse("U+180B"))
+  store.create(char_table.parse("U+180B"))
   var model = Model {}, names = List.filled_by(10, number => Name("{number}".repeat(250)))
   for batch_size in [10, 4] {
     rng.shuffle(edit names)

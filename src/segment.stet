@@ -3,7 +3,7 @@ part proofs/bisection, proofs/originals
 
 import bytes
 import ./block_file { BlockFile, Extent, Fingerprint }
-import ./ignore_table { IgnoreTable }
+import ./char_table { CharTable }
 import ./letter_format { common_length, encode_letters, letter_bytes, letter_size }
 import ./manuscript { Manuscript }
 import ./sealed as sealed_segments { Sealed, stores_original }
@@ -33,15 +33,15 @@ pub spec fn Segment.is_open_on(self, sealed: Sealed) -> Bool {
 }
 
 // The manuscripts have to be in order of name.
-pub fn seal(path: Path, id: Int, ignored: IgnoreTable, manuscripts: [Manuscript]) -> Fingerprint {
+pub fn seal(path: Path, id: Int, rules: CharTable, manuscripts: [Manuscript]) -> Fingerprint {
   claim if succeeds { block_file.save(path: path, id: id) returned _ }
   claim before block_file.save(_, _, contents) {
     any segment_format.encode(used, batch) returned encoded {
-      used == ignored and batch == manuscripts and encoded == contents
+      used == rules and batch == manuscripts and encoded == contents
     }
   }
 
-  block_file.save(path, id, segment_format.encode(ignored, manuscripts))
+  block_file.save(path, id, segment_format.encode(rules, manuscripts))
 }
 
 pub fn open(path: Path, id: Int, fingerprint: Fingerprint) -> Segment {
@@ -139,7 +139,7 @@ pub fn Segment.positions(self, slots: Slots) -> List<Position> {
 // Quotes the `length` letters at a position, with up to `context` more on each side.
 pub fn Segment.quote(
   self,
-  ignored: IgnoreTable,
+  rules: CharTable,
   position: Position,
   length: Size,
   context: Size,
@@ -148,7 +148,7 @@ pub fn Segment.quote(
   claim every sealed: Sealed {
     if succeeds
         and @reads_as(sealed)
-        and sealed.ignored == ignored
+        and sealed.rules == rules
         and 0 < length <= sealed.suffix(position).letters.size {
       is_passage_at(result, sealed, position, length, context)
     }
@@ -164,15 +164,15 @@ pub fn Segment.quote(
   prove every sealed: Sealed {
     every index, each in sealed.manuscripts {
       whole = each.text.chars.remaining()
-      from = landmark_offset(ignored, whole, window.first_landmark)
-      to = landmark_offset(ignored, whole, window.last_landmark)
+      from = landmark_offset(rules, whole, window.first_landmark)
+      to = landmark_offset(rules, whole, window.last_landmark)
       if @reads_as(sealed)
-          and sealed.ignored == ignored
+          and sealed.rules == rules
           and sealed.owner(position) == index
           and 0 < length <= sealed.suffix(position).letters.size {
         entry == sealed.entries[index]
           and span.end <= entry.letter_count()
-          and entry.letter_count() == ignored.letters_in(whole).size
+          and entry.letter_count() == rules.letters_in(whole).size
           and from <= to
           and text.chars.remaining() == whole[from..to]
           and first.is_after(whole[..from])
@@ -181,21 +181,21 @@ pub fn Segment.quote(
   } by {
     chars = each.text.chars.remaining()
     prove entry == sealed.entries[index]
-      and stores_original(sealed.contents, entry, ignored, each.text)
+      and stores_original(sealed.contents, entry, rules, each.text)
     prove entry.letters.holds(sealed.contents, letter_bytes(sealed.texts[index]))
     prove span.end <= entry.letter_count()
-    source_map.landmarks_rise(ignored, chars, window.first_landmark, window.last_landmark)
+    source_map.landmarks_rise(rules, chars, window.first_landmark, window.last_landmark)
     text_between(
       each.text,
       first,
       last,
-      landmark_offset(ignored, chars, window.first_landmark),
-      landmark_offset(ignored, chars, window.last_landmark),
+      landmark_offset(rules, chars, window.first_landmark),
+      landmark_offset(rules, chars, window.last_landmark),
       text,
     )
   }
 
-  window.quote(ignored, first, text.char_list(), span, context)
+  window.quote(rules, first, text.char_list(), span, context)
 }
 
 pub spec fn is_passage_at(
@@ -208,7 +208,7 @@ pub spec fn is_passage_at(
   index = sealed.owner(position) else return false
   start = position - sealed.entries[index].first_position
   passage.is_quoted_from(
-    sealed.ignored,
+    sealed.rules,
     sealed.manuscripts[index].text.chars.remaining(),
     start,
     length,
@@ -326,7 +326,7 @@ fn Segment.landmark(self, entry: Entry, index: Size) -> Landmark {
     every i, each in sealed.manuscripts {
       whole = each.text.chars.remaining()
       if succeeds and @reads_as(sealed) and sealed.entries[i] == entry {
-        result.is_after(whole[..landmark_offset(sealed.ignored, whole, index)])
+        result.is_after(whole[..landmark_offset(sealed.rules, whole, index)])
       }
     }
   } by {

@@ -5,14 +5,14 @@ with Fs, Disk, FileInfo, FileControl = FakeDisk.new()
 // The manuscripts are named m0, m1 and so on.
 fn sealed(texts: [Str]) -> Segment {
   manuscripts = List.filled_by(texts.size, i => Manuscript { name: "m{i}", text: texts[i] })
-  fingerprint = seal("segment", 1, ignore_table.standard(), manuscripts)
+  fingerprint = seal("segment", 1, char_table.standard(), manuscripts)
   open("segment", 1, fingerprint)
 }
 
 fn matches(texts: [Str], query: Str) -> List<Text> {
   segment = sealed(texts)
   segment.positions(segment.slots_matching(query.char_list())).map(position => {
-    passage = segment.quote(ignore_table.standard(), position, query.char_count(), 2)
+    passage = segment.quote(char_table.standard(), position, query.char_count(), 2)
     "{segment.entry_at(position).name} {passage.before}[{passage.matched}]{passage.after}"
   })
 }

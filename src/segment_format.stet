@@ -7,7 +7,7 @@ part proofs/end_marks, proofs/layout
 
 import bytes { Bytes }
 import ./block_file { Extent }
-import ./ignore_table { IgnoreTable }
+import ./char_table { CharTable }
 import ./letter_format { encode_letters, letter_bytes, letter_size }
 import ./manuscript { Manuscript, Name }
 import ./sealed as sealed_segments {
@@ -89,11 +89,11 @@ pub fn decode_landmark(encoded: [u8]) -> Landmark {
 // and the letters' symbols come above all the marks. So a comparison never goes past the end of a
 // manuscript, and suffixes that are equal up to there are ordered by name. Neither depends on what
 // else is in the segment, which is why merging segments can't change the order.
-pub fn encode(ignored: IgnoreTable, manuscripts: [Manuscript]) -> List<u8> {
+pub fn encode(rules: CharTable, manuscripts: [Manuscript]) -> List<u8> {
   require every i in 1..manuscripts.size { manuscripts[i - 1].name < manuscripts[i].name }
   claim any sealed: Sealed {
     sealed.contents == result
-      and sealed.ignored == ignored
+      and sealed.rules == rules
       and sealed.manuscripts == manuscripts
       and sealed.is_sound()
   }
@@ -102,26 +102,26 @@ pub fn encode(ignored: IgnoreTable, manuscripts: [Manuscript]) -> List<u8> {
   var contents = List<u8>(), entries = List<Entry>(), symbols = List<u32>()
   spec var texts = List<List<Char>>()
   for index, each in manuscripts {
-    invariant describe(entries, texts, ignored, manuscripts[..index])
+    invariant describe(entries, texts, rules, manuscripts[..index])
     invariant are_marked(symbols, entries, texts, mark_count)
     invariant are_apart(entries, texts)
-    invariant stores_originals(contents, entries, ignored, manuscripts[..index])
+    invariant stores_originals(contents, entries, rules, manuscripts[..index])
     invariant stores_letters(contents, entries, texts)
 
     spec earlier_contents = contents
     original = each.text.char_list()
-    letters = ignored.strip(original)
+    letters = rules.strip(original)
     entry = Entry {
       name: each.name,
       first_position: u32(symbols.size),
       original: add_part(edit contents, each.text),
-      landmarks: add_part(edit contents, encode_landmarks(source_map.landmarks(ignored, original))),
+      landmarks: add_part(edit contents, encode_landmarks(source_map.landmarks(rules, original))),
       letters: add_part(edit contents, encode_letters(letters)),
     }
 
     add_marked(edit symbols, letters, u32(index), mark_count)
     proof {
-      originals_stay(earlier_contents, contents, entries, ignored, manuscripts[..index])
+      originals_stay(earlier_contents, contents, entries, rules, manuscripts[..index])
       letters_stay(earlier_contents, contents, entries, texts)
     }
 
@@ -135,7 +135,7 @@ pub fn encode(ignored: IgnoreTable, manuscripts: [Manuscript]) -> List<u8> {
   add_index(edit contents, entries, positions)
   spec sealed = Sealed {
     contents,
-    ignored,
+    rules,
     manuscripts,
     entries,
     texts,

@@ -5,7 +5,7 @@
 // The map has a landmark every `spacing` letters, and a passage is found by walking from one.
 part proofs/offsets
 
-import ./ignore_table { IgnoreTable }
+import ./char_table { CharTable }
 
 // Saved segments depend on this number.
 const spacing = 128
@@ -23,21 +23,21 @@ pub data Passage { line: u32, column: u32, before: Text, matched: Text, after: T
 pub data Window { first_landmark: Size, last_landmark: Size }
 
 // Where the letter with this index is in the original, or else where the original ends.
-spec fn offset_of(ignored: IgnoreTable, original: [Char], letter: Int) -> Int {
+spec fn offset_of(rules: CharTable, original: [Char], letter: Int) -> Int {
   opaque
 
   claim 0 <= result <= original.size
 
   first = original.first() else return 0
-  if not ignored.keeps(first) { return 1 + offset_of(ignored, original[1..], letter) }
-  if letter <= 0 { 0 } else { 1 + offset_of(ignored, original[1..], letter - 1) }
+  if not rules.keeps(first) { return 1 + offset_of(rules, original[1..], letter) }
+  if letter <= 0 { 0 } else { 1 + offset_of(rules, original[1..], letter - 1) }
 }
 
 // The right passage for the `length` letters from index `letter` on. It's in terms of the whole
 // original, with no landmarks or windows.
 pub spec fn Passage.is_quoted_from(
   self,
-  ignored: IgnoreTable,
+  rules: CharTable,
   original: [Char],
   letter: Int,
   length: Int,
@@ -45,10 +45,10 @@ pub spec fn Passage.is_quoted_from(
 ) -> Bool {
   opaque
 
-  context_start = if context > letter { 0 } else { offset_of(ignored, original, letter - context) }
-  start = offset_of(ignored, original, letter)
-  end = offset_of(ignored, original, letter + length)
-  context_end = offset_of(ignored, original, letter + length + context)
+  context_start = if context > letter { 0 } else { offset_of(rules, original, letter - context) }
+  start = offset_of(rules, original, letter)
+  end = offset_of(rules, original, letter + length)
+  context_end = offset_of(rules, original, letter + length + context)
   context_start <= start <= end <= context_end
     and @before.chars.remaining() == original[context_start..start]
     and @matched.chars.remaining() == original[start..end]
@@ -72,22 +72,22 @@ pub spec fn Landmark.is_after(self, text: [Char]) -> Bool {
 }
 
 // Where the landmark with this index belongs in the original.
-pub spec fn landmark_offset(ignored: IgnoreTable, original: [Char], index: Int) -> Int {
-  if index == 0 { 0 } else { offset_of(ignored, original, index * spacing) }
+pub spec fn landmark_offset(rules: CharTable, original: [Char], index: Int) -> Int {
+  if index == 0 { 0 } else { offset_of(rules, original, index * spacing) }
 }
 
-pub spec fn are_landmarks(found: [Landmark], ignored: IgnoreTable, original: [Char]) -> Bool {
-  found.size == max(ignored.letters_in(original).size.ceil_div(spacing), 1) + 1
+pub spec fn are_landmarks(found: [Landmark], rules: CharTable, original: [Char]) -> Bool {
+  found.size == max(rules.letters_in(original).size.ceil_div(spacing), 1) + 1
     and every index, landmark in found {
-      landmark.is_after(original[..landmark_offset(ignored, original, index)])
+      landmark.is_after(original[..landmark_offset(rules, original, index)])
     }
 }
 
-pub proof fn landmarks_rise(ignored: IgnoreTable, original: [Char], earlier: Size, later: Size) {
+pub proof fn landmarks_rise(rules: CharTable, original: [Char], earlier: Size, later: Size) {
   require earlier <= later
-  claim landmark_offset(ignored, original, earlier) <= landmark_offset(ignored, original, later)
+  claim landmark_offset(rules, original, earlier) <= landmark_offset(rules, original, later)
 
-  offsets_rise(ignored, original, earlier * spacing, later * spacing)
+  offsets_rise(rules, original, earlier * spacing, later * spacing)
 }
 
 fn Landmark.pass(edit self, char: Char) {
@@ -107,21 +107,21 @@ fn Landmark.pass(edit self, char: Char) {
 }
 
 // The first landmark is at the very start of the text, and the last is at its end.
-pub fn landmarks(ignored: IgnoreTable, original: [Char]) -> List<Landmark> {
-  claim are_landmarks(result, ignored, original)
+pub fn landmarks(rules: CharTable, original: [Char]) -> List<Landmark> {
+  claim are_landmarks(result, rules, original)
 
   var here = Landmark {}, letter_count = 0
   var found: List<Landmark> = [here]
   for at, char in original {
     invariant here.is_after(original[..at])
-      and letter_count == ignored.letters_in(original[..at]).size
+      and letter_count == rules.letters_in(original[..at]).size
     invariant found.size == max(letter_count.ceil_div(spacing), 1)
     invariant every index, landmark in found {
-      landmark.is_after(original[..landmark_offset(ignored, original, index)])
+      landmark.is_after(original[..landmark_offset(rules, original, index)])
     }
 
-    if ignored.keeps(char) {
-      proof offset_is_unique(ignored, original, letter_count, at)
+    if rules.keeps(char) {
+      proof offset_is_unique(rules, original, letter_count, at)
       if letter_count > 0 and letter_count % spacing == 0 { found.push(here) }
       letter_count += 1
     }
@@ -129,7 +129,7 @@ pub fn landmarks(ignored: IgnoreTable, original: [Char]) -> List<Landmark> {
     here.pass(char)
   }
 
-  proof offset_is_unique(ignored, original, found.size * spacing, original.size)
+  proof offset_is_unique(rules, original, found.size * spacing, original.size)
   found.push(here)
   found
 }
@@ -152,7 +152,7 @@ pub spec fn Window.covers(self, span: Span, context: Size, letter_count: Int) ->
 // Quotes a match from this window, given the window's first landmark and its characters.
 pub fn Window.quote(
   self,
-  ignored: IgnoreTable,
+  rules: CharTable,
   landmark: Landmark,
   original: [Char],
   span: Span,
@@ -160,26 +160,26 @@ pub fn Window.quote(
 ) -> Passage {
   // A window gives the same passage as the whole text would.
   claim every whole: [Char] {
-    letter_count = ignored.letters_in(whole).size
-    start = landmark_offset(ignored, whole, @first_landmark)
-    end = landmark_offset(ignored, whole, @last_landmark)
+    letter_count = rules.letters_in(whole).size
+    start = landmark_offset(rules, whole, @first_landmark)
+    end = landmark_offset(rules, whole, @last_landmark)
     if span.start < span.end <= letter_count
         and @covers(span, context, letter_count)
         and start <= end
         and original == whole[start..end]
         and landmark.is_after(whole[..start]) {
-      result.is_quoted_from(ignored, whole, span.start, span.end - span.start, context)
+      result.is_quoted_from(rules, whole, span.start, span.end - span.start, context)
     }
   } by {
-    window_keeps_offset(ignored, whole, self, max(span.start - context, 0))
-    window_keeps_offset(ignored, whole, self, span.start)
-    window_keeps_offset(ignored, whole, self, span.end)
-    window_keeps_offset(ignored, whole, self, span.end + context)
+    window_keeps_offset(rules, whole, self, max(span.start - context, 0))
+    window_keeps_offset(rules, whole, self, span.start)
+    window_keeps_offset(rules, whole, self, span.end)
+    window_keeps_offset(rules, whole, self, span.end + context)
   }
 
   letters_before = @first_landmark * spacing
   inside = Span { start: span.start - letters_before, end: span.end - letters_before }
-  parts = divide(ignored, original, inside, context)
+  parts = divide(rules, original, inside, context)
   here = landmark.past(original[..parts.skipped.size + parts.before.size])
   passage = Passage {
     line: here.line,
@@ -216,26 +216,26 @@ fn Landmark.past(self, chars: [Char]) -> Landmark {
 
 data Parts { skipped: [Char], before: [Char], matched: [Char], after: [Char] }
 
-fn divide(ignored: IgnoreTable, original: [Char], span: Span, context: Size) -> Parts {
+fn divide(rules: CharTable, original: [Char], span: Span, context: Size) -> Parts {
   // The parts are an unbroken run of the original, with nothing dropped or changed.
   claim (result.skipped + result.before + result.matched + result.after).is_prefix_of(original)
 
   // What's marked as the match has just the letters that matched, at the place where they did.
-  claim ignored.strip(result.skipped + result.before) == ignored.strip(original)[..span.start]
-  claim ignored.strip(result.matched) == ignored.strip(original)[span.start..span.end]
+  claim rules.strip(result.skipped + result.before) == rules.strip(original)[..span.start]
+  claim rules.strip(result.matched) == rules.strip(original)[span.start..span.end]
 
   // The context has as many letters as were asked for, each with the ignored characters after it.
   spec match_start = result.skipped.size + result.before.size
   spec match_end = match_start + result.matched.size
   claim result.skipped.size
-    == if context > span.start { 0 } else { offset_of(ignored, original, span.start - context) }
-  claim match_start == offset_of(ignored, original, span.start)
-  claim match_end == offset_of(ignored, original, span.end)
-  claim match_end + result.after.size == offset_of(ignored, original, span.end + context) by {
-    offset_is_unique(ignored, original, span.end + context, original.size)
+    == if context > span.start { 0 } else { offset_of(rules, original, span.start - context) }
+  claim match_start == offset_of(rules, original, span.start)
+  claim match_end == offset_of(rules, original, span.end)
+  claim match_end + result.after.size == offset_of(rules, original, span.end + context) by {
+    offset_is_unique(rules, original, span.end + context, original.size)
   }
 
-  offsets = letter_offsets(ignored, original)
+  offsets = letter_offsets(rules, original)
   context_start = if context > span.start { 0 } else { offsets[span.start - context] }
   start = offsets[span.start]
   end = offsets[span.end]
@@ -249,21 +249,21 @@ fn divide(ignored: IgnoreTable, original: [Char], span: Span, context: Size) -> 
 }
 
 // Returns where each letter is in `original`, and then where `original` ends.
-fn letter_offsets(ignored: IgnoreTable, original: [Char]) -> List<Size> {
+fn letter_offsets(rules: CharTable, original: [Char]) -> List<Size> {
   claim every letter, at in result {
-    at <= original.size and original[..at].filter(char => ignored.keeps(char)).size == letter
+    at <= original.size and original[..at].filter(char => rules.keeps(char)).size == letter
   }
 
-  claim result.size == ignored.letters_in(original).size + 1 and result.last() == original.size
-  claim every letter, at in result { at == offset_of(ignored, original, letter) }
+  claim result.size == rules.letters_in(original).size + 1 and result.last() == original.size
+  claim every letter, at in result { at == offset_of(rules, original, letter) }
 
   var offsets = List<Size>()
   for at, char in original {
-    proof offset_is_unique(ignored, original, offsets.size, at)
-    if ignored.keeps(char) { offsets.push(at) }
+    proof offset_is_unique(rules, original, offsets.size, at)
+    if rules.keeps(char) { offsets.push(at) }
   }
 
-  proof offset_is_unique(ignored, original, offsets.size, original.size)
+  proof offset_is_unique(rules, original, offsets.size, original.size)
   offsets.push(original.size)
   offsets
 }

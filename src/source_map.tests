@@ -1,15 +1,15 @@
 import random
-import ./ignore_table
+import ./char_table
 
 // Quotes as a segment does, from just the bytes between two landmarks.
 fn quoted(text: Str, start: Size, end: Size, context: Size) -> Passage {
-  ignored = ignore_table.standard()
-  marks = landmarks(ignored, text.char_list())
+  rules = char_table.standard()
+  marks = landmarks(rules, text.char_list())
   span = Span { start, end }
-  window = Window.around(span, context, ignored.strip(text.char_list()).size)
+  window = Window.around(span, context, rules.strip(text.char_list()).size)
   first = marks[window.first_landmark]
   part = text[first.byte_offset..marks[window.last_landmark].byte_offset]
-  window.quote(ignored, first, part.char_list(), span, context)
+  window.quote(rules, first, part.char_list(), span, context)
 }
 
 fn shown(text: Str, start: Size, end: Size, context: Size) -> Text {
@@ -44,6 +44,6 @@ test "a window gives the same passage as the whole text, on both sides of each l
   for start in 0..letter_count - 1 {
     span = Span { start, end: start + 2 }
     expect quoted(text, span.start, span.end, context)
-      == whole.quote(ignore_table.standard(), Landmark {}, text.char_list(), span, context)
+      == whole.quote(char_table.standard(), Landmark {}, text.char_list(), span, context)
   }
 }

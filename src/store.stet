@@ -12,7 +12,7 @@ import file_trees
 import io
 import ./block_file
 import ./catalog as catalogs { Catalog, SegmentId }
-import ./ignore_table { IgnoreTable }
+import ./char_table { CharTable }
 import ./manuscript { Manuscript, Name }
 import ./merge_policy
 import ./receipt as receipts { Receipt }
@@ -60,14 +60,14 @@ Refusal is Shown {
 }
 
 // The folder has to be new or empty.
-pub fn Store.create(self, take ignored: IgnoreTable) {
+pub fn Store.create(self, take rules: CharTable) {
   io.make_folders(@folder)
   _lock = @lock()
   if not io.list_names(@folder).all(name => file_trees.is_unfinished(name)) {
     fail Refusal.not_empty(@folder.display())
   }
 
-  @save_catalog(Catalog.new(ignored))
+  @save_catalog(Catalog.new(rules))
 }
 
 pub fn Store.read_catalog(self) -> Catalog {
@@ -189,16 +189,16 @@ pub fn Store.merge(self) {
 }
 
 // Every segment was stripped by the old table, so all of them are sealed again.
-pub fn Store.set_table(self, ignored: IgnoreTable) {
+pub fn Store.set_table(self, rules: CharTable) {
   @change((edit catalog) => {
     claim if succeeds {
-      catalog.ignored == ignored
+      catalog.rules == rules
         and every name, _ in catalog.listings { catalog.is_sealed_since(name, old catalog) }
     }
 
-    claim before segment.seal(_, _, used, _) { used == ignored }
+    claim before segment.seal(_, _, used, _) { used == rules }
 
-    catalog.ignored = ignored
+    catalog.rules = rules
     @reseal(edit catalog, catalog.segments())
   })
 }
@@ -320,7 +320,7 @@ fn Store.reseal(self, edit catalog: Catalog, ids: Set<SegmentId>) {
     if succeeds and ids.has(listing.segment) { catalog.is_sealed_since(name, old catalog) }
   }
 
-  claim catalog.ignored == old catalog.ignored
+  claim catalog.rules == old catalog.rules
 
   sources = ids.keys().map(id => @open_segment(catalog, id))
   var source_of = Map<Name, Size>()
@@ -352,7 +352,7 @@ fn Store.seal_all<S: Copy, E>(
     }
   }
 
-  claim catalog.ignored == old catalog.ignored
+  claim catalog.rules == old catalog.rules
 
   var batch = List<Manuscript>(), batch_bytes = 0
   by_name = sources.entry_list().sorted_by(each => each.key)
@@ -385,7 +385,7 @@ fn Store.seal_all<S: Copy, E>(
 fn Store.seal(self, edit catalog: Catalog, batch: [Manuscript]) {
   // The catalog only lists a segment that has been saved, under that number and with its table.
   claim before Catalog.add_segment(listing, listed, _) {
-    segment.seal(id: listing.next_segment, ignored: listing.ignored, manuscripts: listed) returned _
+    segment.seal(id: listing.next_segment, rules: listing.rules, manuscripts: listed) returned _
   }
 
   claim catalog.next_segment >= old catalog.next_segment
@@ -400,7 +400,7 @@ fn Store.seal(self, edit catalog: Catalog, batch: [Manuscript]) {
   }
 
   id = catalog.next_segment
-  fingerprint = segment.seal(@segment_path(id), id, catalog.ignored, batch)
+  fingerprint = segment.seal(@segment_path(id), id, catalog.rules, batch)
   catalog.add_segment(batch, fingerprint)
 }
 

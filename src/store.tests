@@ -8,7 +8,7 @@ with Fs, Disk, FileInfo, FileControl = FakeDisk.new()
 
 fn new_store(segment_bytes: Size) -> Store {
   store = Store { folder: "db", segment_bytes }
-  store.create(ignore_table.standard())
+  store.create(char_table.standard())
   store
 }
 
@@ -54,7 +54,7 @@ test "a stored manuscript may have the characters that are refused in a new file
   names: List<Name> = ["a", "b"]
   store.add(Map.of(names, name => (name, name)), false, _ => text)
   store.merge()
-  store.set_table(ignore_table.parse("U+0009"))
+  store.set_table(char_table.parse("U+0009"))
   expect store.transcription("a") == text and search.count(store, "\u{0}\u{18}𑙠") == 2
 
   store.add_named(["a"])
@@ -157,7 +157,7 @@ fn Store.make(self, change: Change) {
     :add_all => @add_named(["a", "b", "c"])
     :remove_one => @remove(Set.of(@read_catalog().listings.keys().first_items(1)))
     :merge => @merge()
-    :set_table => @set_table(ignore_table.parse("U+0061"))
+    :set_table => @set_table(char_table.parse("U+0061"))
   }
 }
 

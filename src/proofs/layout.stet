@@ -10,9 +10,9 @@ proof fn originals_stay(
   earlier: [u8],
   contents: [u8],
   entries: [Entry],
-  ignored: IgnoreTable,
+  rules: CharTable,
   manuscripts: [Manuscript],
 ) {
-  require stores_originals(earlier, entries, ignored, manuscripts), earlier.is_prefix_of(contents)
-  claim stores_originals(contents, entries, ignored, manuscripts)
+  require stores_originals(earlier, entries, rules, manuscripts), earlier.is_prefix_of(contents)
+  claim stores_originals(contents, entries, rules, manuscripts)
 }

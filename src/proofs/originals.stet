@@ -11,7 +11,7 @@ proof fn landmark_is_stored(sealed: Sealed, owner: Int, index: Size, landmark: L
   require landmark
     == segment_format.landmark_at(sealed.contents, extent.start + index * landmark_size)
 
-  claim landmark.is_after(whole[..landmark_offset(sealed.ignored, whole, index)])
+  claim landmark.is_after(whole[..landmark_offset(sealed.rules, whole, index)])
 
   prove segment_format.landmarks_in(sealed.contents[extent.start..][..extent.size])[index]
     == landmark

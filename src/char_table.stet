@@ -1,7 +1,7 @@
 // The archivist's table of characters that searches ignore.
 
 pub data CharRange { first: Char, last: Char } where first <= last
-pub data IgnoreTable { ranges: List<CharRange> }
+pub data CharTable { ranges: List<CharRange> }
 pub data InvalidLine { line_number: Int }
 
 InvalidLine is Shown {
@@ -13,40 +13,40 @@ InvalidLine is Shown {
 const standard_source: [u8] = embed "../tables/standard.txt"
 
 // The table of a store whose archivist didn't supply one.
-pub fn standard() -> IgnoreTable {
+pub fn standard() -> CharTable {
   parse(standard_source.utf8_lossy()) catch _ { panic("the standard table is valid") }
 }
 
-pub fn IgnoreTable.keeps(self, char: Char) -> Bool {
+pub fn CharTable.keeps(self, char: Char) -> Bool {
   claim result == every range in @ranges { char < range.first or char > range.last }
 
   not @ranges.any(range => range.first <= char <= range.last)
 }
 
 // Returns the text as searches see it.
-pub fn IgnoreTable.strip(self, original: [Char]) -> List<Char> {
+pub fn CharTable.strip(self, original: [Char]) -> List<Char> {
   claim result == @letters_in(original)
 
   original.filter(char => @keeps(char))
 }
 
-pub spec fn IgnoreTable.letters_in(self, original: [Char]) -> [Char] {
+pub spec fn CharTable.letters_in(self, original: [Char]) -> [Char] {
   original.filter(char => @keeps(char))
 }
 
 // Wherever a listed character is written, searches see the same text as without it.
 pub proof fn ignored_char_changes_nothing(
-  ignored: IgnoreTable,
+  rules: CharTable,
   left: [Char],
   char: Char,
   right: [Char],
 ) {
-  require not ignored.keeps(char), left.size + right.size < Size.max_items()
-  claim ignored.strip(left + [char] + right) == ignored.strip(left + right)
+  require not rules.keeps(char), left.size + right.size < Size.max_items()
+  claim rules.strip(left + [char] + right) == rules.strip(left + right)
 }
 
 // Reads a table that has one code point or range on each line. A # begins a comment.
-pub fn parse(source: Str) -> IgnoreTable {
+pub fn parse(source: Str) -> CharTable {
   var ranges = List<CharRange>()
   for index, line in source.replace("\r\n", "\n").replace("\r", "\n").lines() {
     entry = line.cut('#').0.trim()
@@ -54,7 +54,7 @@ pub fn parse(source: Str) -> IgnoreTable {
     ranges.push(parse_range(entry) else fail InvalidLine { line_number: index + 1 })
   }
 
-  IgnoreTable { ranges }
+  CharTable { ranges }
 }
 
 fn parse_range(entry: Str) -> CharRange? {
@@ -70,7 +70,7 @@ fn parse_code_point(word: Str) -> Char? {
 }
 
 // Writes the table in the form that `parse` reads.
-pub fn IgnoreTable.source(self) -> Text {
+pub fn CharTable.source(self) -> Text {
   var source = ""
   for range in @ranges {
     source.add(code_point(range.first))

@@ -19,11 +19,11 @@ test "a line that isn't a code point or a range is refused" {
   expect parse("U+180E\n{line}\n") fails InvalidLine { line_number: 2 }
 }
 
-test "a table reads back as it was written" (ignored: IgnoreTable) {
-  expect parse(ignored.source()) == ignored
+test "a table reads back as it was written" (rules: CharTable) {
+  expect parse(rules.source()) == rules
 }
 
-test "comments and line endings don't change a table" (ignored: IgnoreTable) {
+test "comments and line endings don't change a table" (rules: CharTable) {
   ending = each("", " # note") + each("\n", "\r\n", "\r")
-  expect parse(ignored.source().replace("\n", ending)) == ignored
+  expect parse(rules.source().replace("\n", ending)) == rules
 }
