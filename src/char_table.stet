@@ -1,12 +1,27 @@
-// The archivist's table of characters that searches ignore.
+// The archivist's table, which says what each character counts as in a search.
 
 pub data CharRange { first: Char, last: Char } where first <= last
-pub data CharTable { ranges: List<CharRange> }
+
+// The lines of one kind. It has their characters in the order given, each with the first one on its
+// line, so a long table is as quick to apply as a short one.
+pub type Lines = Map<Char, Char>
+
+// The characters in `ranges` are ignored.
+pub data CharTable { ranges: List<CharRange>, same: Lines = Map() }
+
 pub data InvalidLine { line_number: Int }
 
 InvalidLine is Shown {
   fn text(self) -> LogLine {
-    "line {@line_number} of the table should look like U+180E or U+180B..U+180D"
+    "line {@line_number} of the table should look like U+180E or U+180B..U+180D, or like \"same U+1823 U+1824\""
+  }
+}
+
+pub data RepeatedChar { line_number: Int, char: Char }
+
+RepeatedChar is Shown {
+  fn text(self) -> LogLine {
+    "line {@line_number} of the table gives {code_point(@char)} a second rule"
   }
 }
 
@@ -23,18 +38,20 @@ pub fn CharTable.keeps(self, char: Char) -> Bool {
   not @ranges.any(range => range.first <= char <= range.last)
 }
 
+fn CharTable.counts_as(self, char: Char) -> Char { @same.get(char) else char }
+
 // Returns the text as searches see it.
 pub fn CharTable.strip(self, original: [Char]) -> List<Char> {
   claim result == @letters_in(original)
 
-  original.filter(char => @keeps(char))
+  original.filter(char => @keeps(char)).map(char => @counts_as(char))
 }
 
 pub spec fn CharTable.letters_in(self, original: [Char]) -> [Char] {
-  original.filter(char => @keeps(char))
+  original.filter(char => @keeps(char)).map(char => @counts_as(char))
 }
 
-// Wherever a listed character is written, searches see the same text as without it.
+// Wherever an ignored character is written, searches see the same text as without it.
 pub proof fn ignored_char_changes_nothing(
   rules: CharTable,
   left: [Char],
@@ -45,16 +62,42 @@ pub proof fn ignored_char_changes_nothing(
   claim rules.strip(left + [char] + right) == rules.strip(left + right)
 }
 
-// Reads a table that has one code point or range on each line. A # begins a comment.
+// Reads a table that has one rule on each line. A # begins a comment.
 pub fn parse(source: Str) -> CharTable {
-  var ranges = List<CharRange>()
+  var rules = CharTable { ranges: [] }
   for index, line in source.replace("\r\n", "\n").replace("\r", "\n").lines() {
-    entry = line.cut('#').0.trim()
-    if entry.is_empty() { continue }
-    ranges.push(parse_range(entry) else fail InvalidLine { line_number: index + 1 })
+    words = line.cut('#').0.trim().split_in(separators).filter(word => not word.is_empty())
+    rules.add_line(words, line_number: index + 1)
   }
 
-  CharTable { ranges }
+  rules
+}
+
+const separators = ascii_set(" \t")
+
+fn CharTable.add_line(edit self, words: [Str], line_number: Int) {
+  match words {
+    [] => {}
+    [word] => {
+      range = parse_range(word) else fail InvalidLine { line_number }
+      if @first_listed_in(range) is some(char) { fail RepeatedChar { line_number, char } }
+      @ranges.push(range)
+    }
+    ["same", _, _, ..] => {
+      chars = words[1..].map(word => parse_code_point(word) else fail InvalidLine { line_number })
+      for char in chars {
+        if @has_rule_for(char) { fail RepeatedChar { line_number, char } }
+        @same[char] = chars[0]
+      }
+    }
+    else => fail InvalidLine { line_number }
+  }
+}
+
+fn CharTable.has_rule_for(self, char: Char) -> Bool { not @keeps(char) or @same.has(char) }
+
+fn CharTable.first_listed_in(self, range: CharRange) -> Char? {
+  @same.keys().first_where(char => range.first <= char <= range.last)
 }
 
 fn parse_range(entry: Str) -> CharRange? {
@@ -78,7 +121,13 @@ pub fn CharTable.source(self) -> Text {
     source.add("\n")
   }
 
-  source
+  source + write_lines("same", @same)
 }
+
+fn write_lines(kind: Str, lines: Lines) -> Text {
+  lines.keys().chunks_by(char => lines[char]).map(line => "{kind} {code_points(line)}\n").join("")
+}
+
+fn code_points(chars: [Char]) -> Text { chars.map(code_point).join(" ") }
 
 fn code_point(char: Char) -> Text { "U+{Int(char).hex(4).upper_ascii()}" }

@@ -19,11 +19,59 @@ test "a line that isn't a code point or a range is refused" {
   expect parse("U+180E\n{line}\n") fails InvalidLine { line_number: 2 }
 }
 
-test "a table reads back as it was written" (rules: CharTable) {
+test "a same line needs two or more single code points" {
+  line = each(
+    "same",
+    "same U+41",
+    "same U+41 # U+42",
+    "same U+41 B",
+    "same U+41 U+42..U+43",
+    "same U+41,U+42",
+    "same U+41\u{C}U+42",
+    "sameU+41 U+42",
+    "Same U+41 U+42",
+    "U+41 U+42 U+43",
+  )
+  expect parse("U+180E\n{line}\n") fails InvalidLine { line_number: 2 }
+}
+
+test "a character counts as the first on its same line" {
+  expect parse("same U+63 U+61\tU+62\nsame U+78 U+79").strip("abcdxy".char_list())
+    == "cccdxx".char_list()
+}
+
+test "the first line that gives a character a second rule is named" {
+  source = each(
+    "\n# twice\nsame U+42 U+42",
+    "same U+41 U+42\r\rsame U+42 U+43",
+    "same U+42 U+41\r\n\r\nsame U+43 U+42",
+    "U+41..U+43\nU+42\nsame U+44 U+42",
+    "same U+44 U+42\nU+41\nU+41..U+43",
+  )
+  expect parse("{source}\nmalformed") fails RepeatedChar { line_number: 3, char: 'B' }
+}
+
+// Any valid table can be made from one of these, by leaving out what would be a second rule.
+data Draft { ranges: List<CharRange>, same: List<List<Char>> }
+
+fn Draft.rules(self) -> CharTable {
+  var rules = CharTable { ranges: @ranges }
+  for line in @same {
+    chars = Set.of(line).keys().filter(char => not rules.has_rule_for(char))
+    if chars.size < 2 { continue }
+    for char in chars { rules.same[char] = chars[0] }
+  }
+
+  rules
+}
+
+test "a table reads back as it was written" (draft: Draft) {
+  rules = draft.rules()
   expect parse(rules.source()) == rules
 }
 
-test "comments and line endings don't change a table" (rules: CharTable) {
+test "comments and line endings don't change a table" (draft: Draft) {
+  rules = draft.rules()
   ending = each("", " # note") + each("\n", "\r\n", "\r")
   expect parse(rules.source().replace("\n", ending)) == rules
 }

@@ -24,12 +24,12 @@ type Command =
   | count(query: Query)              // print how many times the query occurs
   | find(query: Query, FindOptions)  // list matches in order of the text that follows them
   | merge                            // merge the segments, and free unused space
-  | show_table                       // print the table of ignored characters
+  | show_table                       // print the table of characters
   | set_table(file: cli.File)        // replace the table, and index everything again
   | check                            // read the whole store, and report any damage
 
 data InitOptions {
-  table_file: cli.File?,  // the characters to ignore, in place of the standard ones
+  table_file: cli.File?,  // the table of characters, in place of the standard one
 }
 
 data AddOptions {

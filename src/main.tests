@@ -217,11 +217,29 @@ test "a new table applies to the manuscripts that are already stored" with scena
 
 test "a store can start with the archivist's table, if it's valid" with scenarios {
   with_store(() => {
-    expect run_command("other init --table a")
-      == refusal("line 1 of the table should look like U+180E or U+180B..U+180D")
+    expect run_command("other init --table a") == refusal(
+      "line 1 of the table should look like U+180E or U+180B..U+180D, "
+        + `or like "same U+1823 U+1824"`
+    )
     write_file("table", "U+202F")
     expect run_command("other init --table table") == CommandResult {}
     expect run_command("other show-table").stdout == "U+202F\n"
+  })
+}
+
+test "look-alike letters match, and are ordered as the first on their line" with scenarios {
+  with_store(() => {
+    change("add a b")
+    write_file("table", "same  U+7a\tU+6E U+0064 # z, n and d\nU+180B\n")
+    change("set-table table")
+    expect output("show-table") == "U+180B\nsame U+007A U+006E U+0064\n"
+    expect output("count da") == "4\n"
+    expect output("find bad")
+      == "a:1:1\t\tban\tana\nb:1:1\t\tban\u{180B}\tdana\npage 1 of 1, 2 matches\n"
+
+    write_file("table", "U+180B\n")
+    change("set-table table")
+    expect output("count da") == "1\n"
   })
 }
 

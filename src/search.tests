@@ -6,13 +6,20 @@ import ./char_table
 
 with Fs, Disk, FileInfo, FileControl = FakeDisk.new()
 
-type Model { texts: Map<Name, Text> = Map(), ignored: Char = '\u{180B}' }
+// `same` is the table's one same line, if it has any characters.
+type Model { texts: Map<Name, Text> = Map(), ignored: Char = '\u{180B}', same: List<Char> = [] }
+
+fn Model.letters(self, text: Str) -> List<Char> {
+  text.char_list()
+    .filter(char => char != @ignored)
+    .map(char => if @same.has(char) { @same[0] } else { char })
+}
 
 fn Model.hits(self, query: Str, context: Int) -> List<Hit> {
-  wanted = query.char_list().filter(char => char != @ignored)
+  wanted = @letters(query)
   var found = List<(List<Char>, Hit)>()
   for name, text in @texts {
-    letters = text.char_list().filter(char => char != @ignored)
+    letters = @letters(text)
     for at in 0..letters.size {
       if not letters[at..].starts_with(wanted) { continue }
       found.push(
@@ -76,6 +83,19 @@ fn add_to_both(store: Store, edit model: Model, batch: Map<Name, Text>) {
   for name, text in batch { model.texts[name] = text }
 }
 
+fn set_random_table(store: Store, edit model: Model, edit rng: random.Rng) {
+  var unused = Set.of(alphabet).keys()
+  rng.shuffle(edit unused)
+  model.ignored = unused.remove(0)
+  model.same = unused.split_off(unused.size - [0, 2, 3][rng.below(3)])
+
+  var source = written([model.ignored])
+  if not model.same.is_empty() { source.add("\nsame {written(model.same)}") }
+  store.set_table(char_table.parse(source))
+}
+
+fn written(chars: [Char]) -> Text { chars.map(char => "U+{Int(char).hex(4)}").join(" ") }
+
 // Compares the count and every page, including the empty one after the last.
 fn expect_same_pages(store: Store, model: Model, query: Str, size: Positive, context: Size) {
   if query.char_list().all(char => char == model.ignored) {
@@ -104,14 +124,12 @@ fn expect_same_results(store: Store, model: Model, edit rng: random.Rng) {
 test "after any changes, every count and page is the model's" (seed: Int, splits_batches: Bool) {
   var rng = random.new(seed), model = Model {}
   store = new_store(segment_bytes: if splits_batches { 20 } else { 1 << 20 })
+  if rng.below(2) == 0 { set_random_table(store, edit model, edit rng) }
   ending = random_text(edit rng, 200)
   for _ in 0..8 {
     match rng.below(8) {
       0 => store.merge()
-      1 => {
-        model.ignored = alphabet[rng.below(alphabet.size)]
-        store.set_table(char_table.parse("U+{Int(model.ignored).hex(4)}"))
-      }
+      1 => set_random_table(store, edit model, edit rng)
       2 => if model.texts.keys().first() is some(name) {
         store.remove(Set.of([name]))
         _ = model.texts.swap_remove(name)
@@ -133,6 +151,7 @@ fn random_copy(edit rng: random.Rng, work: [Char]) -> Text {
 test "matches and contexts that cross several landmarks are the model's" (seed: Int) {
   var rng = random.new(seed), model = Model {}
   store = new_store(segment_bytes: 1 << 20)
+  if each(false, true) { set_random_table(store, edit model, edit rng) }
   work = random_text(edit rng, 1500).char_list()
   for names in [["m0", "m3"], ["m1", "m2"]] {
     add_to_both(store, edit model, Map.of(names, name => (Name(name), random_copy(edit rng, work))))
