@@ -1,4 +1,7 @@
 // The archivist's table, which says what each character counts as in a search.
+//
+// Searches see a text as a list of "letters". A whole run of gaps is one letter, and so is any
+// other character that isn't ignored.
 
 pub data CharRange { first: Char, last: Char } where first <= last
 
@@ -7,13 +10,13 @@ pub data CharRange { first: Char, last: Char } where first <= last
 pub type Lines = Map<Char, Char>
 
 // The characters in `ranges` are ignored.
-pub data CharTable { ranges: List<CharRange>, same: Lines = Map() }
+pub data CharTable { ranges: List<CharRange>, same: Lines = Map(), gaps: Lines = Map() }
 
 pub data InvalidLine { line_number: Int }
 
 InvalidLine is Shown {
   fn text(self) -> LogLine {
-    "line {@line_number} of the table should look like U+180E or U+180B..U+180D, or like \"same U+1823 U+1824\""
+    "line {@line_number} of the table should look like U+180E or U+180B..U+180D, or like \"same U+1823 U+1824\" or \"gap U+0020\""
   }
 }
 
@@ -38,17 +41,48 @@ pub fn CharTable.keeps(self, char: Char) -> Bool {
   not @ranges.any(range => range.first <= char <= range.last)
 }
 
-fn CharTable.counts_as(self, char: Char) -> Char { @same.get(char) else char }
+fn CharTable.counts_as(self, char: Char) -> Char {
+  if @gaps.has(char) { @gaps.key_at(0) } else { @same.get(char) else char }
+}
+
+// Takes a text's characters in turn, and says whether each begins a letter. `is_in_run` starts as
+// false.
+pub fn CharTable.begins_letter(self, char: Char, edit is_in_run: Bool) -> Bool {
+  if not @keeps(char) { return false }
+  was_in_run = replace(edit is_in_run, @gaps.has(char))
+  not (was_in_run and is_in_run)
+}
 
 // Returns the text as searches see it.
 pub fn CharTable.strip(self, original: [Char]) -> List<Char> {
   claim result == @letters_in(original)
 
-  original.filter(char => @keeps(char)).map(char => @counts_as(char))
+  var letters = List<Char>(), is_in_run = false
+  for at, char in original {
+    invariant letters == @letters_in(original[..at]) and is_in_run == @ends_in_run(original[..at])
+
+    if @begins_letter(char, edit is_in_run) { letters.push(@counts_as(char)) }
+  }
+
+  letters
 }
 
 pub spec fn CharTable.letters_in(self, original: [Char]) -> [Char] {
-  original.filter(char => @keeps(char)).map(char => @counts_as(char))
+  claim result.size <= original.size
+
+  last = original.last() else return []
+  earlier = original[..original.size - 1]
+  @letters_in(earlier) + if @is_new_letter(earlier, last) { [@counts_as(last)] } else { [] }
+}
+
+pub spec fn CharTable.is_new_letter(self, earlier: [Char], char: Char) -> Bool {
+  @keeps(char) and not (@gaps.has(char) and @ends_in_run(earlier))
+}
+
+// Ignored characters don't break a run of gaps.
+pub spec fn CharTable.ends_in_run(self, text: [Char]) -> Bool {
+  last = text.last() else return false
+  if @keeps(last) { @gaps.has(last) } else { @ends_in_run(text[..text.size - 1]) }
 }
 
 // Wherever an ignored character is written, searches see the same text as without it.
@@ -83,21 +117,23 @@ fn CharTable.add_line(edit self, words: [Str], line_number: Int) {
       if @first_listed_in(range) is some(char) { fail RepeatedChar { line_number, char } }
       @ranges.push(range)
     }
-    ["same", _, _, ..] => {
+    ["same", _, _, ..] | ["gap", ..] => {
       chars = words[1..].map(word => parse_code_point(word) else fail InvalidLine { line_number })
       for char in chars {
         if @has_rule_for(char) { fail RepeatedChar { line_number, char } }
-        @same[char] = chars[0]
+        if words[0] == "same" { @same[char] = chars[0] } else { @gaps[char] = chars[0] }
       }
     }
     else => fail InvalidLine { line_number }
   }
 }
 
-fn CharTable.has_rule_for(self, char: Char) -> Bool { not @keeps(char) or @same.has(char) }
+fn CharTable.has_rule_for(self, char: Char) -> Bool {
+  not @keeps(char) or @same.has(char) or @gaps.has(char)
+}
 
 fn CharTable.first_listed_in(self, range: CharRange) -> Char? {
-  @same.keys().first_where(char => range.first <= char <= range.last)
+  (@same.keys() + @gaps.keys()).first_where(char => range.first <= char <= range.last)
 }
 
 fn parse_range(entry: Str) -> CharRange? {
@@ -121,7 +157,7 @@ pub fn CharTable.source(self) -> Text {
     source.add("\n")
   }
 
-  source + write_lines("same", @same)
+  source + write_lines("same", @same) + write_lines("gap", @gaps)
 }
 
 fn write_lines(kind: Str, lines: Lines) -> Text {

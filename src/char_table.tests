@@ -35,6 +35,22 @@ test "a same line needs two or more single code points" {
   expect parse("U+180E\n{line}\n") fails InvalidLine { line_number: 2 }
 }
 
+test "a gap line needs one or more single code points" {
+  line = each("gap", "gap # U+20", "gap U+9..U+A", "gap U+20 20", "gaps U+20", "gap gap U+20")
+  expect parse("U+180E\n{line}\n") fails InvalidLine { line_number: 2 }
+}
+
+fn with_gaps(text: Str) -> Text {
+  Text.from_chars(parse("gap U+5F\nU+180B\ngap U+A U+20").strip(text.char_list()))
+}
+
+test with_gaps {
+  "a b"                 => "a_b"
+  "\n a \u{180B}\n_b  " => "_a_b_"
+  "\u{180B} \u{180B}"   => "_"
+  "a\u{180B}b\t\t"      => "ab\t\t"
+}
+
 test "a character counts as the first on its same line" {
   expect parse("same U+63 U+61\tU+62\nsame U+78 U+79").strip("abcdxy".char_list())
     == "cccdxx".char_list()
@@ -45,6 +61,12 @@ test "the first line that gives a character a second rule is named" {
     "\n# twice\nsame U+42 U+42",
     "same U+41 U+42\r\rsame U+42 U+43",
     "same U+42 U+41\r\n\r\nsame U+43 U+42",
+    "\n\ngap U+42 U+20 U+42",
+    "gap U+42\ngap U+20\ngap U+42",
+    "gap U+42\n\nsame U+41 U+42",
+    "same U+41 U+42\n\ngap U+42",
+    "U+42\nU+42\ngap U+42",
+    "gap U+42\n\nU+42",
     "U+41..U+43\nU+42\nsame U+44 U+42",
     "same U+44 U+42\nU+41\nU+41..U+43",
   )
@@ -52,7 +74,7 @@ test "the first line that gives a character a second rule is named" {
 }
 
 // Any valid table can be made from one of these, by leaving out what would be a second rule.
-data Draft { ranges: List<CharRange>, same: List<List<Char>> }
+data Draft { ranges: List<CharRange>, same: List<List<Char>>, gaps: List<List<Char>> }
 
 fn Draft.rules(self) -> CharTable {
   var rules = CharTable { ranges: @ranges }
@@ -62,12 +84,19 @@ fn Draft.rules(self) -> CharTable {
     for char in chars { rules.same[char] = chars[0] }
   }
 
+  for line in @gaps {
+    chars = line.filter(char => not rules.has_rule_for(char))
+    for char in chars { rules.gaps[char] = chars[0] }
+  }
+
   rules
 }
 
 test "a table reads back as it was written" (draft: Draft) {
   rules = draft.rules()
-  expect parse(rules.source()) == rules
+  parsed = parse(rules.source())
+  expect parsed == rules
+  expect parsed.same.keys() == rules.same.keys() and parsed.gaps.keys() == rules.gaps.keys()
 }
 
 test "comments and line endings don't change a table" (draft: Draft) {

@@ -219,7 +219,7 @@ test "a store can start with the archivist's table, if it's valid" with scenario
   with_store(() => {
     expect run_command("other init --table a") == refusal(
       "line 1 of the table should look like U+180E or U+180B..U+180D, "
-        + `or like "same U+1823 U+1824"`
+        + `or like "same U+1823 U+1824" or "gap U+0020"`
     )
     write_file("table", "U+202F")
     expect run_command("other init --table table") == CommandResult {}
@@ -240,6 +240,66 @@ test "look-alike letters match, and are ordered as the first on their line" with
     write_file("table", "U+180B\n")
     change("set-table table")
     expect output("count da") == "1\n"
+  })
+}
+
+// Runs a test on a store in which one phrase is typed in several ways.
+fn with_variants(scene: fn()) {
+  files: List<(Str, [u8])> = [
+    (
+      "table",
+      "gap U+0020 U+000A  # space and LF\nsame U+1823\tU+1824\nU+180B..U+180D\nsame U+1833 U+1832\ngap U+000D U+202F\n",
+    ),
+    ("a", "ᠨᠣᠮ\u{202F}ᠤᠨ ᠲᠡᠷᠡ ᠨᠣᠮ\u{202F}ᠤᠨ"),
+    ("b", "ᠡᠨᠡ  ᠨᠤᠮ \u{180B}\r\n ᠤᠨ ᠳᠠᠯᠠᠢ\n"),
+    ("c", "ᠨᠣᠮᠤᠨ ᠨᠣ\u{180B}ᠮ ᠣᠨ"),
+  ]
+  scenarios.run(main, autostart: false, files: files, () => {
+    change("init --table table")
+    change("add a b c")
+    scene()
+  })
+}
+
+test "a phrase is found whichever gaps it has, and its runs are quoted whole" with scenarios {
+  with_variants(() => {
+    expect output("find 'ᠨᠣᠮ ᠤᠨ' --context 3")
+      == "a:1:13\tᠷᠡ \tᠨᠣᠮ\u{202F}ᠤᠨ\t\n"
+        + "c:1:7\tᠤᠨ \tᠨᠣ\u{180B}ᠮ ᠣᠨ\t\n"
+        + "b:1:6\tᠨᠡ  \tᠨᠤᠮ \u{180B}\\r\\n ᠤᠨ\t ᠳᠠ\n"
+        + "a:1:1\t\tᠨᠣᠮ\u{202F}ᠤᠨ\t ᠲᠡ\n"
+        + "page 1 of 1, 4 matches\n"
+    expect output("find ' ᠤᠨ' --context 1")
+      == "a:1:16\tᠮ\t\u{202F}ᠤᠨ\t\n"
+        + "c:1:11\tᠮ\t ᠣᠨ\t\n"
+        + "b:1:9\tᠮ\t \u{180B}\\r\\n ᠤᠨ\t \n"
+        + "a:1:4\tᠮ\t\u{202F}ᠤᠨ\t \n"
+        + "page 1 of 1, 4 matches\n"
+    expect output("count ' '") == "10\n"
+  })
+}
+
+test "a table with a second rule for a character is refused, and changes nothing" with scenarios {
+  with_variants(() => {
+    write_file("bad", "gap U+0020 U+180E\n# selectors\nU+180B..U+180F\n")
+    for command in ["db set-table bad", "other init --table bad"] {
+      expect run_command(command) == refusal(`line 3 of the table gives "U+180E" a second rule`)
+    }
+
+    expect output("show-table")
+      == "U+180B..U+180D\n"
+        + "same U+1823 U+1824\n"
+        + "same U+1833 U+1832\n"
+        + "gap U+0020 U+000A\n"
+        + "gap U+000D U+202F\n"
+    expect run_command("other list") == refusal("there's no store in other; init makes one")
+  })
+}
+
+test "a manuscript's start and end aren't gaps" with scenarios {
+  with_variants(() => {
+    expect output("count ' ᠡᠨᠡ'") == "0\n"
+    expect output("count 'ᠤᠨ '") == "3\n"
   })
 }
 

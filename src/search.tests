@@ -6,13 +6,28 @@ import ./char_table
 
 with Fs, Disk, FileInfo, FileControl = FakeDisk.new()
 
-// `same` is the table's one same line, if it has any characters.
-type Model { texts: Map<Name, Text> = Map(), ignored: Char = '\u{180B}', same: List<Char> = [] }
+// The table has at most one line of each kind.
+type Model {
+  texts: Map<Name, Text> = Map(),
+  ignored: Char = '\u{180B}',
+  same: List<Char> = [],
+  gaps: List<Char> = [],
+}
 
 fn Model.letters(self, text: Str) -> List<Char> {
-  text.char_list()
-    .filter(char => char != @ignored)
-    .map(char => if @same.has(char) { @same[0] } else { char })
+  var letters = List<Char>()
+  for char in text.chars { @add_char(edit letters, char) }
+  letters
+}
+
+fn Model.add_char(self, edit letters: List<Char>, char: Char) {
+  if @gaps.has(char) {
+    if letters.last() != @gaps[0] { letters.push(@gaps[0]) }
+  } else if @same.has(char) {
+    letters.push(@same[0])
+  } else if char != @ignored {
+    letters.push(char)
+  }
 }
 
 fn Model.hits(self, query: Str, context: Int) -> List<Hit> {
@@ -44,10 +59,10 @@ fn Model.passage(self, text: Str, at: Int, length: Int, context: Int) -> Passage
 
 // The letters from `start` up to `end`, each with the ignored characters that follow it.
 fn Model.original(self, text: Str, start: Int, end: Int) -> Text {
-  var part = "", letter = -1
+  var part = "", letters = List<Char>()
   for char in text.chars {
-    if char != @ignored { letter += 1 }
-    if start <= letter < end { part.push_char(char) }
+    @add_char(edit letters, char)
+    if start <= letters.size - 1 < end { part.push_char(char) }
   }
 
   part
@@ -88,9 +103,11 @@ fn set_random_table(store: Store, edit model: Model, edit rng: random.Rng) {
   rng.shuffle(edit unused)
   model.ignored = unused.remove(0)
   model.same = unused.split_off(unused.size - [0, 2, 3][rng.below(3)])
+  model.gaps = unused.first_items(rng.below(4))
 
   var source = written([model.ignored])
   if not model.same.is_empty() { source.add("\nsame {written(model.same)}") }
+  if not model.gaps.is_empty() { source.add("\ngap {written(model.gaps)}") }
   store.set_table(char_table.parse(source))
 }
 
@@ -139,6 +156,42 @@ test "after any changes, every count and page is the model's" (seed: Int, splits
 
     expect_same_results(store, model, edit rng)
   }
+}
+
+// Types a text again, with any of the look-alike letters and any run of gaps.
+fn retyped(text: Str, edit rng: random.Rng) -> Text {
+  text.char_list()
+    .map(char => match char {
+      'ᠣ' => Text(["ᠣ", "ᠤ"][rng.below(2)])
+      ' ' => Text([" ", "\n", "\u{202F}", "\n  ", " \u{180B}\n"][rng.below(5)])
+      else => "{char}"
+    })
+    .join("")
+}
+
+fn random_words(edit rng: random.Rng, count: Size) -> Text {
+  List.filled_by(count, _ => ["ᠣ", "ᠨ", "ᠣ ", "ᠨ "][rng.below(4)]).join("")
+}
+
+test "however the texts and the query are typed, the same matches come in the same order" (
+  seed: Int,
+) {
+  var rng = random.new(seed)
+  store = new_store(segment_bytes: 150)
+  store.set_table(char_table.parse("U+180B\nsame U+1824 U+1823\ngap U+202F U+A\ngap U+20"))
+  model = Model { same: ['ᠤ', 'ᠣ'], gaps: ['\u{202F}', '\n', ' '] }
+  texts = List.filled_by(4, number => (Name("m{number}"), random_words(edit rng, 12)))
+  query = random_words(edit rng, 2)
+
+  // A match is known by its manuscript and the number of letters before it.
+  answers = List.filled_by(2, _ => {
+    store.add(Map.of_pairs(texts), true, text => retyped(text, edit rng))
+    page = find(store, retyped(query, edit rng), PageRequest { number: 1, size: 99, context: 99 })
+    places = page.hits.map(hit => (hit.manuscript, model.letters(hit.passage.before).size))
+    (count(store, retyped(query, edit rng)), places)
+  })
+
+  expect answers[0] == answers[1]
 }
 
 // A scribe's copy of a work, which may lack its beginning and has a few slips.

@@ -1,8 +1,9 @@
 // The map from a stripped text back to its original.
 //
-// A "letter" here is any character that the table keeps, so a position in the stripped text is a
-// count of letters. Ignored characters belong to the letter before them, whose shape they select.
-// The map has a landmark every `spacing` letters, and a passage is found by walking from one.
+// A position in the stripped text is a count of letters, as the table defines them, so a run of
+// gaps is never divided. Ignored characters belong to the letter before them, whose shape they
+// select. The map has a landmark every `spacing` letters, and a passage is found by walking from
+// one.
 part proofs/offsets
 
 import ./char_table { CharTable }
@@ -22,15 +23,14 @@ pub data Passage { line: u32, column: u32, before: Text, matched: Text, after: T
 // The part of an original that lies between two landmarks, which are given by their indexes.
 pub data Window { first_landmark: Size, last_landmark: Size }
 
-// Where the letter with this index is in the original, or else where the original ends.
+// Where the letter with this index begins in the original, or else where the original ends.
 spec fn offset_of(rules: CharTable, original: [Char], letter: Int) -> Int {
   opaque
 
   claim 0 <= result <= original.size
 
-  first = original.first() else return 0
-  if not rules.keeps(first) { return 1 + offset_of(rules, original[1..], letter) }
-  if letter <= 0 { 0 } else { 1 + offset_of(rules, original[1..], letter - 1) }
+  if rules.letters_in(original).size <= max(letter, 0) { return original.size }
+  offset_of(rules, original[..original.size - 1], letter)
 }
 
 // The right passage for the `length` letters from index `letter` on. It's in terms of the whole
@@ -110,17 +110,18 @@ fn Landmark.pass(edit self, char: Char) {
 pub fn landmarks(rules: CharTable, original: [Char]) -> List<Landmark> {
   claim are_landmarks(result, rules, original)
 
-  var here = Landmark {}, letter_count = 0
+  var here = Landmark {}, letter_count = 0, is_in_run = false
   var found: List<Landmark> = [here]
   for at, char in original {
     invariant here.is_after(original[..at])
       and letter_count == rules.letters_in(original[..at]).size
+    invariant is_in_run == rules.ends_in_run(original[..at])
     invariant found.size == max(letter_count.ceil_div(spacing), 1)
     invariant every index, landmark in found {
       landmark.is_after(original[..landmark_offset(rules, original, index)])
     }
 
-    if rules.keeps(char) {
+    if rules.begins_letter(char, edit is_in_run) {
       proof offset_is_unique(rules, original, letter_count, at)
       if letter_count > 0 and letter_count % spacing == 0 { found.push(here) }
       letter_count += 1
@@ -248,19 +249,21 @@ fn divide(rules: CharTable, original: [Char], span: Span, context: Size) -> Part
   }
 }
 
-// Returns where each letter is in `original`, and then where `original` ends.
+// Returns where each letter begins in `original`, and then where `original` ends.
 fn letter_offsets(rules: CharTable, original: [Char]) -> List<Size> {
   claim every letter, at in result {
-    at <= original.size and original[..at].filter(char => rules.keeps(char)).size == letter
+    at <= original.size and rules.letters_in(original[..at]).size == letter
   }
 
   claim result.size == rules.letters_in(original).size + 1 and result.last() == original.size
   claim every letter, at in result { at == offset_of(rules, original, letter) }
 
-  var offsets = List<Size>()
+  var offsets = List<Size>(), is_in_run = false
   for at, char in original {
+    invariant is_in_run == rules.ends_in_run(original[..at])
+
     proof offset_is_unique(rules, original, offsets.size, at)
-    if rules.keeps(char) { offsets.push(at) }
+    if rules.begins_letter(char, edit is_in_run) { offsets.push(at) }
   }
 
   proof offset_is_unique(rules, original, offsets.size, original.size)

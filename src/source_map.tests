@@ -1,9 +1,10 @@
 import random
 import ./char_table
 
+const rules = char_table.parse(char_table.standard().source() + "gap U+20 U+D")
+
 // Quotes as a segment does, from just the bytes between two landmarks.
 fn quoted(text: Str, start: Size, end: Size, context: Size) -> Passage {
-  rules = char_table.standard()
   marks = landmarks(rules, text.char_list())
   span = Span { start, end }
   window = Window.around(span, context, rules.strip(text.char_list()).size)
@@ -32,6 +33,22 @@ test "ignored characters at the very start are context" {
   expect shown("\u{200D}ᠠ", 0, 1, 0) == "1:2 [ᠠ]"
 }
 
+test "a run of gaps is one letter, which is quoted whole or not at all" {
+  text = " \r ᠠ\u{180B} \u{180C}\r\u{180D}ᠭ  "
+  expect shown(text, 0, 1, 1) == "1:1 [ \r ]ᠠ\u{180B}"
+  expect shown(text, 1, 2, 0) == "1:4 [ᠠ\u{180B}]"
+  expect shown(text, 2, 3, 2) == "1:6  \r ᠠ\u{180B}[ \u{180C}\r\u{180D}]ᠭ  "
+  expect shown(text, 3, 4, 1) == "1:10  \u{180C}\r\u{180D}[ᠭ]  "
+}
+
+test "no landmark divides a run, however long it is" {
+  (at, run) = (each(126..=129), " \u{180B}\r".repeat(200))
+  text = "a".repeat(at) + run + "b".repeat(200)
+  expect shown(text, at - 1, at, 1) == "1:{at} a[a]{run}"
+  expect shown(text, at, at + 1, 1) == "1:{at + 1} a[{run}]b"
+  expect shown(text, at + 1, at + 2, 1) == "1:{at + 601} {run}[b]b"
+}
+
 test "a window gives the same passage as the whole text, on both sides of each landmark" {
   var rng = random.new(1), text = "\u{200D}"
   letter_count = each(255, 256, 257)
@@ -44,6 +61,6 @@ test "a window gives the same passage as the whole text, on both sides of each l
   for start in 0..letter_count - 1 {
     span = Span { start, end: start + 2 }
     expect quoted(text, span.start, span.end, context)
-      == whole.quote(char_table.standard(), Landmark {}, text.char_list(), span, context)
+      == whole.quote(rules, Landmark {}, text.char_list(), span, context)
   }
 }
