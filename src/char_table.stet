@@ -164,6 +164,6 @@ fn write_lines(kind: Str, lines: Lines) -> Text {
   lines.keys().chunks_by(char => lines[char]).map(line => "{kind} {code_points(line)}\n").join("")
 }
 
-fn code_points(chars: [Char]) -> Text { chars.map(code_point).join(" ") }
+pub fn code_points(chars: [Char]) -> Text { chars.map(code_point).join(" ") }
 
 fn code_point(char: Char) -> Text { "U+{Int(char).hex(4).upper_ascii()}" }

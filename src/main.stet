@@ -23,6 +23,7 @@ type Command =
   | show(name: Name)                 // print a manuscript's transcription
   | count(query: Query)              // print how many times the query occurs
   | find(query: Query, FindOptions)  // list matches in order of the text that follows them
+  | spellings(query: Query)          // list the ways in which the matches were typed
   | merge                            // merge the segments, and free unused space
   | show_table                       // print the table of characters
   | set_table(file: cli.File)        // replace the table, and index everything again
@@ -81,6 +82,7 @@ fn run(store: Store, command: Command) {
     :show(name) => print(store.transcription(name))
     :count(query) => print("{search.count(store, as_typed(query))}\n")
     :find(query, options) => find(store, as_typed(query), options)
+    :spellings(query) => print(report.spelling_lines(search.spellings(store, as_typed(query))))
     :merge => store.merge()
     :show_table => print(store.read_catalog().rules.source())
     :set_table(file) => store.set_table(inputs.read_table(file))

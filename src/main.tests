@@ -148,8 +148,10 @@ test "ignored characters are stripped from both the text and the query" with sce
     expect output("count band") == "1\n"
     expect output("count b\u{180C}and") == "1\n"
     for query in ["''", "\u{180B}"] {
-      expect run_command("db count {query}")
-        == refusal("the query needs a character that the table doesn't ignore")
+      for command in ["count", "spellings"] {
+        expect run_command("db {command} {query}")
+          == refusal("the query needs a character that the table doesn't ignore")
+      }
     }
   })
 }
@@ -303,6 +305,31 @@ test "a manuscript's start and end aren't gaps" with scenarios {
   })
 }
 
+test "each spelling is listed with its numbers and its code points" with scenarios {
+  with_variants(() => {
+    expect output("spellings 'ᠨᠤᠮ  ᠤᠨ'")
+      == "2\t1\tᠨᠣᠮ\u{202F}ᠤᠨ\tU+1828 U+1823 U+182E U+202F U+1824 U+1828\n"
+        + "1\t1\tᠨᠣ\u{180B}ᠮ ᠣᠨ\tU+1828 U+1823 U+180B U+182E U+0020 U+1823 U+1828\n"
+        + "1\t1\tᠨᠤᠮ \u{180B}\\r\\n ᠤᠨ\tU+1828 U+1824 U+182E U+0020 U+180B U+000D U+000A U+0020 U+1824 U+1828\n"
+    expect output("spellings ᠬ") == "no matches\n"
+  })
+}
+
+test "spellings go by frequency and then by their own code points, with a prefix first"
+    with scenarios {
+  with_variants(() => {
+    write_file("d", "xᠳ xᠲ\u{180B} xᠲ" + " xᠳ\u{180C}".repeat(1000))
+    write_file("e", "xᠳ\u{180C}")
+    change("add d")
+    change("add e")
+    expect output("spellings xᠳ")
+      == "1001\t2\txᠳ\u{180C}\tU+0078 U+1833 U+180C\n"
+        + "1\t1\txᠲ\tU+0078 U+1832\n"
+        + "1\t1\txᠲ\u{180B}\tU+0078 U+1832 U+180B\n"
+        + "1\t1\txᠳ\tU+0078 U+1833\n"
+  })
+}
+
 fn damage(path: Str, at: Size) {
   var contents = read_file_bytes(path) else panic("{path} exists")
   contents[at % contents.size] ^= 0x10
@@ -332,11 +359,14 @@ test "damage anywhere is found by check, and never changes an answer" (in_catalo
   with_store(() => {
     write_file("long", "ᠨᠣᠮ ᠪᠢᠴᠢᠭ\u{180c} ".repeat(100) + "ᠲᠡᠭᠦᠰᠪᠡ")
     change("add long")
-    found = output("find ᠲᠡᠭ")
+    answers = ["find ᠲᠡᠭ", "spellings ᠭ"].map(command => (command, output(command)))
     path = if in_catalog { "db/catalog" } else { "db/segment-1" }
     damage(path, Int(at) * 97)
-    outcome = run_command("db find ᠲᠡᠭ")
-    expect outcome == CommandResult { stdout: found } or outcome == refusal("\"{path}\" is damaged")
+    for (command, stdout) in answers {
+      outcome = run_command("db {command}")
+      expect outcome == CommandResult { stdout } or outcome == refusal("\"{path}\" is damaged")
+    }
+
     expect run_command("db check").exit_code == 1
   })
 }
@@ -371,7 +401,7 @@ test "another store's segment is damaged, even if only its letters or its table 
     write_file("table", "U+0061")
     for command in commands { expect run_command("other {command}") == CommandResult {} }
     write_file("db/segment-1", read_file_bytes("other/segment-1") else panic("it was sealed"))
-    for command in ["count ana", "find n", "show a", "merge"] {
+    for command in ["count ana", "find n", "spellings n", "show a", "merge"] {
       expect run_command("db {command}") == refusal(`"db/segment-1" is damaged`)
     }
 
@@ -492,7 +522,7 @@ const changes: List<Text> = [
   "db set-table table",
 ]
 
-const reads: List<Text> = ["db find an", "db count ban", "db show a", "db check"]
+const reads: List<Text> = ["db find an", "db count ban", "db spellings an", "db show a", "db check"]
 
 // A fault may leave an old segment or receipt behind until the next change. While it's in use,
 // `check` reads it.

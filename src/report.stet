@@ -1,6 +1,7 @@
-// Writes a page of matches for people or for other programs.
+// Writes the results of a search for people or for other programs.
 import json
-import ./search { Hit, Page }
+import ./char_table { code_points }
+import ./search { Hit, Page, Spelling }
 
 pub fn as_json(page: Page) -> Text { json.encode(page) + "\n" }
 
@@ -17,6 +18,17 @@ fn hit_line(hit: Hit) -> Text {
 fn summary_line(page: Page) -> Text {
   if page.total == 0 { return "no matches\n" }
   "page {page.number} of {page.page_count}, {page.total.with_noun("match", "matches")}\n"
+}
+
+// Spellings can look identical, so each line ends with the code points.
+pub fn spelling_lines(spellings: [Spelling]) -> Text {
+  if spellings.is_empty() { return "no matches\n" }
+  spellings.map(spelling_line).join("")
+}
+
+fn spelling_line(spelling: Spelling) -> Text {
+  text = escape(Text.from_chars(spelling.text))
+  "{spelling.matches}\t{spelling.manuscripts}\t{text}\t{code_points(spelling.text)}\n"
 }
 
 // Keeps a passage within its field, and keeps control characters from the terminal. No information

@@ -68,6 +68,18 @@ fn Model.original(self, text: Str, start: Int, end: Int) -> Text {
   part
 }
 
+fn spellings_among(hits: [Hit]) -> List<Spelling> {
+  hits
+    .group_by(hit => hit.passage.matched)
+    .map((text, group) => Spelling {
+      text: text.char_list(),
+      matches: group.size,
+      manuscripts: Set.of(group.map(hit => hit.manuscript)).size,
+    })
+    .sorted_by(each => each.text)
+    .sorted_by(each => -each.matches)
+}
+
 // Few characters, so that matches overlap and tie, but with every size that UTF-8 has.
 const alphabet: List<Char> = "ᠠᠠᠠᠭ\u{180B}\u{180B}\n\u{0}é𐀀".char_list()
 
@@ -113,15 +125,17 @@ fn set_random_table(store: Store, edit model: Model, edit rng: random.Rng) {
 
 fn written(chars: [Char]) -> Text { chars.map(char => "U+{Int(char).hex(4)}").join(" ") }
 
-// Compares the count and every page, including the empty one after the last.
+// Compares the count, the spellings and every page, including the empty one after the last.
 fn expect_same_pages(store: Store, model: Model, query: Str, size: Positive, context: Size) {
   if query.char_list().all(char => char == model.ignored) {
     expect count(store, query) fails EmptyQuery {}
+    expect spellings(store, query) fails EmptyQuery {}
     return
   }
 
   hits = model.hits(query, context)
   expect count(store, query) == hits.size
+  expect spellings(store, query) == spellings_among(hits)
   pages = hits.chunks(size).list()
   for number in 1..=pages.size + 1 {
     on_page = pages.get(number - 1) else []

@@ -250,7 +250,7 @@ fn divide(rules: CharTable, original: [Char], span: Span, context: Size) -> Part
 }
 
 // Returns where each letter begins in `original`, and then where `original` ends.
-fn letter_offsets(rules: CharTable, original: [Char]) -> List<Size> {
+pub fn letter_offsets(rules: CharTable, original: [Char]) -> List<Size> {
   claim every letter, at in result {
     at <= original.size and rules.letters_in(original[..at]).size == letter
   }
