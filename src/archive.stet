@@ -29,7 +29,8 @@ pub spec fn Archive.is_read_by(self, catalog: Catalog) -> Bool {
 
 pub spec fn Archive.is_sound(self) -> Bool {
   every _, listing in @catalog.listings {
-    @segment(listing.segment).is_sound() and @segment(listing.segment).rules == @catalog.rules
+    @segment(listing.segment).is_sound()
+      and identical(@segment(listing.segment).rules, @catalog.rules)
   }
 }
 
@@ -137,5 +138,5 @@ pub proof fn current_entry_has_the_text(archive: Archive, id: SegmentId, index: 
     == sealed.manuscripts[index].text.chars.remaining()
   claim archive.text(sealed.entries[index].name) == sealed.texts[index]
 
-  prove sealed.is_sound() and sealed.rules == archive.catalog.rules
+  prove sealed.is_sound() and identical(sealed.rules, archive.catalog.rules)
 }

@@ -2,6 +2,7 @@
 //
 // Searches see a text as a list of "letters". A whole run of gaps is one letter, and so is any
 // other character that isn't ignored.
+part proofs/letters
 
 pub data CharRange { first: Char, last: Char } where first <= last
 
@@ -94,6 +95,8 @@ pub proof fn ignored_char_changes_nothing(
 ) {
   require not rules.keeps(char), left.size + right.size < Size.max_items()
   claim rules.strip(left + [char] + right) == rules.strip(left + right)
+
+  endings_read_alike(rules, left + [char], left, right)
 }
 
 // Reads a table that has one rule on each line. A # begins a comment.

@@ -186,7 +186,7 @@ fn hits_at(
 ) -> List<Hit> {
   claim if succeeds { result.size == places.size }
   claim every archive: Archive {
-    if succeeds and are_read_from(runs, archive) and archive.catalog.rules == rules {
+    if succeeds and are_read_from(runs, archive) and identical(archive.catalog.rules, rules) {
       every i, hit in result { hit.is_at(places[i], runs, archive, letters, context) }
     }
   }
@@ -428,7 +428,7 @@ fn Matches.into_run(take self) -> Run {
 
 fn Run.hit(self, index: Size, rules: CharTable, letters: [Char], context: Size) -> Hit {
   claim every sealed: Sealed {
-    if succeeds and @segment.reads_as(sealed) and sealed.rules == rules {
+    if succeeds and @segment.reads_as(sealed) and identical(sealed.rules, rules) {
       result.is_from(sealed, @positions[index], letters, context)
     }
   }

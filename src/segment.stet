@@ -37,7 +37,7 @@ pub fn seal(path: Path, id: Int, rules: CharTable, manuscripts: [Manuscript]) ->
   claim if succeeds { block_file.save(path: path, id: id) returned _ }
   claim before block_file.save(_, _, contents) {
     any segment_format.encode(used, batch) returned encoded {
-      used == rules and batch == manuscripts and encoded == contents
+      identical(used, rules) and batch == manuscripts and encoded == contents
     }
   }
 
@@ -148,7 +148,7 @@ pub fn Segment.quote(
   claim every sealed: Sealed {
     if succeeds
         and @reads_as(sealed)
-        and sealed.rules == rules
+        and identical(sealed.rules, rules)
         and 0 < length <= sealed.suffix(position).letters.size {
       is_passage_at(result, sealed, position, length, context)
     }
@@ -167,7 +167,7 @@ pub fn Segment.quote(
       from = landmark_offset(rules, whole, window.first_landmark)
       to = landmark_offset(rules, whole, window.last_landmark)
       if @reads_as(sealed)
-          and sealed.rules == rules
+          and identical(sealed.rules, rules)
           and sealed.owner(position) == index
           and 0 < length <= sealed.suffix(position).letters.size {
         entry == sealed.entries[index]

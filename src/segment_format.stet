@@ -93,7 +93,7 @@ pub fn encode(rules: CharTable, manuscripts: [Manuscript]) -> List<u8> {
   require every i in 1..manuscripts.size { manuscripts[i - 1].name < manuscripts[i].name }
   claim any sealed: Sealed {
     sealed.contents == result
-      and sealed.rules == rules
+      and identical(sealed.rules, rules)
       and sealed.manuscripts == manuscripts
       and sealed.is_sound()
   }

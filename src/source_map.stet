@@ -241,6 +241,7 @@ fn divide(rules: CharTable, original: [Char], span: Span, context: Size) -> Part
   start = offsets[span.start]
   end = offsets[span.end]
   context_end = offsets[min(span.end + context, offsets.size - 1)]
+  proof letters_between(rules, original, span)
   Parts {
     skipped: original[..context_start],
     before: original[context_start..start],
@@ -261,6 +262,7 @@ pub fn letter_offsets(rules: CharTable, original: [Char]) -> List<Size> {
   var offsets = List<Size>(), is_in_run = false
   for at, char in original {
     invariant is_in_run == rules.ends_in_run(original[..at])
+    invariant offsets.size == rules.letters_in(original[..at]).size
 
     proof offset_is_unique(rules, original, offsets.size, at)
     if rules.begins_letter(char, edit is_in_run) { offsets.push(at) }

@@ -192,11 +192,11 @@ pub fn Store.merge(self) {
 pub fn Store.set_table(self, rules: CharTable) {
   @change((edit catalog) => {
     claim if succeeds {
-      catalog.rules == rules
+      identical(catalog.rules, rules)
         and every name, _ in catalog.listings { catalog.is_sealed_since(name, old catalog) }
     }
 
-    claim before segment.seal(_, _, used, _) { used == rules }
+    claim before segment.seal(_, _, used, _) { identical(used, rules) }
 
     catalog.rules = rules
     @reseal(edit catalog, catalog.segments())
@@ -320,7 +320,7 @@ fn Store.reseal(self, edit catalog: Catalog, ids: Set<SegmentId>) {
     if succeeds and ids.has(listing.segment) { catalog.is_sealed_since(name, old catalog) }
   }
 
-  claim catalog.rules == old catalog.rules
+  claim identical(catalog.rules, old catalog.rules)
 
   sources = ids.keys().map(id => @open_segment(catalog, id))
   var source_of = Map<Name, Size>()
@@ -352,7 +352,7 @@ fn Store.seal_all<S: Copy, E>(
     }
   }
 
-  claim catalog.rules == old catalog.rules
+  claim identical(catalog.rules, old catalog.rules)
 
   var batch = List<Manuscript>(), batch_bytes = 0
   by_name = sources.entry_list().sorted_by(each => each.key)

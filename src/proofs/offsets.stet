@@ -6,7 +6,8 @@ spec fn is_offset(rules: CharTable, original: [Char], letter: Int, at: Int) -> B
     and if at == original.size {
       rules.letters_in(original).size <= letter
     } else {
-      rules.keeps(original[at]) and rules.letters_in(original[..at]).size == letter
+      rules.is_new_letter(original[..at], original[at])
+        and rules.letters_in(original[..at]).size == letter
     }
 }
 
@@ -14,9 +15,9 @@ proof fn offset_is_unique(rules: CharTable, original: [Char], letter: Int, at: I
   require letter >= 0, 0 <= at <= original.size
   claim (offset_of(rules, original, letter) == at) == is_offset(rules, original, letter, at)
 
-  if at > 0 {
-    rest = letter - Int(rules.keeps(original[0]))
-    if rest >= 0 { offset_is_unique(rules, original[1..], rest, at - 1) }
+  if at < original.size {
+    char_table.letters_grow(rules, original, at + 1)
+    offset_is_unique(rules, original[..original.size - 1], letter, at)
   }
 }
 
@@ -25,9 +26,56 @@ proof fn offsets_rise(rules: CharTable, original: [Char], earlier: Int, later: I
   claim offset_of(rules, original, earlier) <= offset_of(rules, original, later)
 
   if original.size > 0 {
-    passed = Int(rules.keeps(original[0]))
-    offsets_rise(rules, original[1..], earlier - passed, later - passed)
+    offsets_rise(rules, original[..original.size - 1], earlier, later)
   }
+}
+
+// The part starts where the text does or where the letter `first` does, and ends before `last`.
+proof fn part_keeps_offset(
+  rules: CharTable,
+  whole: [Char],
+  start: Int,
+  first: Int,
+  last: Int,
+  letter: Int,
+) {
+  spec letter_count = rules.letters_in(whole).size
+  spec end = offset_of(rules, whole, last)
+
+  require 0 <= first <= letter, first < letter_count, min(letter, letter_count) <= last
+  require start == offset_of(rules, whole, first) or (start == 0 and first == 0)
+
+  claim start <= end
+    and start + offset_of(rules, whole[start..end], letter - first)
+      == offset_of(rules, whole, letter)
+
+  at = offset_of(rules, whole, letter)
+  offsets_rise(rules, whole, first, letter)
+  if letter <= last { offsets_rise(rules, whole, letter, last) }
+  prove start <= at <= end
+
+  offset_is_unique(rules, whole, first, start)
+  offset_is_unique(rules, whole, letter, at)
+  char_table.letters_split(rules, whole, start, at)
+  prove whole[start..end][..at - start] == whole[start..at]
+  offset_is_unique(rules, whole[start..end], letter - first, at - start)
+}
+
+proof fn letters_between(rules: CharTable, original: [Char], span: Span) {
+  spec start = offset_of(rules, original, span.start)
+  spec end = offset_of(rules, original, span.end)
+  spec letters = rules.letters_in(original)
+
+  require span.end <= letters.size
+
+  claim rules.letters_in(original[..start]) == letters[..span.start]
+  claim start <= end and rules.letters_in(original[start..end]) == letters[span.start..span.end]
+
+  offsets_rise(rules, original, span.start, span.end)
+  offset_is_unique(rules, original, span.start, start)
+  offset_is_unique(rules, original, span.end, end)
+  char_table.letters_grow(rules, original, end)
+  char_table.letters_split(rules, original, start, end)
 }
 
 proof fn window_keeps_offset(rules: CharTable, whole: [Char], window: Window, letter: Int) {
@@ -42,15 +90,7 @@ proof fn window_keeps_offset(rules: CharTable, whole: [Char], window: Window, le
   claim start + offset_of(rules, whole[start..end], letter - skipped)
     == offset_of(rules, whole, letter)
 
-  at = offset_of(rules, whole, letter)
-  offset_is_unique(rules, whole, skipped, start)
-  offset_is_unique(rules, whole, letter, at)
-  offset_is_unique(rules, whole, window.last_landmark * spacing, whole.size)
-  if letter <= window.last_landmark * spacing {
-    offsets_rise(rules, whole, letter, window.last_landmark * spacing)
-  }
-
-  offset_is_unique(rules, whole[start..end], letter - skipped, at - start)
+  part_keeps_offset(rules, whole, start, skipped, window.last_landmark * spacing, letter)
 }
 
 proof fn same_code_points(a: [Char], b: [Char]) {

@@ -5,7 +5,8 @@ spec fn Run.file(self, archive: Archive) -> Sealed { archive.segment(@segment.id
 
 spec fn are_read_from(runs: [Run], archive: Archive) -> Bool {
   every run in runs {
-    run.segment.reads_as(run.file(archive)) and run.file(archive).rules == archive.catalog.rules
+    run.segment.reads_as(run.file(archive))
+      and identical(run.file(archive).rules, archive.catalog.rules)
   }
 }
 

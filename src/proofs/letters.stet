@@ -1,0 +1,33 @@
+// How the letters of a text follow from those of its parts.
+part of char_table
+
+pub proof fn letters_grow(rules: CharTable, text: [Char], end: Int) {
+  require 0 <= end <= text.size
+  claim rules.letters_in(text[..end]).is_prefix_of(rules.letters_in(text))
+
+  if end < text.size { letters_grow(rules, text[..text.size - 1], end) }
+}
+
+// A text can be cut wherever a letter begins, since that's never inside a run.
+pub proof fn letters_split(rules: CharTable, text: [Char], start: Int, end: Int) {
+  require 0 <= start <= end <= text.size
+  require start == 0 or start == end or rules.is_new_letter(text[..start], text[start])
+
+  claim rules.letters_in(text[..end])
+    == rules.letters_in(text[..start]) + rules.letters_in(text[start..end])
+  claim start == end or rules.ends_in_run(text[..end]) == rules.ends_in_run(text[start..end])
+  decreases end
+
+  if start < end { letters_split(rules, text, start, end - 1) }
+}
+
+spec fn CharTable.reads_alike(self, a: [Char], b: [Char]) -> Bool {
+  @letters_in(a) == @letters_in(b) and @ends_in_run(a) == @ends_in_run(b)
+}
+
+proof fn endings_read_alike(rules: CharTable, a: [Char], b: [Char], ending: [Char]) {
+  require rules.reads_alike(a, b)
+  claim rules.reads_alike(a + ending, b + ending)
+
+  if ending.size > 0 { endings_read_alike(rules, a, b, ending[..ending.size - 1]) }
+}
