@@ -4,6 +4,8 @@
 // other character that isn't ignored.
 part proofs/letters
 
+import bytes { Bytes }
+
 pub data CharRange { first: Char, last: Char } where first <= last
 
 // The lines of one kind. It has their characters in the order given, each with the first one on its
@@ -11,7 +13,19 @@ pub data CharRange { first: Char, last: Char } where first <= last
 pub type Lines = Map<Char, Char>
 
 // The characters in `ranges` are ignored.
-pub data CharTable { ranges: List<CharRange>, same: Lines = Map(), gaps: Lines = Map() }
+pub type CharTable { ranges: List<CharRange>, same: Lines = Map(), gaps: Lines = Map() }
+  // No character has two rules.
+  claim every char, first in @same { not @gaps.has(char) and @same.has(first) }
+  // allow(slow-guard): the table is the archivist's own, and has few ranges.
+  claim every range in @ranges { range.avoids(@same) and range.avoids(@gaps) }
+
+pub CharTable is Bytes
+
+pub fn CharTable.empty() -> CharTable { CharTable { ranges: [] } }
+
+spec fn CharRange.avoids(self, lines: Lines) -> Bool {
+  every char, _ in lines { char < @first or char > @last }
+}
 
 pub data InvalidLine { line_number: Int }
 
@@ -99,9 +113,63 @@ pub proof fn ignored_char_changes_nothing(
   endings_read_alike(rules, left + [char], left, right)
 }
 
+// The same goes for swapping a character for another on its `same` line.
+pub proof fn look_alike_changes_nothing(
+  rules: CharTable,
+  left: [Char],
+  char: Char,
+  other: Char,
+  right: [Char],
+) {
+  require rules.are_on_one_line(char, other)
+  claim rules.letters_in(left + [char] + right) == rules.letters_in(left + [other] + right)
+
+  endings_read_alike(rules, left + [char], left + [other], right)
+}
+
+pub spec fn CharTable.are_on_one_line(self, char: Char, other: Char) -> Bool {
+  @same.has(char) and @same.get(char) == @same.get(other)
+}
+
+// It also goes for swapping one run of gaps for another.
+pub proof fn other_run_changes_nothing(
+  rules: CharTable,
+  left: [Char],
+  run: [Char],
+  other: [Char],
+  right: [Char],
+) {
+  require rules.is_run(run), rules.is_run(other)
+  claim rules.letters_in(left + run + right) == rules.letters_in(left + other + right)
+
+  run_reads_as_its_start(rules, left, run)
+  run_reads_as_its_start(rules, left, other)
+  endings_read_alike(rules, left + run, left + other, right)
+}
+
+pub spec fn CharTable.is_run(self, text: [Char]) -> Bool {
+  text.size > 0
+    and @gaps.has(text[0])
+    and every char in text { @gaps.has(char) or not @keeps(char) }
+}
+
+// No character is taken for another, or for nothing, unless the table says so.
+pub proof fn nothing_else_is_confused(rules: CharTable, char: Char, other: Char) {
+  require rules.keeps(char), rules.letters_in([char]) == rules.letters_in([other])
+  claim char == other
+    or rules.are_on_one_line(char, other)
+    or (rules.is_run([char]) and rules.is_run([other]))
+}
+
+// An earlier build's segments were stripped like this, so they're still sound.
+pub proof fn plain_table_only_ignores(rules: CharTable, text: [Char]) {
+  require rules.same.is_empty(), rules.gaps.is_empty()
+  claim rules.letters_in(text) == text.filter(char => rules.keeps(char))
+}
+
 // Reads a table that has one rule on each line. A # begins a comment.
 pub fn parse(source: Str) -> CharTable {
-  var rules = CharTable { ranges: [] }
+  var rules = CharTable.empty()
   for index, line in source.replace("\r\n", "\n").replace("\r", "\n").lines() {
     words = line.cut('#').0.trim().split_in(separators).filter(word => not word.is_empty())
     rules.add_line(words, line_number: index + 1)

@@ -20,7 +20,7 @@ pub spec fn Suffix.is_before(self, other: Suffix) -> Bool {
 // stripped text, and `positions` is the suffix array.
 pub spec data Sealed {
   contents: List<u8> = [],
-  rules: CharTable = CharTable { ranges: [] },
+  rules: CharTable = CharTable.empty(),
   manuscripts: List<Manuscript> = [],
   entries: List<Entry> = [],
   texts: List<List<Char>> = [],

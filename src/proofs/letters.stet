@@ -31,3 +31,10 @@ proof fn endings_read_alike(rules: CharTable, a: [Char], b: [Char], ending: [Cha
 
   if ending.size > 0 { endings_read_alike(rules, a, b, ending[..ending.size - 1]) }
 }
+
+proof fn run_reads_as_its_start(rules: CharTable, left: [Char], run: [Char]) {
+  require rules.is_run(run)
+  claim rules.reads_alike(left + run, left + [run[0]])
+
+  if run.size > 1 { run_reads_as_its_start(rules, left, run[..run.size - 1]) }
+}
