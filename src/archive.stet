@@ -7,6 +7,7 @@ import ./catalog as catalogs { Catalog, SegmentId }
 import ./manuscript { Name }
 import ./sealed as sealed_segments { Sealed, Suffix }
 import ./segment_format { Position }
+import ./source_map { spelling_at }
 
 pub spec data Archive { catalog: Catalog, files: SpecMap<Int, Sealed> }
 
@@ -68,6 +69,23 @@ pub spec fn Archive.occurrences(self, letters: [Char]) -> Int {
   @count(suffix => letters.is_prefix_of(suffix.letters))
 }
 
+// The number of occurrences whose original text is `spelling`.
+pub spec fn Archive.times_spelled(self, letters: [Char], spelling: [Char]) -> Int {
+  @count(
+    suffix => letters.is_prefix_of(suffix.letters) and @is_spelled(suffix, letters.size, spelling)
+  )
+}
+
+pub spec fn Archive.is_spelled(self, suffix: Suffix, length: Int, spelling: [Char]) -> Bool {
+  opaque
+
+  any name, _ in @catalog.listings {
+    at = @text(name).size - suffix.letters.size
+    name.bytes == suffix.name
+      and spelling_at(@catalog.rules, @original(name), at, length) == spelling
+  }
+}
+
 // The number of occurrences that come before this one in the results.
 pub spec fn Archive.rank(self, letters: [Char], occurrence: Suffix) -> Int {
   @count(suffix => letters.is_prefix_of(suffix.letters) and suffix.is_before(occurrence))
@@ -126,6 +144,36 @@ pub proof fn ranks_add_up(archive: Archive, ids: [SegmentId], letters: [Char], o
 
 pub spec fn Archive.rank_in(self, id: SegmentId, letters: [Char], occurrence: Suffix) -> Int {
   @matches(id, letters).count(position => @segment(id).suffix(position).is_before(occurrence))
+}
+
+// And it goes for those with any one spelling.
+pub proof fn spellings_add_up(
+  archive: Archive,
+  ids: [SegmentId],
+  letters: [Char],
+  spelling: [Char],
+) {
+  require archive.is_sound(), archive.has_segments(ids)
+  claim ids.sum(id => archive.times_spelled_in(id, letters, spelling))
+    == archive.times_spelled(letters, spelling)
+
+  segments_add_up(
+    archive,
+    ids,
+    suffix => letters.is_prefix_of(suffix.letters)
+      and archive.is_spelled(suffix, letters.size, spelling),
+    id => archive.times_spelled_in(id, letters, spelling),
+  )
+}
+
+pub spec fn Archive.times_spelled_in(
+  self,
+  id: SegmentId,
+  letters: [Char],
+  spelling: [Char],
+) -> Int {
+  @matches(id, letters)
+    .count(position => @is_spelled(@segment(id).suffix(position), letters.size, spelling))
 }
 
 pub proof fn current_entry_has_the_text(archive: Archive, id: SegmentId, index: Int) {

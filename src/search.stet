@@ -1,5 +1,5 @@
 // Searches all the segments of a store, as if they were one.
-part spellings, proofs/matches, proofs/ranks, proofs/hits
+part spellings, proofs/matches, proofs/ranks, proofs/hits, proofs/tallies
 
 import json { Json }
 import ./archive as archives { Archive }

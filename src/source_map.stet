@@ -57,6 +57,44 @@ pub spec fn Passage.is_quoted_from(
     and @column == column_after(original[..start])
 }
 
+// The original text of the `length` letters from index `letter` on.
+pub spec fn spelling_at(rules: CharTable, original: [Char], letter: Int, length: Int) -> [Char] {
+  opaque
+
+  start = offset_of(rules, original, letter)
+  original[start..max(start, offset_of(rules, original, letter + length))]
+}
+
+pub proof fn match_is_quoted_as_spelled(
+  passage: Passage,
+  rules: CharTable,
+  original: [Char],
+  letter: Int,
+  length: Int,
+  context: Int,
+) {
+  require passage.is_quoted_from(rules, original, letter, length, context)
+  claim passage.matched.chars.remaining() == spelling_at(rules, original, letter, length)
+}
+
+// Letters are spelled the same in a quotation as in the whole text.
+pub proof fn part_keeps_spelling(
+  rules: CharTable,
+  whole: [Char],
+  first: Int,
+  size: Int,
+  letter: Int,
+  length: Int,
+) {
+  require 0 <= first < rules.letters_in(whole).size, 0 <= letter <= letter + length <= size
+  claim spelling_at(rules, spelling_at(rules, whole, first, size), letter, length)
+    == spelling_at(rules, whole, first + letter, length)
+
+  start = offset_of(rules, whole, first)
+  part_keeps_offset(rules, whole, start, first, first + size, first + letter)
+  part_keeps_offset(rules, whole, start, first, first + size, first + letter + length)
+}
+
 spec fn line_after(text: [Char]) -> Int { 1 + text.count(char => char == '\n') }
 
 spec fn column_after(text: [Char]) -> Int {

@@ -16,19 +16,60 @@ const stretch_size = 512
 // The most frequent comes first, and ties are in order of their text.
 pub fn spellings(store: Store, query: Str) -> List<Spelling> {
   claim never uses files except [files.read]
+  claim if succeeds { Store.read_catalog returned _ }
+
+  // Each occurrence is counted once, under its own spelling.
+  claim every archive: Archive {
+    if succeeds and has_read(archive) { are_spellings(result, archive, archive.letters_of(query)) }
+  }
 
   store.read(catalog => spellings_in(store, catalog, letters_of(query, catalog)))
 }
 
+spec fn are_spellings(found: [Spelling], archive: Archive, letters: [Char]) -> Bool {
+  found.sum(each => each.matches) == archive.occurrences(letters)
+    and found.all_distinct(each => each.text)
+    and every each in found { each.matches == archive.times_spelled(letters, each.text) }
+}
+
 fn spellings_in(store: Store, catalog: Catalog, letters: [Char]) -> List<Spelling> {
+  proved require not letters.is_empty()
+  claim every archive: Archive {
+    if succeeds and archive.is_read_by(catalog) { are_spellings(result, archive, letters) }
+  }
+
   ids = catalog.segments().keys()
-  runs = find_runs(store, catalog, ids, letters)
   var tallies = Tallies()
-  for run in runs { run.tally(edit tallies, catalog.rules, letters) }
-  by_frequency(tallies)
+  for done, id in ids {
+    invariant every archive: Archive {
+      if archive.is_read_by(catalog) { are_tallies_of(tallies, archive, ids[..done], letters) }
+    }
+
+    spec earlier = tallies
+    run = Matches.find(store, catalog, id, letters).into_run()
+    run.tally(edit tallies, catalog.rules, letters)
+    prove every archive: Archive {
+      if archive.is_read_by(catalog) { are_tallies_of(tallies, archive, ids[..done + 1], letters) }
+    } by {
+      prove run.positions == archive.matches(id, letters)
+      matches_have_room(archive, id, letters)
+      one_more_segment(earlier, tallies, archive, ids, done, letters)
+    }
+  }
+
+  found = by_frequency(tallies)
+  prove every archive: Archive {
+    if archive.is_read_by(catalog) { are_spellings(found, archive, letters) }
+  } by {
+    tallies_add_up(found, tallies, archive, ids, letters)
+  }
+
+  found
 }
 
 fn by_frequency(tallies: Tallies) -> List<Spelling> {
+  claim are_listed(tallies, result)
+
   var found = tallies.map((text, tally) => Spelling {
     text,
     matches: tally.matches,
@@ -40,15 +81,57 @@ fn by_frequency(tallies: Tallies) -> List<Spelling> {
 }
 
 fn Run.tally(self, edit tallies: Tallies, rules: CharTable, letters: [Char]) {
+  claim every sealed: Sealed {
+    if succeeds
+        and can_quote(@segment, sealed, rules)
+        and have_room(sealed, @positions, letters.size) {
+      are_added(old tallies, tallies, @positions, sealed, letters.size)
+    }
+  }
+
   positions = @positions.sorted()
-  stretches =
-    positions.chunks_by(position => (@segment.entry_index(position), position / stretch_size))
-  for stretch in stretches {
+  stretches = into_stretches(@segment, positions)
+  spec var done = List<Position>()
+  for index, stretch in stretches {
+    invariant done == stretches[..index].flat_map(each => each)
+    invariant every sealed: Sealed {
+      if can_quote(@segment, sealed, rules) and have_room(sealed, positions, letters.size) {
+        are_added(old tallies, tallies, done, sealed, letters.size)
+      }
+    }
+
+    spec earlier = tallies
     tally_stretch(edit tallies, @segment, stretch, rules, letters)
+    prove every sealed: Sealed {
+      if can_quote(@segment, sealed, rules) and have_room(sealed, positions, letters.size) {
+        are_added(old tallies, tallies, done + stretch, sealed, letters.size)
+      }
+    } by {
+      prove have_room(sealed, stretch, letters.size)
+      prove is_stretch(sealed, stretch)
+      additions_join(old tallies, earlier, tallies, done, stretch, sealed, letters.size)
+    }
+
+    spec done = done + stretch
   }
 }
 
-// The positions are in order, and in one manuscript.
+fn into_stretches(segment: Segment, positions: [Position]) -> List<[Position]> {
+  proved require positions.is_sorted()
+  claim result.flat_map(each => each) == positions
+  claim every stretch in result {
+    stretch.size > 0 and every position in stretch { positions.has(position) }
+  }
+
+  claim every sealed: Sealed {
+    every stretch in result {
+      if segment.is_open_on(sealed) { is_stretch(sealed, stretch) }
+    }
+  }
+
+  positions.chunks_by(position => (segment.entry_index(position), position / stretch_size))
+}
+
 fn tally_stretch(
   edit tallies: Tallies,
   segment: Segment,
@@ -56,17 +139,65 @@ fn tally_stretch(
   rules: CharTable,
   letters: [Char],
 ) {
-  first = positions[0]
-  name = segment.entry_at(first).name
-  length = Int(positions[positions.size - 1] - first) + letters.size
-  original = segment.quote(rules, first, length, context: 0).matched.char_list()
+  require not positions.is_empty()
+  claim every sealed: Sealed {
+    if succeeds
+        and can_quote(segment, sealed, rules)
+        and have_room(sealed, positions, letters.size)
+        and is_stretch(sealed, positions) {
+      are_added(old tallies, tallies, positions, sealed, letters.size)
+    }
+  }
+
+  (first, last) = (positions[0], positions[positions.size - 1])
+  size = Int(last - first) + letters.size
+  passage = segment.quote(rules, first, size, context: 0)
+  original = passage.matched.char_list()
+  prove every sealed: Sealed {
+    every position in positions {
+      if can_quote(segment, sealed, rules)
+          and have_room(sealed, positions, letters.size)
+          and is_stretch(sealed, positions) {
+        spelling_in(sealed, position, letters.size)
+          == source_map.spelling_at(rules, original, position - first, letters.size)
+      }
+    }
+  } by {
+    stretch_has_room(sealed, first, last, letters.size)
+    stretch_keeps_spelling(passage, sealed, first, size, position, letters.size)
+  }
+
+  tally_quoted(edit tallies, segment.entry_at(first).name, original, positions, rules, letters)
+}
+
+// `original` is the manuscript's text from the first of these matches to the end of the last.
+fn tally_quoted(
+  edit tallies: Tallies,
+  name: Name,
+  original: [Char],
+  positions: [Position],
+  rules: CharTable,
+  letters: [Char],
+) {
+  require not positions.is_empty()
+  claim total_of(tallies) == total_of(old tallies) + positions.size
+  claim every text: List<Char> {
+    tallied(tallies, text)
+      == tallied(old tallies, text) + positions.count(
+        position => source_map.spelling_at(rules, original, position - positions[0], letters.size)
+          == text
+      )
+  }
+
   stripped = rules.strip(original)
   offsets = source_map.letter_offsets(rules, original)
   for position in positions {
-    start = Int(position - first)
+    start = Int(position - positions[0])
     end = start + letters.size
     if stripped[start..end] != letters { panic("the index led to a passage that doesn't match") }
-    edit tally = tallies.get_or_insert(original[offsets[start]..offsets[end]], Tally {})
+    spelling = original[offsets[start]..offsets[end]]
+    prove spelling == source_map.spelling_at(rules, original, start, letters.size)
+    edit tally = tallies.get_or_insert(spelling, Tally {})
     tally.matches += 1
     tally.manuscripts.add(name)
   }

@@ -1,0 +1,208 @@
+// Why tallying each segment's matches, a stretch at a time, counts every spelling in the store.
+part of search
+
+spec fn tallied(tallies: Tallies, text: List<Char>) -> Int {
+  if tallies.get(text) is some(tally) { tally.matches } else { 0 }
+}
+
+spec fn total_of(tallies: Tallies) -> Int { tallies.values().sum(tally => tally.matches) }
+
+spec fn spelling_in(sealed: Sealed, position: Position, length: Int) -> [Char] {
+  opaque
+
+  index = sealed.owner(position) else return []
+  original = sealed.manuscripts[index].text.chars.remaining()
+  source_map.spelling_at(
+    sealed.rules,
+    original,
+    position - sealed.entries[index].first_position,
+    length,
+  )
+}
+
+spec fn spelled_among(positions: [Position], sealed: Sealed, length: Int, text: [Char]) -> Int {
+  positions.count(position => spelling_in(sealed, position, length) == text)
+}
+
+spec fn has_room(sealed: Sealed, position: Position, length: Int) -> Bool {
+  0 < length <= sealed.suffix(position).letters.size
+}
+
+spec fn have_room(sealed: Sealed, positions: [Position], length: Int) -> Bool {
+  every position in positions { has_room(sealed, position, length) }
+}
+
+spec fn can_quote(segment: Segment, sealed: Sealed, rules: CharTable) -> Bool {
+  segment.reads_as(sealed) and identical(sealed.rules, rules)
+}
+
+// The positions are in one manuscript, and all lie between the first and the last.
+spec fn is_stretch(sealed: Sealed, positions: [Position]) -> Bool {
+  every position in positions {
+    positions[0] <= position <= positions[positions.size - 1]
+      and sealed.owner(position) == sealed.owner(positions[0])
+  }
+}
+
+proof fn stretch_has_room(sealed: Sealed, first: Position, last: Position, length: Int) {
+  require first <= last, sealed.owner(first) == sealed.owner(last), has_room(sealed, last, length)
+  claim has_room(sealed, first, last - first + length)
+}
+
+proof fn stretch_keeps_spelling(
+  passage: Passage,
+  sealed: Sealed,
+  first: Position,
+  size: Int,
+  position: Position,
+  length: Int,
+) {
+  require sealed.is_sound(), segments.is_passage_at(passage, sealed, first, size, 0)
+  require has_room(sealed, first, size), sealed.owner(position) == sealed.owner(first)
+  require first <= position <= position + length <= first + size
+
+  claim spelling_in(sealed, position, length) == source_map.spelling_at(
+    sealed.rules,
+    passage.matched.chars.remaining(),
+    position - first,
+    length,
+  )
+
+  if sealed.owner(first) is some(index) {
+    whole = sealed.manuscripts[index].text.chars.remaining()
+    start = first - sealed.entries[index].first_position
+    source_map.match_is_quoted_as_spelled(passage, sealed.rules, whole, start, size, 0)
+    source_map.part_keeps_spelling(sealed.rules, whole, start, size, position - first, length)
+  }
+}
+
+proof fn match_is_spelled(
+  archive: Archive,
+  id: SegmentId,
+  position: Position,
+  length: Int,
+  text: [Char],
+) {
+  spec sealed = archive.segment(id)
+
+  require archive.is_sound(), archive.is_current(id, position), has_room(sealed, position, length)
+
+  claim archive.is_spelled(sealed.suffix(position), length, text)
+    == (spelling_in(sealed, position, length) == text)
+
+  if sealed.owner(position) is some(index) {
+    archives.current_entry_has_the_text(archive, id, index)
+    prove identical(sealed.rules, archive.catalog.rules)
+  }
+}
+
+proof fn matches_are_spelled(archive: Archive, id: SegmentId, letters: [Char], text: [Char]) {
+  require archive.is_sound(), letters.size > 0
+
+  spec sealed = archive.segment(id)
+  claim spelled_among(archive.matches(id, letters), sealed, letters.size, text)
+    == archive.times_spelled_in(id, letters, text)
+
+  prove every i, position in archive.matches(id, letters) {
+    archive.is_spelled(sealed.suffix(position), letters.size, text)
+      == (spelling_in(sealed, position, letters.size) == text)
+  } by {
+    match_is_current(archive, id, letters, i)
+    match_is_spelled(archive, id, position, letters.size, text)
+  }
+}
+
+// The later tallies have the matches at these positions too.
+spec fn are_added(
+  earlier: Tallies,
+  later: Tallies,
+  positions: [Position],
+  sealed: Sealed,
+  length: Int,
+) -> Bool {
+  total_of(later) == total_of(earlier) + positions.size and every text: List<Char> {
+    tallied(later, text) == tallied(earlier, text) + spelled_among(positions, sealed, length, text)
+  }
+}
+
+proof fn additions_join(
+  first: Tallies,
+  second: Tallies,
+  third: Tallies,
+  earlier: [Position],
+  later: [Position],
+  sealed: Sealed,
+  length: Int,
+) {
+  require are_added(first, second, earlier, sealed, length)
+  require are_added(second, third, later, sealed, length)
+  claim are_added(first, third, earlier + later, sealed, length)
+}
+
+spec fn are_tallies_of(
+  tallies: Tallies,
+  archive: Archive,
+  ids: [SegmentId],
+  letters: [Char],
+) -> Bool {
+  total_of(tallies) == ids.sum(id => archive.matches(id, letters).size) and every text: List<Char> {
+    tallied(tallies, text) == ids.sum(id => archive.times_spelled_in(id, letters, text))
+  }
+}
+
+spec fn are_listed(tallies: Tallies, found: [Spelling]) -> Bool {
+  found.sum(each => each.matches) == total_of(tallies)
+    and found.all_distinct(each => each.text)
+    and every each in found { each.matches == tallied(tallies, each.text) }
+}
+
+proof fn matches_have_room(archive: Archive, id: SegmentId, letters: [Char]) {
+  require letters.size > 0
+  claim every position in archive.matches(id, letters) {
+    has_room(archive.segment(id), position, letters.size)
+  }
+}
+
+proof fn one_more_segment(
+  earlier: Tallies,
+  later: Tallies,
+  archive: Archive,
+  ids: [SegmentId],
+  done: Int,
+  letters: [Char],
+) {
+  require archive.is_sound(), letters.size > 0, 0 <= done < ids.size
+  require are_tallies_of(earlier, archive, ids[..done], letters)
+  require are_added(
+    earlier,
+    later,
+    archive.matches(ids[done], letters),
+    archive.segment(ids[done]),
+    letters.size,
+  )
+  claim are_tallies_of(later, archive, ids[..done + 1], letters)
+
+  prove every text: List<Char> {
+    tallied(later, text)
+      == tallied(earlier, text) + archive.times_spelled_in(ids[done], letters, text)
+  } by {
+    matches_are_spelled(archive, ids[done], letters, text)
+  }
+}
+
+proof fn tallies_add_up(
+  found: [Spelling],
+  tallies: Tallies,
+  archive: Archive,
+  ids: [SegmentId],
+  letters: [Char],
+) {
+  require archive.is_sound(), archive.has_segments(ids)
+  require are_tallies_of(tallies, archive, ids, letters), are_listed(tallies, found)
+  claim are_spellings(found, archive, letters)
+
+  archives.matches_add_up(archive, ids, letters)
+  prove every each in found { each.matches == archive.times_spelled(letters, each.text) } by {
+    archives.spellings_add_up(archive, ids, letters, each.text)
+  }
+}
