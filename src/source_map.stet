@@ -65,6 +65,7 @@ pub spec fn spelling_at(rules: CharTable, original: [Char], letter: Int, length:
   original[start..max(start, offset_of(rules, original, letter + length))]
 }
 
+// This joins the claims about `spellings` to those about `find`.
 pub proof fn match_is_quoted_as_spelled(
   passage: Passage,
   rules: CharTable,
@@ -124,8 +125,6 @@ pub spec fn are_landmarks(found: [Landmark], rules: CharTable, original: [Char])
 pub proof fn landmarks_rise(rules: CharTable, original: [Char], earlier: Size, later: Size) {
   require earlier <= later
   claim landmark_offset(rules, original, earlier) <= landmark_offset(rules, original, later)
-
-  offsets_rise(rules, original, earlier * spacing, later * spacing)
 }
 
 fn Landmark.pass(edit self, char: Char) {
@@ -270,9 +269,7 @@ fn divide(rules: CharTable, original: [Char], span: Span, context: Size) -> Part
     == if context > span.start { 0 } else { offset_of(rules, original, span.start - context) }
   claim match_start == offset_of(rules, original, span.start)
   claim match_end == offset_of(rules, original, span.end)
-  claim match_end + result.after.size == offset_of(rules, original, span.end + context) by {
-    offset_is_unique(rules, original, span.end + context, original.size)
-  }
+  claim match_end + result.after.size == offset_of(rules, original, span.end + context)
 
   offsets = letter_offsets(rules, original)
   context_start = if context > span.start { 0 } else { offsets[span.start - context] }
@@ -306,7 +303,6 @@ pub fn letter_offsets(rules: CharTable, original: [Char]) -> List<Size> {
     if rules.begins_letter(char, edit is_in_run) { offsets.push(at) }
   }
 
-  proof offset_is_unique(rules, original, offsets.size, original.size)
   offsets.push(original.size)
   offsets
 }

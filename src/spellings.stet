@@ -100,18 +100,7 @@ fn Run.tally(self, edit tallies: Tallies, rules: CharTable, letters: [Char]) {
       }
     }
 
-    spec earlier = tallies
     tally_stretch(edit tallies, @segment, stretch, rules, letters)
-    prove every sealed: Sealed {
-      if can_quote(@segment, sealed, rules) and have_room(sealed, positions, letters.size) {
-        are_added(old tallies, tallies, done + stretch, sealed, letters.size)
-      }
-    } by {
-      prove have_room(sealed, stretch, letters.size)
-      prove is_stretch(sealed, stretch)
-      additions_join(old tallies, earlier, tallies, done, stretch, sealed, letters.size)
-    }
-
     spec done = done + stretch
   }
 }

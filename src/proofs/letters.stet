@@ -1,13 +1,6 @@
 // How the letters of a text follow from those of its parts.
 part of char_table
 
-pub proof fn letters_grow(rules: CharTable, text: [Char], end: Int) {
-  require 0 <= end <= text.size
-  claim rules.letters_in(text[..end]).is_prefix_of(rules.letters_in(text))
-
-  if end < text.size { letters_grow(rules, text[..text.size - 1], end) }
-}
-
 // A text can be cut wherever a letter begins, since that's never inside a run.
 pub proof fn letters_split(rules: CharTable, text: [Char], start: Int, end: Int) {
   require 0 <= start <= end <= text.size

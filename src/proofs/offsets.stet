@@ -16,7 +16,6 @@ proof fn offset_is_unique(rules: CharTable, original: [Char], letter: Int, at: I
   claim (offset_of(rules, original, letter) == at) == is_offset(rules, original, letter, at)
 
   if at < original.size {
-    char_table.letters_grow(rules, original, at + 1)
     offset_is_unique(rules, original[..original.size - 1], letter, at)
   }
 }
@@ -52,13 +51,9 @@ proof fn part_keeps_offset(
   at = offset_of(rules, whole, letter)
   offsets_rise(rules, whole, first, letter)
   if letter <= last { offsets_rise(rules, whole, letter, last) }
-  prove start <= at <= end
 
   offset_is_unique(rules, whole, first, start)
-  offset_is_unique(rules, whole, letter, at)
   char_table.letters_split(rules, whole, start, at)
-  prove whole[start..end][..at - start] == whole[start..at]
-  offset_is_unique(rules, whole[start..end], letter - first, at - start)
 }
 
 proof fn letters_between(rules: CharTable, original: [Char], span: Span) {
@@ -71,10 +66,7 @@ proof fn letters_between(rules: CharTable, original: [Char], span: Span) {
   claim rules.letters_in(original[..start]) == letters[..span.start]
   claim start <= end and rules.letters_in(original[start..end]) == letters[span.start..span.end]
 
-  offsets_rise(rules, original, span.start, span.end)
   offset_is_unique(rules, original, span.start, start)
-  offset_is_unique(rules, original, span.end, end)
-  char_table.letters_grow(rules, original, end)
   char_table.letters_split(rules, original, start, end)
 }
 

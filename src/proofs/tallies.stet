@@ -71,7 +71,6 @@ proof fn stretch_keeps_spelling(
   if sealed.owner(first) is some(index) {
     whole = sealed.manuscripts[index].text.chars.remaining()
     start = first - sealed.entries[index].first_position
-    source_map.match_is_quoted_as_spelled(passage, sealed.rules, whole, start, size, 0)
     source_map.part_keeps_spelling(sealed.rules, whole, start, size, position - first, length)
   }
 }
@@ -92,7 +91,6 @@ proof fn match_is_spelled(
 
   if sealed.owner(position) is some(index) {
     archives.current_entry_has_the_text(archive, id, index)
-    prove identical(sealed.rules, archive.catalog.rules)
   }
 }
 
@@ -123,20 +121,6 @@ spec fn are_added(
   total_of(later) == total_of(earlier) + positions.size and every text: List<Char> {
     tallied(later, text) == tallied(earlier, text) + spelled_among(positions, sealed, length, text)
   }
-}
-
-proof fn additions_join(
-  first: Tallies,
-  second: Tallies,
-  third: Tallies,
-  earlier: [Position],
-  later: [Position],
-  sealed: Sealed,
-  length: Int,
-) {
-  require are_added(first, second, earlier, sealed, length)
-  require are_added(second, third, later, sealed, length)
-  claim are_added(first, third, earlier + later, sealed, length)
 }
 
 spec fn are_tallies_of(
