@@ -103,12 +103,26 @@ const early_segment: Text =
     + "5922df30fecb3cd70082f461fcfa0006416182f461fcfa181e1282f461fcfa06181848000000000000008282ad"
     + "fb"
 
-test "a store without fingerprints can be read and changed, and merging gives it them" {
+fn early_store() -> Store {
   store = Store { folder: "db" }
   for (path, hex) in [("db/catalog", early_catalog), ("db/segment-1", early_segment)] {
     Fs.files[path] = codec.from_hex(hex) else panic("it's hexadecimal")
   }
 
+  store
+}
+
+test "a store from before there were same and gap lines can take them, and lose them again" {
+  store = early_store()
+  expect store.read_catalog().rules == char_table.standard() and search.count(store, "ana") == 2
+  store.set_table(char_table.parse("same U+70 U+62\ngap U+61 U+6E"))
+  expect search.count(store, "ana") == 1 and search.count(store, "pn") == 1
+  store.set_table(char_table.standard())
+  expect search.count(store, "ana") == 2 and search.count(store, "pn") == 0
+}
+
+test "a store without fingerprints can be read and changed, and merging gives it them" {
+  store = early_store()
   store.add_named(["b"])
   expect store.transcription("a") == "banana" and store.faults().is_empty()
   store.merge()

@@ -42,7 +42,7 @@ expect_output '1\n' count "$glyph"
 expect_output 'glyph.txt:1:2\tᠨ\t\\u{10fe80}\t\npage 1 of 1, 1 match\n' find "$glyph"
 
 # Output that can't be written is a failure like any other.
-for command in list 'show sky.txt' 'count ᠷ' 'find ᠷ' show-table check; do
+for command in list 'show sky.txt' 'count ᠷ' 'find ᠷ' 'spellings ᠷ' show-table check; do
   code=0
   "$PROGRAM" archive $command >&- 2> error || code=$?
   test "$code" = 1
