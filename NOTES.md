@@ -51,7 +51,8 @@ None.
 - A segment, or any block of a file, counts as damaged if it comes from another store or another
   version of this one. Segments that were sealed before there were fingerprints are told apart only
   by their manuscripts' names and sizes, until `merge` seals them again.
-- A build from before there were fingerprints calls a store damaged once this one has changed it.
+- A build from before there were `same` and `gap` lines calls a store damaged once this one has made
+  or changed it, whatever its table.
 - An interrupted change may leave unused files, which the next successful change deletes.
 - A change counts as successful once it takes effect, even if it's killed before it can say so.
 - `check` lists every manuscript in a newer segment, including any that were later replaced or

@@ -2,7 +2,7 @@
 
 A store of manuscript transcriptions that finds any sequence of characters, even inside a word, and
 lists each occurrence in its context. Searches ignore the invisible characters that select letter
-shapes, but quotations keep them.
+shapes, but quotations keep them. They can also see past look-alike letters, spacing and line breaks.
 
 ## Try it
 
@@ -23,6 +23,30 @@ between tabs: `manuscript:line:column`, the text before, the match and the text 
 to one line, a line break is written as `\n`, and tabs, backslashes, controls and direction marks are
 escaped too. With `--json`, passages are plain JSON strings.
 
+## Finding a phrase however it was typed
+
+[tables/variants.txt](tables/variants.txt) is the standard table, plus ᠣ/ᠤ, ᠥ/ᠦ and ᠲ/ᠳ as
+look-alikes, with space, tab, LF, CR and U+202F as gaps. To go on from the example above:
+
+```sh
+printf 'ᠨᠣᠮ ᠤᠨ ᠨᠤᠮ\nᠤᠨ ᠨᠣᠮ\342\200\257ᠤᠨ ᠨᠣᠮ ᠤᠨ' > book.txt
+./concordance archive add book.txt
+./concordance archive count 'ᠨᠣᠮ ᠤᠨ'  # 2
+./concordance archive set-table ../tables/variants.txt
+./concordance archive count 'ᠨᠣᠮ ᠤᠨ'  # 4
+./concordance archive spellings 'ᠨᠣᠮ ᠤᠨ'
+```
+
+```
+2	1	ᠨᠣᠮ ᠤᠨ	U+1828 U+1823 U+182E U+0020 U+1824 U+1828
+1	1	ᠨᠣᠮ ᠤᠨ	U+1828 U+1823 U+182E U+202F U+1824 U+1828
+1	1	ᠨᠤᠮ\nᠤᠨ	U+1828 U+1824 U+182E U+000A U+1824 U+1828
+```
+
+A spelling is a match's text, just as `find` quotes it. Its line says how many matches have it and
+how many manuscripts those are in, and then gives the text and its code points. The most frequent
+comes first, and ties go by those code points.
+
 ## Commands
 
 Each one follows `concordance STORE`, where STORE is a folder.
@@ -36,17 +60,34 @@ Each one follows `concordance STORE`, where STORE is a folder.
 | `show NAME` | Prints a transcription, byte for byte |
 | `count QUERY` | Counts the matches, including those that overlap |
 | `find QUERY [--page N] [--page-size N] [--context N] [--json]` | Lists matches in order of the text that follows them |
+| `spellings QUERY` | Lists the ways in which the matches were typed |
 | `merge` | Merges the segments, and frees the space of old transcriptions |
-| `show-table`, `set-table FILE` | Prints or replaces the table of ignored characters |
+| `show-table`, `set-table FILE` | Prints the table, or replaces it for all the manuscripts |
 | `check` | Reads the whole store, and names the manuscripts in any segment that's damaged, or newer than the catalog |
 
-A table has one code point or range on each line, as in [tables/standard.txt](tables/standard.txt),
-which is the default. Put `--` before a query that begins with a dash. The exit code is 2 for a wrong
-command line, and 1 for any other failure.
+Put `--` before a query that begins with a dash. The exit code is 2 for a wrong command line, and 1
+for any other failure.
 
 `add` refuses a file that holds U+0000 or U+0018, and stores none of its batch. That's how UTF-16
 without a byte-order mark looks, and no word in it could be found. Every other character is allowed,
 and manuscripts that are already stored aren't affected.
+
+## Tables
+
+The table applies to manuscripts and queries alike, and [tables/standard.txt](tables/standard.txt)
+is the default. A `#` begins a comment, and there are three kinds of line:
+
+| Line | What it means |
+|-|-|
+| `U+180E` or `U+180B..U+180D` | These characters are ignored |
+| `same U+1823 U+1824` | Each of these two or more characters counts as the first |
+| `gap U+0020 U+000A` | These are gaps. A whole run of gaps, from any such lines, counts as the table's first gap |
+
+Ignored characters don't break a run. A run is quoted whole or not at all, and counts as one toward
+`--context`. A gap never matches the absence of one, or a manuscript's start or end.
+
+A character may appear only once in all the `same` and `gap` lines, and can't also be ignored. A
+table that's wrong is refused, with the number of the first line that makes it so.
 
 ## Backing up and restoring
 
@@ -83,19 +124,27 @@ On 90 million characters (260 MB), a page took 0.02 to 0.35 s and a full merge t
 of Mongolian script is about 3.5 times the size of its text, and sealing a full segment takes about
 1 GB of memory. For text in Latin letters, it's 8 times and 2.2 GB.
 
+The stripped texts hold what each character counts as, so a query is one search however many variants
+it has. `spellings` reads the original of every match, and took 3 s for 7.6 million of them. Quoting
+a match reads up to 128 letters beyond its context, so a run of millions of gaps slows those near it.
+
 ## What's proved
 
-**Searches.** These hold for any answer that `count` or `find` works out, provided that each segment
-in the catalog was sealed with the catalog's table, and reads back as it was written. The right
-answer is defined in [src/archive.stet](src/archive.stet), and the lemmas are in src/proofs/.
+**Searches.** These hold for any answer that `count`, `find` or `spellings` works out, provided that
+each segment in the catalog was sealed with the catalog's table, and reads back as it was written. The
+right answer is defined in [src/archive.stet](src/archive.stet), and the lemmas are in src/proofs/.
 
 - A count is the number of places in current transcriptions where the query occurs, overlapping or
-  not, once the table's characters are stripped from both. No match runs into another manuscript.
+  not, once the table is applied to both. No match runs into another manuscript.
 - A page has just the occurrences that belong on it, in order of the text that follows and then of
   name. So the pages list each one once, in the same order however the manuscripts are divided into
   segments. This covers the real comparison, and all that it remembers.
 - Each passage is an unbroken piece of its own manuscript's original, with the right line and
-  column, and as much context as was asked for or as the manuscript has.
+  column, and as much context as was asked for or as the manuscript has. A run of gaps counts as one
+  character, and is never divided.
+- `spellings` lists no spelling twice, and gives each the number of matches that `find` would quote
+  with that text. Those numbers add up to the count. The numbers of manuscripts, and the order of the
+  lines, are only tested.
 
 The proofs begin after the command line has been read, stop before printing, and don't show that a
 search succeeds.
@@ -105,7 +154,9 @@ search succeeds.
 - The contents that are made for a segment have all that those proofs need: the originals, the map
   back to them, the stripped texts, and every letter's position in the order above. For the sort
   itself this rests on the check below.
-- Putting a listed character anywhere in a text doesn't change what that text strips to.
+- Putting an ignored character anywhere in a text doesn't change what searches see of it, which is
+  all that counts and order depend on. Nor does swapping a character for another on its `same` line,
+  or a run of gaps for another. No other characters are taken for one another.
 - Adding a manuscript makes its new segment the only current one, and removing it leaves none.
   Neither affects another manuscript.
 - However a batch is divided, all of it is listed. A merge keeps the same names listed, and a new
@@ -116,7 +167,7 @@ search succeeds.
   catalog has just the change that was asked for is only tested.
 - No segment is sealed or deleted unless a search for newer segments has found none. That it finds
   the right ones in the folder is only tested.
-- `count` and `find` change no file.
+- `count`, `find` and `spellings` change no file.
 
 ## What's checked as it runs
 
@@ -134,9 +185,9 @@ search succeeds.
 - That sorts and searches succeed, and how tables and queries are read and results are printed.
 - That `add` refuses UTF-16.
 - That a search stays quick however the manuscripts repeat themselves.
-- Counts, order and passages from end to end, against a slow model, through random additions,
-  revisions, removals, merges and changes of table. That includes passages of many hundreds of
-  characters, and the merge that `add` sets off.
+- Counts, order, passages and spellings from end to end, against a slow model, through random
+  additions, revisions, removals, merges and changes of table. That includes passages of many
+  hundreds of characters, and the merge that `add` sets off.
 - That a change is all or nothing under a kill, a power cut or a failing disk, in simulation. That
   includes one that seals several segments, and an addition that sets off a merge.
 - That commands which run at once act as if they took turns.

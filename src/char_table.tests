@@ -51,6 +51,15 @@ test with_gaps {
   "a\u{180B}b\t\t"      => "ab\t\t"
 }
 
+const variants_source: [u8] = embed "../tables/variants.txt"
+
+test "the ready table is the standard one, with look-alike letters and gaps" {
+  expect parse(variants_source.utf8_lossy()).source()
+    == standard().source()
+      + "same U+1823 U+1824\nsame U+1825 U+1826\nsame U+1832 U+1833\n"
+      + "gap U+0020 U+0009 U+000A U+000D U+202F\n"
+}
+
 test "a character counts as the first on its same line" {
   expect parse("same U+63 U+61\tU+62\nsame U+78 U+79").strip("abcdxy".char_list())
     == "cccdxx".char_list()

@@ -40,7 +40,7 @@ data AddOptions {
 data FindOptions {
   page: Positive = 1,        // which page to print
   page_size: Positive = 20,  // how many matches a page has
-  context: Size = 20,        // how many characters to quote on each side, besides ignored ones
+  context: Size = 20,        // how many characters to quote on each side, as the table counts them
   json: Bool,                // print the page as JSON
 }
 
