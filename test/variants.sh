@@ -3,8 +3,8 @@
 # a table of 20,000 lines, and a run of two million gaps.
 set -eu
 
-printf 'same U+1823 U+1824\ngap U+0020 U+000A\n' > table
-printf 'same U+%X U+%X\n' $(seq 131072 171071) >> table
+printf 'same U+%X U+%X\n' $(seq 131072 171071) > table
+printf 'same U+1823 U+1824\ngap U+0020 U+000A\n' >> table
 yes 'ᠣ ᠤ' | head -n 500000 > verses
 { printf ᠠ; yes ' ' | head -n 1000000; printf ᠡ; } > blank
 "$PROGRAM" archive init --table table
