@@ -1,7 +1,12 @@
 # Notes
 
 ## Open questions
-None.
+1. Should U+202F stay part of a word when the table makes it a gap along with the space, as
+   tables/variants.txt does? The ticket for `--word` says that it's part of a word, but then swapping
+   one gap for another would change a count, against rule 11. The rule was kept, so with such a table
+   `--word` finds a stem before its ending. A table without U+202F among its gaps doesn't.
+2. Should a word break that the table ignores still divide words? For now it doesn't: searches can't
+   see it, and after a match it's quoted as part of that match, which a break never is.
 
 ## Rules that must always hold
 1. A count includes every occurrence, even those that overlap, and only in current transcriptions.
@@ -22,6 +27,9 @@ None.
     manuscript or a query, never changes what `count` prints or the order of `find`'s matches.
 12. `spellings` counts each of `find`'s matches once, under the text that `find` quotes, so its first
     column adds up to what `count` prints.
+13. With `--word`, `find` lists just the whole-word matches, each once, in the same order and with
+    the same passages as without it.
+14. With `--word`, `count`, `find` and `spellings` agree on how many matches there are.
 
 ## Other rules
 - Matches are ordered by the code points that the text which follows counts as, up to the end of the
@@ -31,6 +39,10 @@ None.
 - The standard table doesn't list the narrow no-break space (U+202F), since it's a visible gap.
 - A table's `same` and `gap` are in lower case, and take no ranges. A character can't be repeated
   even within one such line. Where two lines clash, the later one is named.
+- A whole word has a break just before it and just after it. The breaks are a manuscript's start and
+  end, space, tab, LF, CR, U+FEFF, U+1800 to U+1805, U+1808, U+1809 and `.` `,` `:` `;` `!` `?`.
+- `--word` looks past ignored characters (rule 2). If one character on a `same` line is a break, they
+  all are, and the same goes for the gaps (rule 11).
 - A query that's empty, or has only ignored characters, is refused.
 - An ignored character is quoted with the character before it, and doesn't count toward `--context`.
 - A transcription's lines end at LF. Columns count the original's code points from 1, including
