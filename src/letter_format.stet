@@ -11,6 +11,23 @@ pub fn encode_letters(letters: [Char]) -> List<u8> {
   encoded
 }
 
+// Returns none if no letters are stored as these bytes.
+pub fn decode_letters(encoded: [u8]) -> List<Char>? {
+  claim if result is some(letters) { letter_bytes(letters) == encoded }
+
+  if encoded.size % letter_size != 0 { return none }
+  var letters = List<Char>()
+  for index in 0..encoded.size / letter_size {
+    invariant letter_bytes(letters) == encoded[..index * letter_size]
+
+    at = index * letter_size
+    code = u32(encoded[at]) * 65536 + u32(encoded[at + 1]) * 256 + u32(encoded[at + 2])
+    letters.push(try Char.of(code))
+  }
+
+  letters
+}
+
 pub spec fn letter_bytes(letters: [Char]) -> [u8] {
   claim result.size == letters.size * letter_size
 

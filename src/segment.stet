@@ -4,7 +4,7 @@ part proofs/bisection, proofs/originals
 import bytes
 import ./block_file { BlockFile, Extent, Fingerprint }
 import ./char_table { CharTable }
-import ./letter_format { common_length, encode_letters, letter_bytes, letter_size }
+import ./letter_format { common_length, decode_letters, encode_letters, letter_bytes, letter_size }
 import ./manuscript { Manuscript }
 import ./sealed as sealed_segments { Sealed, stores_original }
 import ./segment_format { Directory, Entry, Position, footer_size, landmark_size, position_size }
@@ -293,6 +293,21 @@ pub fn Segment.letter_at(self, position: Position) -> List<u8> {
   }
 
   @file.read(@suffix(position).part(0, letter_size))
+}
+
+// Returns the `count` letters from a position on, or as many as its manuscript has left.
+pub fn Segment.letters_from(self, position: Position, count: Size) -> List<Char> {
+  claim every sealed: Sealed {
+    letters = sealed.suffix(position).letters
+    if succeeds and @reads_as(sealed) { result == letters[..min(letters.size, count)] }
+  } by {
+    following = sealed.suffix(position).letters
+    letter_format.letters_are_found_by_position(following, 0, min(following.size, count))
+    letter_format.encoding_keeps_order(result, following[..min(following.size, count)])
+  }
+
+  encoded = @file.read(@suffix(position).part(0, count * letter_size))
+  decode_letters(encoded) else fail @file.damaged()
 }
 
 // Where the letters are stored from a position to the end of its manuscript, and no further.

@@ -42,3 +42,13 @@ test "transcriptions read back exactly" (first: Text, second: Text) {
   expect segment.original("m0") == first and segment.original("m1") == second
   expect segment.original("m") fails block_file.Damaged { .. }
 }
+
+test "letters read back as they were stripped, up to the end of their manuscript" (
+  text: Text,
+  start: u8,
+  count: u8,
+) {
+  letters = char_table.standard().strip(text.char_list())
+  at = start % (letters.size + 1)
+  expect sealed([text, "next"]).letters_from(u32(at), count) == letters[at..].first_items(count)
+}
