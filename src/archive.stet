@@ -5,9 +5,11 @@ part proofs/counting
 import ./block_file
 import ./catalog as catalogs { Catalog, SegmentId }
 import ./manuscript { Name }
+import ./pattern as patterns { Pattern }
 import ./sealed as sealed_segments { Sealed, Suffix }
 import ./segment_format { Position }
 import ./source_map { spelling_at }
+import ./word_breaks
 
 pub spec data Archive { catalog: Catalog, files: SpecMap<Int, Sealed> }
 
@@ -60,19 +62,36 @@ spec fn count_in(name: Name, text: [Char], is_wanted: fn(Suffix) -> Bool) -> Int
     .sum(at => Int(is_wanted(Suffix { letters: text[at..], name: name.bytes })))
 }
 
-pub spec fn Archive.letters_of(self, query: Str) -> [Char] {
-  @catalog.rules.letters_in(query.chars.remaining())
+pub spec fn Archive.pattern_of(self, query: Str, is_word: Bool) -> Pattern {
+  Pattern { letters: @catalog.rules.letters_in(query.chars.remaining()), is_word }
+}
+
+// The pattern occurs where this suffix starts.
+pub spec fn Archive.is_match(self, pattern: Pattern, suffix: Suffix) -> Bool {
+  pattern.letters.is_prefix_of(suffix.letters)
+    and if pattern.is_word { @begins_with_word(suffix, pattern.letters.size) }
+}
+
+// The suffix's first `length` letters are a whole word in its manuscript.
+pub spec fn Archive.begins_with_word(self, suffix: Suffix, length: Int) -> Bool {
+  opaque
+
+  any name, _ in @catalog.listings {
+    at = @text(name).size - suffix.letters.size
+    name.bytes == suffix.name
+      and word_breaks.is_whole_word(@catalog.rules, @text(name), at, at + length)
+  }
 }
 
 // Every place counts, so occurrences may overlap.
-pub spec fn Archive.occurrences(self, letters: [Char]) -> Int {
-  @count(suffix => letters.is_prefix_of(suffix.letters))
+pub spec fn Archive.occurrences(self, pattern: Pattern) -> Int {
+  @count(suffix => @is_match(pattern, suffix))
 }
 
 // The number of occurrences whose original text is `spelling`.
-pub spec fn Archive.times_spelled(self, letters: [Char], spelling: [Char]) -> Int {
+pub spec fn Archive.times_spelled(self, pattern: Pattern, spelling: [Char]) -> Int {
   @count(
-    suffix => letters.is_prefix_of(suffix.letters) and @is_spelled(suffix, letters.size, spelling)
+    suffix => @is_match(pattern, suffix) and @is_spelled(suffix, pattern.letters.size, spelling)
   )
 }
 
@@ -87,8 +106,8 @@ pub spec fn Archive.is_spelled(self, suffix: Suffix, length: Int, spelling: [Cha
 }
 
 // The number of occurrences that come before this one in the results.
-pub spec fn Archive.rank(self, letters: [Char], occurrence: Suffix) -> Int {
-  @count(suffix => letters.is_prefix_of(suffix.letters) and suffix.is_before(occurrence))
+pub spec fn Archive.rank(self, pattern: Pattern, occurrence: Suffix) -> Int {
+  @count(suffix => @is_match(pattern, suffix) and suffix.is_before(occurrence))
 }
 
 pub spec fn Archive.is_current(self, id: SegmentId, position: Position) -> Bool {
@@ -96,13 +115,23 @@ pub spec fn Archive.is_current(self, id: SegmentId, position: Position) -> Bool 
     and @catalog.is_current(@segment(id).entries[index].name, id)
 }
 
-// The current matches in one segment's suffix array.
-pub spec fn Archive.matches(self, id: SegmentId, letters: [Char]) -> [Position] {
+// The current places in one segment's suffix array that have these letters, in a word or not.
+pub spec fn Archive.candidates(self, id: SegmentId, letters: [Char]) -> [Position] {
   opaque
 
   sealed = @segment(id)
   sealed.positions.filter(
     position => @is_current(id, position) and letters.is_prefix_of(sealed.suffix(position).letters)
+  )
+}
+
+// The current matches in one segment's suffix array.
+pub spec fn Archive.matches(self, id: SegmentId, pattern: Pattern) -> [Position] {
+  opaque
+
+  sealed = @segment(id)
+  sealed.positions.filter(
+    position => @is_current(id, position) and @is_match(pattern, sealed.suffix(position))
   )
 }
 
@@ -112,68 +141,73 @@ pub spec fn Archive.has_segments(self, ids: [SegmentId]) -> Bool {
 }
 
 // Between them, the suffix arrays have each occurrence once.
-pub proof fn matches_add_up(archive: Archive, ids: [SegmentId], letters: [Char]) {
+pub proof fn matches_add_up(archive: Archive, ids: [SegmentId], pattern: Pattern) {
   require archive.is_sound(), archive.has_segments(ids)
-  claim ids.sum(id => archive.matches(id, letters).size) == archive.occurrences(letters)
+  claim ids.sum(id => archive.matches(id, pattern).size) == archive.occurrences(pattern)
 
   prove every id in ids {
-    archive.matches(id, letters).size
-      == archive.listed(id, suffix => letters.is_prefix_of(suffix.letters))
+    archive.matches(id, pattern).size
+      == archive.listed(id, suffix => archive.is_match(pattern, suffix))
   }
 
   segments_add_up(
     archive,
     ids,
-    suffix => letters.is_prefix_of(suffix.letters),
-    id => archive.matches(id, letters).size,
+    suffix => archive.is_match(pattern, suffix),
+    id => archive.matches(id, pattern).size,
   )
 }
 
 // The same goes for those that come before any one of them.
-pub proof fn ranks_add_up(archive: Archive, ids: [SegmentId], letters: [Char], occurrence: Suffix) {
+pub proof fn ranks_add_up(
+  archive: Archive,
+  ids: [SegmentId],
+  pattern: Pattern,
+  occurrence: Suffix,
+) {
   require archive.is_sound(), archive.has_segments(ids)
-  claim ids.sum(id => archive.rank_in(id, letters, occurrence)) == archive.rank(letters, occurrence)
+  claim ids.sum(id => archive.rank_in(id, pattern, occurrence)) == archive.rank(pattern, occurrence)
 
   segments_add_up(
     archive,
     ids,
-    suffix => letters.is_prefix_of(suffix.letters) and suffix.is_before(occurrence),
-    id => archive.rank_in(id, letters, occurrence),
+    suffix => archive.is_match(pattern, suffix) and suffix.is_before(occurrence),
+    id => archive.rank_in(id, pattern, occurrence),
   )
 }
 
-pub spec fn Archive.rank_in(self, id: SegmentId, letters: [Char], occurrence: Suffix) -> Int {
-  @matches(id, letters).count(position => @segment(id).suffix(position).is_before(occurrence))
+pub spec fn Archive.rank_in(self, id: SegmentId, pattern: Pattern, occurrence: Suffix) -> Int {
+  @matches(id, pattern).count(position => @segment(id).suffix(position).is_before(occurrence))
 }
 
 // And it goes for those with any one spelling.
 pub proof fn spellings_add_up(
   archive: Archive,
   ids: [SegmentId],
-  letters: [Char],
+  pattern: Pattern,
   spelling: [Char],
 ) {
   require archive.is_sound(), archive.has_segments(ids)
-  claim ids.sum(id => archive.times_spelled_in(id, letters, spelling))
-    == archive.times_spelled(letters, spelling)
+  claim ids.sum(id => archive.times_spelled_in(id, pattern, spelling))
+    == archive.times_spelled(pattern, spelling)
 
   segments_add_up(
     archive,
     ids,
-    suffix => letters.is_prefix_of(suffix.letters)
-      and archive.is_spelled(suffix, letters.size, spelling),
-    id => archive.times_spelled_in(id, letters, spelling),
+    suffix => archive.is_match(pattern, suffix)
+      and archive.is_spelled(suffix, pattern.letters.size, spelling),
+    id => archive.times_spelled_in(id, pattern, spelling),
   )
 }
 
 pub spec fn Archive.times_spelled_in(
   self,
   id: SegmentId,
-  letters: [Char],
+  pattern: Pattern,
   spelling: [Char],
 ) -> Int {
-  @matches(id, letters)
-    .count(position => @is_spelled(@segment(id).suffix(position), letters.size, spelling))
+  @matches(id, pattern)
+    .count(position => @is_spelled(@segment(id).suffix(position), pattern.letters.size, spelling))
 }
 
 pub proof fn current_entry_has_the_text(archive: Archive, id: SegmentId, index: Int) {

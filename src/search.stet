@@ -1,5 +1,5 @@
 // Searches all the segments of a store, as if they were one.
-part spellings, proofs/matches, proofs/ranks, proofs/hits, proofs/tallies
+part spellings, whole_words, proofs/matches, proofs/ranks, proofs/hits, proofs/tallies
 
 import json { Json }
 import ./archive as archives { Archive }
@@ -8,12 +8,14 @@ import ./catalog as catalogs { Catalog, SegmentId }
 import ./char_table { CharTable }
 import ./manuscript { Name }
 import ./paging { Place, fits_in, is_within }
+import ./pattern as patterns { Pattern }
 import ./sealed as sealed_segments { Sealed, Suffix }
 import ./segment as segments { Segment, Slots }
 import ./segment_format { Position }
 import ./source_map { Passage }
 import ./store as stores { Store }
 import ./suffix_order { Comparer }
+import ./word_breaks { WordBreaks }
 
 pub type Positive = Int where 1 <= it <= 1 << 56  // Any Size but 0.
 
@@ -30,8 +32,8 @@ EmptyQuery is Shown {
   fn text(self) -> LogLine { "the query needs a character that the table doesn't ignore" }
 }
 
-// One segment's matches. They include any in transcriptions that were later replaced or removed, so
-// `is_current` says which of the segment's entries count.
+// Where one segment has a query's letters, even inside a word. That includes transcriptions that
+// were later replaced or removed, so `is_current` says which of the segment's entries count.
 type Matches { segment: Segment, slots: Slots, is_current: List<Bool> }
 
 // One segment's current matches, in order.
@@ -47,16 +49,19 @@ data Streak { loser: Size, start: Size, known_end: Size }
 // The latest for each pair of runs, by the winner's index and the loser's.
 type Streaks = Map<(Size, Size), Streak>
 
-pub fn count(store: Store, query: Str) -> Int {
+// With `is_word`, this and the other searches only take the matches that are whole words.
+pub fn count(store: Store, query: Str, is_word: Bool = false) -> Int {
   claim never uses files except [files.read]
   claim if succeeds { Store.read_catalog returned _ }
 
   // The count has every occurrence in the current transcriptions, and nothing else.
   claim every archive: Archive {
-    if succeeds and has_read(archive) { result == archive.occurrences(archive.letters_of(query)) }
+    if succeeds and has_read(archive) {
+      result == archive.occurrences(archive.pattern_of(query, is_word))
+    }
   }
 
-  store.read(catalog => count_in(store, catalog, letters_of(query, catalog)))
+  store.read(catalog => count_in(store, catalog, pattern_of(query, is_word, catalog)))
 }
 
 // The search ended up reading this state of the store, and its segments were as they were written.
@@ -65,9 +70,9 @@ spec fn has_read(archive: Archive) -> Bool {
     and archive.reads_back()
 }
 
-fn count_in(store: Store, catalog: Catalog, letters: [Char]) -> Int {
+fn count_in(store: Store, catalog: Catalog, pattern: Pattern) -> Int {
   claim every archive: Archive {
-    if succeeds and archive.is_read_by(catalog) { result == archive.occurrences(letters) }
+    if succeeds and archive.is_read_by(catalog) { result == archive.occurrences(pattern) }
   }
 
   ids = catalog.segments().keys()
@@ -75,98 +80,103 @@ fn count_in(store: Store, catalog: Catalog, letters: [Char]) -> Int {
   for done, id in ids {
     invariant every archive: Archive {
       if archive.is_read_by(catalog) {
-        total == ids[..done].sum(each => archive.matches(each, letters).size)
+        total == ids[..done].sum(each => archive.matches(each, pattern).size)
       }
     }
 
-    total += Matches.find(store, catalog, id, letters).count()
+    total += if pattern.is_word {
+      Run.find(store, catalog, id, pattern).positions.size
+    } else {
+      Matches.find(store, catalog, id, pattern.letters).count()
+    }
   }
 
   prove every archive: Archive {
-    if archive.is_read_by(catalog) { total == archive.occurrences(letters) }
+    if archive.is_read_by(catalog) { total == archive.occurrences(pattern) }
   } by {
-    archives.matches_add_up(archive, ids, letters)
+    archives.matches_add_up(archive, ids, pattern)
   }
 
   total
 }
 
 // Lists matches in order of the text that follows them.
-pub fn find(store: Store, query: Str, request: PageRequest) -> Page {
+pub fn find(store: Store, query: Str, request: PageRequest, is_word: Bool = false) -> Page {
   claim never uses files except [files.read]
   claim if succeeds { Store.read_catalog returned _ }
 
   // The page has the right occurrences, in the right order, each with the right passage.
   claim every archive: Archive {
     if succeeds and has_read(archive) {
-      result.is_right(archive, archive.letters_of(query), request)
+      result.is_right(archive, archive.pattern_of(query, is_word), request)
     }
   }
 
-  store.read(catalog => find_in(store, catalog, letters_of(query, catalog), request))
+  store.read(catalog => find_in(store, catalog, pattern_of(query, is_word, catalog), request))
 }
 
-spec fn Page.is_right(self, archive: Archive, letters: [Char], request: PageRequest) -> Bool {
+spec fn Page.is_right(self, archive: Archive, pattern: Pattern, request: PageRequest) -> Bool {
   skipped = (request.number - 1) * request.size
-  @total == archive.occurrences(letters)
+  @total == archive.occurrences(pattern)
     and @number == request.number
     and @page_count == @total.ceil_div(request.size)
     and @hits.size == (@total - skipped).clamp(0, request.size)
-    and every i, hit in @hits { hit.is_right(archive, letters, request.context, skipped + i) }
+    and every i, hit in @hits { hit.is_right(archive, pattern, request.context, skipped + i) }
 }
 
 // This quotes an occurrence, and just `rank` others come before it.
-spec fn Hit.is_right(self, archive: Archive, letters: [Char], context: Size, rank: Int) -> Bool {
+spec fn Hit.is_right(self, archive: Archive, pattern: Pattern, context: Size, rank: Int) -> Bool {
   opaque
 
   text = archive.text(@manuscript)
   any at in 0..text.size {
-    letters.is_prefix_of(text[at..])
-      and archive.rank(letters, Suffix { letters: text[at..], name: @manuscript.bytes }) == rank
+    occurrence = Suffix { letters: text[at..], name: @manuscript.bytes }
+    archive.is_match(pattern, occurrence)
+      and archive.rank(pattern, occurrence) == rank
       and @passage.is_quoted_from(
         archive.catalog.rules,
         archive.original(@manuscript),
         at,
-        letters.size,
+        pattern.letters.size,
         context,
       )
   }
 }
 
-fn find_in(store: Store, catalog: Catalog, letters: [Char], request: PageRequest) -> Page {
-  proved require not letters.is_empty()
+fn find_in(store: Store, catalog: Catalog, pattern: Pattern, request: PageRequest) -> Page {
+  proved require not pattern.letters.is_empty()
   claim every archive: Archive {
-    if succeeds and archive.is_read_by(catalog) { result.is_right(archive, letters, request) }
+    if succeeds and archive.is_read_by(catalog) { result.is_right(archive, pattern, request) }
   }
 
   ids = catalog.segments().keys()
-  runs = find_runs(store, catalog, ids, letters)
+  runs = find_runs(store, catalog, ids, pattern)
   total = runs.sum(run => run.positions.size)
   prove every archive: Archive {
     if archive.is_read_by(catalog) {
-      are_runs_of(runs, archive, ids, letters)
+      are_runs_of(runs, archive, ids, pattern)
         and archive.has_segments(ids)
-        and total == archive.occurrences(letters)
+        and total == archive.occurrences(pattern)
     }
   } by {
-    runs_add_up(runs, archive, ids, letters)
+    runs_add_up(runs, archive, ids, pattern)
   }
 
   page_count = total.ceil_div(request.size)
   hits = if request.number <= page_count {
     places = places_on_page(runs, (request.number - 1) * request.size, request.size)
-    quoted = hits_at(runs, places, catalog.rules, letters, request.context)
+    quoted = hits_at(runs, places, catalog.rules, pattern.letters, request.context)
     spec skipped = (request.number - 1) * request.size
     prove every archive: Archive {
       every i, hit in quoted {
         if archive.is_read_by(catalog) {
-          hit.is_right(archive, letters, request.context, skipped + i)
+          hit.is_right(archive, pattern, request.context, skipped + i)
         }
       }
     } by {
-      prove are_runs_of(runs, archive, ids, letters) and are_read_from(runs, archive)
-      runs_can_merge(runs, archive, ids, letters)
-      hit_is_right(hit, runs, archive, ids, letters, request.context, places[i], skipped + i)
+      prove are_runs_of(runs, archive, ids, pattern) and are_read_from(runs, archive)
+      runs_can_merge(runs, archive, ids, pattern)
+      hit_is_right(hit, runs, archive, ids, pattern, request.context, places[i], skipped + i)
     }
 
     quoted
@@ -201,7 +211,7 @@ fn hits_at(
   hits
 }
 
-fn find_runs(store: Store, catalog: Catalog, ids: [SegmentId], letters: [Char]) -> List<Run> {
+fn find_runs(store: Store, catalog: Catalog, ids: [SegmentId], pattern: Pattern) -> List<Run> {
   proved require every id in ids {
     any _, listing in catalog.listings { listing.segment == id }
   }
@@ -211,17 +221,17 @@ fn find_runs(store: Store, catalog: Catalog, ids: [SegmentId], letters: [Char]) 
   }
 
   claim every archive: Archive {
-    if succeeds and archive.is_read_by(catalog) { are_runs_of(result, archive, ids, letters) }
+    if succeeds and archive.is_read_by(catalog) { are_runs_of(result, archive, ids, pattern) }
   }
 
   var runs = List<Run>()
   for done, id in ids {
     invariant runs.size == done and every i, run in runs { run.segment.id() == ids[i] }
     invariant every archive: Archive {
-      if archive.is_read_by(catalog) { are_runs_of(runs, archive, ids[..done], letters) }
+      if archive.is_read_by(catalog) { are_runs_of(runs, archive, ids[..done], pattern) }
     }
 
-    runs.push(Matches.find(store, catalog, id, letters).into_run())
+    runs.push(Run.find(store, catalog, id, pattern))
   }
 
   runs
@@ -370,10 +380,16 @@ fn is_text_before(runs: [Run], edit comparers: Comparers, a: Place, b: Place) ->
   )
 }
 
-fn letters_of(query: Str, catalog: Catalog) -> List<Char> {
+fn pattern_of(query: Str, is_word: Bool, catalog: Catalog) -> Pattern {
   letters = catalog.rules.strip(query.char_list())
   if letters.is_empty() { fail EmptyQuery {} }
-  letters
+  Pattern { letters, is_word }
+}
+
+fn Run.find(store: Store, catalog: Catalog, id: SegmentId, pattern: Pattern) -> Run {
+  var run = Matches.find(store, catalog, id, pattern.letters).into_run()
+  if pattern.is_word { run.keep_whole_words(catalog.rules, pattern.letters.size) }
+  run
 }
 
 fn Matches.find(store: Store, catalog: Catalog, id: SegmentId, letters: [Char]) -> Matches {
@@ -384,10 +400,10 @@ fn Matches.find(store: Store, catalog: Catalog, id: SegmentId, letters: [Char]) 
         and identical(archive.catalog, catalog)
         and sealed.is_sound()
         and block_file.reads_as(id, sealed.contents) {
-      result.are_in(sealed) and result.current(sealed) == archive.matches(id, letters)
+      result.are_in(sealed) and result.current(sealed) == archive.candidates(id, letters)
     }
   } by {
-    current_slots_are_the_matches(result, archive, id, letters)
+    current_slots_are_the_candidates(result, archive, id, letters)
   }
 
   segment = store.open_segment(catalog, id)

@@ -30,13 +30,28 @@ fn Model.add_char(self, edit letters: List<Char>, char: Char) {
   }
 }
 
-fn Model.hits(self, query: Str, context: Int) -> List<Hit> {
+// Any character that could be swapped for a break is one too.
+fn Model.is_break(self, char: Char) -> Bool {
+  alike = if @gaps.has(char) {
+    @gaps
+  } else if @same.has(char) {
+    @same
+  } else {
+    "{char}".char_list()
+  }
+
+  alike.any(other => " \t\n\r\u{FEFF}᠀᠁᠂᠃᠄᠅᠈᠉.,:;!?".contains("{other}"))
+}
+
+fn Model.hits(self, query: Str, context: Int, is_word: Bool = false) -> List<Hit> {
   wanted = @letters(query)
   var found = List<(List<Char>, Hit)>()
   for name, text in @texts {
     letters = @letters(text)
     for at in 0..letters.size {
       if not letters[at..].starts_with(wanted) { continue }
+      neighbors = letters[..at].last_items(1) + letters[at + wanted.size..].first_items(1)
+      if is_word and not neighbors.all(char => @is_break(char)) { continue }
       found.push(
         (letters[at..], Hit { manuscript: name, passage: @passage(text, at, wanted.size, context) })
       )
@@ -125,7 +140,8 @@ fn set_random_table(store: Store, edit model: Model, edit rng: random.Rng) {
 
 fn written(chars: [Char]) -> Text { chars.map(char => "U+{Int(char).hex(4)}").join(" ") }
 
-// Compares the count, the spellings and every page, including the empty one after the last.
+// Compares the count, the spellings and every page, including the empty one after the last, for
+// any match and for whole words.
 fn expect_same_pages(store: Store, model: Model, query: Str, size: Positive, context: Size) {
   if query.char_list().all(char => char == model.ignored) {
     expect count(store, query) fails EmptyQuery {}
@@ -133,14 +149,16 @@ fn expect_same_pages(store: Store, model: Model, query: Str, size: Positive, con
     return
   }
 
-  hits = model.hits(query, context)
-  expect count(store, query) == hits.size
-  expect spellings(store, query) == spellings_among(hits)
-  pages = hits.chunks(size).list()
-  for number in 1..=pages.size + 1 {
-    on_page = pages.get(number - 1) else []
-    expect find(store, query, PageRequest { number, size, context })
-      == Page { total: hits.size, number, page_count: pages.size, hits: on_page }
+  for is_word in [false, true] {
+    hits = model.hits(query, context, is_word)
+    expect count(store, query, is_word) == hits.size
+    expect spellings(store, query, is_word) == spellings_among(hits)
+    pages = hits.chunks(size).list()
+    for number in 1..=pages.size + 1 {
+      on_page = pages.get(number - 1) else []
+      expect find(store, query, PageRequest { number, size, context }, is_word)
+        == Page { total: hits.size, number, page_count: pages.size, hits: on_page }
+    }
   }
 }
 
@@ -189,6 +207,7 @@ fn random_words(edit rng: random.Rng, count: Size) -> Text {
 
 test "however the texts and the query are typed, the same matches come in the same order" (
   seed: Int,
+  is_word: Bool,
 ) {
   var rng = random.new(seed)
   store = new_store(segment_bytes: 150)
@@ -200,12 +219,27 @@ test "however the texts and the query are typed, the same matches come in the sa
   // A match is known by its manuscript and the number of letters before it.
   answers = List.filled_by(2, _ => {
     store.add(Map.of_pairs(texts), true, text => retyped(text, edit rng))
-    page = find(store, retyped(query, edit rng), PageRequest { number: 1, size: 99, context: 99 })
+    request = PageRequest { number: 1, size: 99, context: 99 }
+    page = find(store, retyped(query, edit rng), request, is_word)
     places = page.hits.map(hit => (hit.manuscript, model.letters(hit.passage.before).size))
-    (count(store, retyped(query, edit rng)), places)
+    (count(store, retyped(query, edit rng), is_word), places)
   })
 
   expect answers[0] == answers[1]
+}
+
+test "a whole word is told from a part of one at either end of a stretch, and of a manuscript" {
+  var model = Model {}
+  store = new_store(segment_bytes: 1 << 20)
+  padding = "ᠭ".repeat(stretch_size - each(0..=6))
+  for before in ["", " ", "ᠭ"] {
+    texts = ["", "᠃", "ᠭ"].flat_map(after => ["{padding}{before}ᠠᠠ{after}", "{before}ᠠᠠ{after}"])
+    for text in texts { model.texts["m{model.texts.size}"] = text }
+  }
+
+  store.add(model.texts, false, text => text)
+  expect count(store, "ᠠᠠ", is_word: true) == 6
+  expect_same_pages(store, model, "ᠠᠠ", size: 20, context: 1)
 }
 
 // A scribe's copy of a work, which may lack its beginning and has a few slips.

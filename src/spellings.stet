@@ -14,54 +14,56 @@ type Tallies = Map<List<Char>, Tally>
 const stretch_size = 512
 
 // The most frequent comes first, and ties are in order of their text.
-pub fn spellings(store: Store, query: Str) -> List<Spelling> {
+pub fn spellings(store: Store, query: Str, is_word: Bool = false) -> List<Spelling> {
   claim never uses files except [files.read]
   claim if succeeds { Store.read_catalog returned _ }
 
   // Each occurrence is counted once, under its own spelling.
   claim every archive: Archive {
-    if succeeds and has_read(archive) { are_spellings(result, archive, archive.letters_of(query)) }
+    if succeeds and has_read(archive) {
+      are_spellings(result, archive, archive.pattern_of(query, is_word))
+    }
   }
 
-  store.read(catalog => spellings_in(store, catalog, letters_of(query, catalog)))
+  store.read(catalog => spellings_in(store, catalog, pattern_of(query, is_word, catalog)))
 }
 
-spec fn are_spellings(found: [Spelling], archive: Archive, letters: [Char]) -> Bool {
-  found.sum(each => each.matches) == archive.occurrences(letters)
+spec fn are_spellings(found: [Spelling], archive: Archive, pattern: Pattern) -> Bool {
+  found.sum(each => each.matches) == archive.occurrences(pattern)
     and found.all_distinct(each => each.text)
-    and every each in found { each.matches == archive.times_spelled(letters, each.text) }
+    and every each in found { each.matches == archive.times_spelled(pattern, each.text) }
 }
 
-fn spellings_in(store: Store, catalog: Catalog, letters: [Char]) -> List<Spelling> {
-  proved require not letters.is_empty()
+fn spellings_in(store: Store, catalog: Catalog, pattern: Pattern) -> List<Spelling> {
+  proved require not pattern.letters.is_empty()
   claim every archive: Archive {
-    if succeeds and archive.is_read_by(catalog) { are_spellings(result, archive, letters) }
+    if succeeds and archive.is_read_by(catalog) { are_spellings(result, archive, pattern) }
   }
 
   ids = catalog.segments().keys()
   var tallies = Tallies()
   for done, id in ids {
     invariant every archive: Archive {
-      if archive.is_read_by(catalog) { are_tallies_of(tallies, archive, ids[..done], letters) }
+      if archive.is_read_by(catalog) { are_tallies_of(tallies, archive, ids[..done], pattern) }
     }
 
     spec earlier = tallies
-    run = Matches.find(store, catalog, id, letters).into_run()
-    run.tally(edit tallies, catalog.rules, letters)
+    run = Run.find(store, catalog, id, pattern)
+    run.tally(edit tallies, catalog.rules, pattern.letters)
     prove every archive: Archive {
-      if archive.is_read_by(catalog) { are_tallies_of(tallies, archive, ids[..done + 1], letters) }
+      if archive.is_read_by(catalog) { are_tallies_of(tallies, archive, ids[..done + 1], pattern) }
     } by {
-      prove run.positions == archive.matches(id, letters)
-      matches_have_room(archive, id, letters)
-      one_more_segment(earlier, tallies, archive, ids, done, letters)
+      prove run.positions == archive.matches(id, pattern)
+      matches_have_room(archive, id, pattern)
+      one_more_segment(earlier, tallies, archive, ids, done, pattern)
     }
   }
 
   found = by_frequency(tallies)
   prove every archive: Archive {
-    if archive.is_read_by(catalog) { are_spellings(found, archive, letters) }
+    if archive.is_read_by(catalog) { are_spellings(found, archive, pattern) }
   } by {
-    tallies_add_up(found, tallies, archive, ids, letters)
+    tallies_add_up(found, tallies, archive, ids, pattern)
   }
 
   found

@@ -1,11 +1,11 @@
 // Why a match's place among the runs is its place among all the occurrences in the store.
 part of search
 
-spec fn are_runs_of(runs: [Run], archive: Archive, ids: [SegmentId], letters: [Char]) -> Bool {
+spec fn are_runs_of(runs: [Run], archive: Archive, ids: [SegmentId], pattern: Pattern) -> Bool {
   runs.size == ids.size and every i, run in runs {
     run.segment.id() == ids[i]
       and run.segment.is_open_on(archive.segment(ids[i]))
-      and run.positions == archive.matches(ids[i], letters)
+      and run.positions == archive.matches(ids[i], pattern)
   }
 }
 
@@ -37,15 +37,15 @@ spec fn Hit.is_at(
     and @is_from(run.file(archive), position, letters, context)
 }
 
-proof fn runs_add_up(runs: [Run], archive: Archive, ids: [SegmentId], letters: [Char]) {
-  require archive.is_sound(), archive.has_segments(ids), are_runs_of(runs, archive, ids, letters)
-  claim runs.sum(run => run.positions.size) == archive.occurrences(letters)
+proof fn runs_add_up(runs: [Run], archive: Archive, ids: [SegmentId], pattern: Pattern) {
+  require archive.is_sound(), archive.has_segments(ids), are_runs_of(runs, archive, ids, pattern)
+  claim runs.sum(run => run.positions.size) == archive.occurrences(pattern)
 
-  archives.matches_add_up(archive, ids, letters)
+  archives.matches_add_up(archive, ids, pattern)
 }
 
-proof fn runs_can_merge(runs: [Run], archive: Archive, ids: [SegmentId], letters: [Char]) {
-  require archive.has_segments(ids), are_runs_of(runs, archive, ids, letters)
+proof fn runs_can_merge(runs: [Run], archive: Archive, ids: [SegmentId], pattern: Pattern) {
+  require archive.has_segments(ids), are_runs_of(runs, archive, ids, pattern)
   claim can_merge(suffix_lists(runs, archive))
 
   lists = suffix_lists(runs, archive)
@@ -54,7 +54,7 @@ proof fn runs_can_merge(runs: [Run], archive: Archive, ids: [SegmentId], letters
       every i in 0..j { list[i].is_before(list[j]) }
     }
   } by {
-    matches_are_sorted(archive, ids[r], letters)
+    matches_are_sorted(archive, ids[r], pattern)
   }
 
   prove every r in 0..lists.size {
@@ -64,14 +64,14 @@ proof fn runs_can_merge(runs: [Run], archive: Archive, ids: [SegmentId], letters
       }
     }
   } by {
-    match_is_current(archive, ids[q], letters, i)
-    match_is_current(archive, ids[r], letters, j)
+    match_is_current(archive, ids[q], pattern, i)
+    match_is_current(archive, ids[r], pattern, j)
   }
 }
 
-proof fn matches_are_sorted(archive: Archive, id: SegmentId, letters: [Char]) {
+proof fn matches_are_sorted(archive: Archive, id: SegmentId, pattern: Pattern) {
   spec sealed = archive.segment(id)
-  spec found = archive.matches(id, letters)
+  spec found = archive.matches(id, pattern)
 
   require sealed.is_sorted()
 
@@ -80,12 +80,12 @@ proof fn matches_are_sorted(archive: Archive, id: SegmentId, letters: [Char]) {
   }
 }
 
-proof fn match_is_current(archive: Archive, id: SegmentId, letters: [Char], index: Int) {
-  require 0 <= index < archive.matches(id, letters).size
+proof fn match_is_current(archive: Archive, id: SegmentId, pattern: Pattern, index: Int) {
+  require 0 <= index < archive.matches(id, pattern).size
 
-  spec position = archive.matches(id, letters)[index]
+  spec position = archive.matches(id, pattern)[index]
   claim archive.is_current(id, position)
-    and letters.is_prefix_of(archive.segment(id).suffix(position).letters)
+    and archive.is_match(pattern, archive.segment(id).suffix(position))
 }
 
 proof fn hit_is_right(
@@ -93,15 +93,15 @@ proof fn hit_is_right(
   runs: [Run],
   archive: Archive,
   ids: [SegmentId],
-  letters: [Char],
+  pattern: Pattern,
   context: Size,
   place: Place,
   rank: Int,
 ) {
-  require archive.is_sound(), archive.has_segments(ids), are_runs_of(runs, archive, ids, letters)
-  require letters.size > 0, has_rank(suffix_lists(runs, archive), place, rank)
-  require hit.is_at(place, runs, archive, letters, context)
-  claim hit.is_right(archive, letters, context, rank)
+  require archive.is_sound(), archive.has_segments(ids), are_runs_of(runs, archive, ids, pattern)
+  require pattern.letters.size > 0, has_rank(suffix_lists(runs, archive), place, rank)
+  require hit.is_at(place, runs, archive, pattern.letters, context)
+  claim hit.is_right(archive, pattern, context, rank)
 
   sealed = archive.segment(ids[place.run])
   position = runs[place.run].positions[place.index]
@@ -113,12 +113,12 @@ proof fn hit_is_right(
     lists,
     list => list.count(other => other.is_before(occurrence)),
     ids,
-    id => archive.rank_in(id, letters, occurrence),
+    id => archive.rank_in(id, pattern, occurrence),
   )
-  archives.ranks_add_up(archive, ids, letters, occurrence)
-  prove archive.rank(letters, occurrence) == rank
+  archives.ranks_add_up(archive, ids, pattern, occurrence)
+  prove archive.rank(pattern, occurrence) == rank
 
-  match_is_current(archive, ids[place.run], letters, place.index)
+  match_is_current(archive, ids[place.run], pattern, place.index)
   if sealed.owner(position) is some(index) {
     archives.current_entry_has_the_text(archive, ids[place.run], index)
   }

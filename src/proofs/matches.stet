@@ -24,7 +24,7 @@ proof fn nothing_to_drop(matches: Matches, sealed: Sealed) {
   claim matches.is_current.has(false) or matches.current(sealed) == found
 }
 
-proof fn current_slots_are_the_matches(
+proof fn current_slots_are_the_candidates(
   matches: Matches,
   archive: Archive,
   id: SegmentId,
@@ -37,7 +37,7 @@ proof fn current_slots_are_the_matches(
     matches.is_current[i] == archive.catalog.is_current(entry.name, id)
   }
 
-  claim matches.current(sealed) == archive.matches(id, letters)
+  claim matches.current(sealed) == archive.candidates(id, letters)
 
   filter_within(
     sealed.positions,

@@ -94,19 +94,19 @@ proof fn match_is_spelled(
   }
 }
 
-proof fn matches_are_spelled(archive: Archive, id: SegmentId, letters: [Char], text: [Char]) {
-  require archive.is_sound(), letters.size > 0
+proof fn matches_are_spelled(archive: Archive, id: SegmentId, pattern: Pattern, text: [Char]) {
+  require archive.is_sound(), pattern.letters.size > 0
 
   spec sealed = archive.segment(id)
-  claim spelled_among(archive.matches(id, letters), sealed, letters.size, text)
-    == archive.times_spelled_in(id, letters, text)
+  claim spelled_among(archive.matches(id, pattern), sealed, pattern.letters.size, text)
+    == archive.times_spelled_in(id, pattern, text)
 
-  prove every i, position in archive.matches(id, letters) {
-    archive.is_spelled(sealed.suffix(position), letters.size, text)
-      == (spelling_in(sealed, position, letters.size) == text)
+  prove every i, position in archive.matches(id, pattern) {
+    archive.is_spelled(sealed.suffix(position), pattern.letters.size, text)
+      == (spelling_in(sealed, position, pattern.letters.size) == text)
   } by {
-    match_is_current(archive, id, letters, i)
-    match_is_spelled(archive, id, position, letters.size, text)
+    match_is_current(archive, id, pattern, i)
+    match_is_spelled(archive, id, position, pattern.letters.size, text)
   }
 }
 
@@ -127,10 +127,10 @@ spec fn are_tallies_of(
   tallies: Tallies,
   archive: Archive,
   ids: [SegmentId],
-  letters: [Char],
+  pattern: Pattern,
 ) -> Bool {
-  total_of(tallies) == ids.sum(id => archive.matches(id, letters).size) and every text: List<Char> {
-    tallied(tallies, text) == ids.sum(id => archive.times_spelled_in(id, letters, text))
+  total_of(tallies) == ids.sum(id => archive.matches(id, pattern).size) and every text: List<Char> {
+    tallied(tallies, text) == ids.sum(id => archive.times_spelled_in(id, pattern, text))
   }
 }
 
@@ -140,10 +140,10 @@ spec fn are_listed(tallies: Tallies, found: [Spelling]) -> Bool {
     and every each in found { each.matches == tallied(tallies, each.text) }
 }
 
-proof fn matches_have_room(archive: Archive, id: SegmentId, letters: [Char]) {
-  require letters.size > 0
-  claim every position in archive.matches(id, letters) {
-    has_room(archive.segment(id), position, letters.size)
+proof fn matches_have_room(archive: Archive, id: SegmentId, pattern: Pattern) {
+  require pattern.letters.size > 0
+  claim every position in archive.matches(id, pattern) {
+    has_room(archive.segment(id), position, pattern.letters.size)
   }
 }
 
@@ -153,24 +153,24 @@ proof fn one_more_segment(
   archive: Archive,
   ids: [SegmentId],
   done: Int,
-  letters: [Char],
+  pattern: Pattern,
 ) {
-  require archive.is_sound(), letters.size > 0, 0 <= done < ids.size
-  require are_tallies_of(earlier, archive, ids[..done], letters)
+  require archive.is_sound(), pattern.letters.size > 0, 0 <= done < ids.size
+  require are_tallies_of(earlier, archive, ids[..done], pattern)
   require are_added(
     earlier,
     later,
-    archive.matches(ids[done], letters),
+    archive.matches(ids[done], pattern),
     archive.segment(ids[done]),
-    letters.size,
+    pattern.letters.size,
   )
-  claim are_tallies_of(later, archive, ids[..done + 1], letters)
+  claim are_tallies_of(later, archive, ids[..done + 1], pattern)
 
   prove every text: List<Char> {
     tallied(later, text)
-      == tallied(earlier, text) + archive.times_spelled_in(ids[done], letters, text)
+      == tallied(earlier, text) + archive.times_spelled_in(ids[done], pattern, text)
   } by {
-    matches_are_spelled(archive, ids[done], letters, text)
+    matches_are_spelled(archive, ids[done], pattern, text)
   }
 }
 
@@ -179,14 +179,14 @@ proof fn tallies_add_up(
   tallies: Tallies,
   archive: Archive,
   ids: [SegmentId],
-  letters: [Char],
+  pattern: Pattern,
 ) {
   require archive.is_sound(), archive.has_segments(ids)
-  require are_tallies_of(tallies, archive, ids, letters), are_listed(tallies, found)
-  claim are_spellings(found, archive, letters)
+  require are_tallies_of(tallies, archive, ids, pattern), are_listed(tallies, found)
+  claim are_spellings(found, archive, pattern)
 
-  archives.matches_add_up(archive, ids, letters)
-  prove every each in found { each.matches == archive.times_spelled(letters, each.text) } by {
-    archives.spellings_add_up(archive, ids, letters, each.text)
+  archives.matches_add_up(archive, ids, pattern)
+  prove every each in found { each.matches == archive.times_spelled(pattern, each.text) } by {
+    archives.spellings_add_up(archive, ids, pattern, each.text)
   }
 }
