@@ -16,18 +16,18 @@ import ./segment
 data Options { store: cli.File, command: Command }
 
 type Command =
-  | init(InitOptions)                // make an empty store
-  | add(files: Files, AddOptions)    // seal a batch, with one manuscript in each UTF-8 file
-  | remove(names: Names)             // withdraw manuscripts
-  | list                             // print each manuscript's name, size in bytes and segment
-  | show(name: Name)                 // print a manuscript's transcription
-  | count(query: Query)              // print how many times the query occurs
+  | init(InitOptions)  // make an empty store
+  | add(files: Files, AddOptions)  // seal a batch, with one manuscript in each UTF-8 file
+  | remove(names: Names)  // withdraw manuscripts
+  | list  // print each manuscript's name, size in bytes and segment
+  | show(name: Name)  // print a manuscript's transcription
+  | count(query: Query, MatchOptions)  // print how many times the query occurs
   | find(query: Query, FindOptions)  // list matches in order of the text that follows them
-  | spellings(query: Query)          // list the ways in which the matches were typed
-  | merge                            // merge the segments, and free unused space
-  | show_table                       // print the table of characters
-  | set_table(file: cli.File)        // replace the table, and index everything again
-  | check                            // read the whole store, and report any damage
+  | spellings(query: Query, MatchOptions)  // list the ways in which the matches were typed
+  | merge  // merge the segments, and free unused space
+  | show_table  // print the table of characters
+  | set_table(file: cli.File)  // replace the table, and index everything again
+  | check  // read the whole store, and report any damage
 
 data InitOptions {
   table_file: cli.File?,  // the table of characters, in place of the standard one
@@ -37,7 +37,12 @@ data AddOptions {
   replace: Bool,  // revise any of the manuscripts that are already in the store
 }
 
+data MatchOptions {
+  word: Bool,  // keep only the matches that are whole words
+}
+
 data FindOptions {
+  word: Bool,                // keep only the matches that are whole words
   page: Positive = 1,        // which page to print
   page_size: Positive = 20,  // how many matches a page has
   context: Size = 20,        // how many characters to quote on each side, as the table counts them
@@ -80,9 +85,10 @@ fn run(store: Store, command: Command) {
     :remove(names) => store.remove(Set.of(names))
     :list => list(store)
     :show(name) => print(store.transcription(name))
-    :count(query) => print("{search.count(store, as_typed(query))}\n")
+    :count(query, options) => print("{search.count(store, as_typed(query), options.word)}\n")
     :find(query, options) => find(store, as_typed(query), options)
-    :spellings(query) => print(report.spelling_lines(search.spellings(store, as_typed(query))))
+    :spellings(query, options) =>
+      print(report.spelling_lines(search.spellings(store, as_typed(query), options.word)))
     :merge => store.merge()
     :show_table => print(store.read_catalog().rules.source())
     :set_table(file) => store.set_table(inputs.read_table(file))
@@ -102,7 +108,7 @@ fn list(store: Store) {
 
 fn find(store: Store, query: Str, options: FindOptions) {
   request = PageRequest { number: options.page, size: options.page_size, context: options.context }
-  page = search.find(store, query, request)
+  page = search.find(store, query, request, options.word)
   print(if options.json { report.as_json(page) } else { report.as_text(page) })
 }
 
