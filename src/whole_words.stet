@@ -4,12 +4,15 @@ part of search
 fn Run.keep_whole_words(edit self, rules: CharTable, length: Size) {
   breaks = WordBreaks(rules)
   positions = @positions.sorted()
-  var kept = Set<Position>()
+  last = positions.last() else return
+
+  // This goes by position. With millions of matches, a Set would take most of the time.
+  var is_kept = List.filled(Int(last) + 1, false)
   for stretch in into_stretches(@segment, positions) {
-    kept.extend(whole_words_in(@segment, stretch, breaks, length))
+    for position in whole_words_in(@segment, stretch, breaks, length) { is_kept[position] = true }
   }
 
-  @positions.retain(position => kept.has(position))
+  @positions.retain(position => is_kept[position])
 }
 
 fn whole_words_in(
