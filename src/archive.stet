@@ -129,6 +129,8 @@ pub spec fn Archive.candidates(self, id: SegmentId, letters: [Char]) -> [Positio
 pub spec fn Archive.matches(self, id: SegmentId, pattern: Pattern) -> [Position] {
   opaque
 
+  claim pattern.is_word or result == @candidates(id, pattern.letters)
+
   sealed = @segment(id)
   sealed.positions.filter(
     position => @is_current(id, position) and @is_match(pattern, sealed.suffix(position))

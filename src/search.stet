@@ -1,5 +1,5 @@
 // Searches all the segments of a store, as if they were one.
-part spellings, whole_words, proofs/matches, proofs/ranks, proofs/hits, proofs/tallies
+part spellings, whole_words, proofs/matches, proofs/ranks, proofs/hits, proofs/tallies, proofs/words
 
 import json { Json }
 import ./archive as archives { Archive }
@@ -71,6 +71,7 @@ spec fn has_read(archive: Archive) -> Bool {
 }
 
 fn count_in(store: Store, catalog: Catalog, pattern: Pattern) -> Int {
+  proved require not pattern.letters.is_empty()
   claim every archive: Archive {
     if succeeds and archive.is_read_by(catalog) { result == archive.occurrences(pattern) }
   }
@@ -212,6 +213,7 @@ fn hits_at(
 }
 
 fn find_runs(store: Store, catalog: Catalog, ids: [SegmentId], pattern: Pattern) -> List<Run> {
+  proved require not pattern.letters.is_empty()
   proved require every id in ids {
     any _, listing in catalog.listings { listing.segment == id }
   }
@@ -387,6 +389,19 @@ fn pattern_of(query: Str, is_word: Bool, catalog: Catalog) -> Pattern {
 }
 
 fn Run.find(store: Store, catalog: Catalog, id: SegmentId, pattern: Pattern) -> Run {
+  proved require not pattern.letters.is_empty()
+  claim if succeeds { result.segment.id() == id }
+  claim every archive: Archive {
+    if succeeds
+        and archive.is_read_by(catalog)
+        and (any _, listing in catalog.listings { listing.segment == id }) {
+      result.segment.is_open_on(archive.segment(id))
+        and result.positions == archive.matches(id, pattern)
+    }
+  } by {
+    matches_are_among_candidates(archive, id, pattern)
+  }
+
   var run = Matches.find(store, catalog, id, pattern.letters).into_run()
   if pattern.is_word { run.keep_whole_words(catalog.rules, pattern.letters.size) }
   run

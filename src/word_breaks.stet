@@ -52,3 +52,28 @@ pub fn WordBreaks.surround(self, text: [Char], start: Size, end: Size) -> Bool {
 
   (start == 0 or @letters.has(text[start - 1])) and (end == text.size or @letters.has(text[end]))
 }
+
+// Whatever else the table says, a listed character divides words unless it's ignored.
+pub proof fn listed_char_is_a_break(rules: CharTable, char: Char) {
+  require is_listed(char)
+  claim every letter in rules.letters_in([char]) { is_break(rules, letter) }
+}
+
+// No other character does, unless the table lets it be swapped for a listed one.
+pub proof fn nothing_else_is_a_break(rules: CharTable, char: Char, letter: Char) {
+  require rules.letters_in([char]) == [letter], is_break(rules, letter)
+  claim is_listed(char) or any other: Char {
+    is_listed(other)
+      and (rules.are_on_one_line(char, other) or (rules.is_run([char]) and rules.is_run([other])))
+  }
+
+  prove every other: Char {
+    if rules.letters_in([other]) == [letter] {
+      char == other
+        or rules.are_on_one_line(char, other)
+        or (rules.is_run([char]) and rules.is_run([other]))
+    }
+  } by {
+    char_table.nothing_else_is_confused(rules, char, other)
+  }
+}

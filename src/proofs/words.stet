@@ -1,0 +1,102 @@
+// Why testing a stretch of a segment's letters keeps just the whole words of its manuscripts.
+part of search
+
+spec fn is_word_in(sealed: Sealed, position: Position, length: Int) -> Bool {
+  opaque
+
+  index = sealed.owner(position) else return false
+  start = position - sealed.entries[index].first_position
+  word_breaks.is_whole_word(sealed.rules, sealed.texts[index], start, start + length)
+}
+
+// `text` starts at `from`, and has any neighbors of the matches from `position` to `last`.
+proof fn part_keeps_word(
+  sealed: Sealed,
+  text: [Char],
+  from: Position,
+  position: Position,
+  last: Position,
+  length: Int,
+) {
+  spec following = sealed.suffix(from).letters
+
+  require sealed.is_sound(), from <= position <= last, has_room(sealed, last, length)
+  require sealed.owner(position) == sealed.owner(last)
+  require sealed.owner(last) is some(index)
+    and sealed.entries[index].first_position <= from
+    and (from < position or from == sealed.entries[index].first_position)
+  require text == following[..min(following.size, last - from + length + 1)]
+
+  claim is_word_in(sealed, position, length)
+    == word_breaks.is_whole_word(sealed.rules, text, position - from, position - from + length)
+
+  if sealed.owner(last) is some(owner) {
+    sealed_segments.suffix_within(sealed, owner, from - sealed.entries[owner].first_position)
+  }
+}
+
+proof fn word_is_in_transcription(
+  archive: Archive,
+  id: SegmentId,
+  position: Position,
+  length: Int,
+) {
+  spec sealed = archive.segment(id)
+
+  require archive.is_sound(), archive.is_current(id, position), has_room(sealed, position, length)
+
+  claim archive.begins_with_word(sealed.suffix(position), length)
+    == is_word_in(sealed, position, length)
+
+  if sealed.owner(position) is some(index) {
+    archives.current_entry_has_the_text(archive, id, index)
+  }
+}
+
+proof fn matches_are_among_candidates(archive: Archive, id: SegmentId, pattern: Pattern) {
+  spec sealed = archive.segment(id)
+  spec candidates = archive.candidates(id, pattern.letters)
+  spec length = pattern.letters.size
+
+  require archive.is_sound(), length > 0
+
+  claim have_room(sealed, candidates, length)
+  claim if pattern.is_word {
+    archive.matches(id, pattern)
+      == candidates.filter(position => is_word_in(sealed, position, length))
+  }
+
+  prove every position in sealed.positions {
+    if archive.is_current(id, position) and has_room(sealed, position, length) {
+      archive.begins_with_word(sealed.suffix(position), length)
+        == is_word_in(sealed, position, length)
+    }
+  } by {
+    word_is_in_transcription(archive, id, position, length)
+  }
+
+  if pattern.is_word {
+    filter_twice(
+      sealed.positions,
+      position => archive.is_current(id, position)
+        and pattern.letters.is_prefix_of(sealed.suffix(position).letters),
+      position => is_word_in(sealed, position, length),
+      position => archive.is_current(id, position)
+        and archive.is_match(pattern, sealed.suffix(position)),
+    )
+  }
+}
+
+proof fn filter_twice(
+  positions: [Position],
+  first: fn(Position) -> Bool,
+  second: fn(Position) -> Bool,
+  both: fn(Position) -> Bool,
+) {
+  require every position in positions { both(position) == (first(position) and second(position)) }
+  claim positions.filter(both) == positions.filter(first).filter(second)
+
+  if positions.size > 0 {
+    filter_twice(positions[..positions.size - 1], first, second, both)
+  }
+}
