@@ -18,8 +18,6 @@ pub fn decode_letters(encoded: [u8]) -> List<Char>? {
   if encoded.size % letter_size != 0 { return none }
   var letters = List<Char>()
   for index in 0..encoded.size / letter_size {
-    invariant letter_bytes(letters) == encoded[..index * letter_size]
-
     at = index * letter_size
     code = u32(encoded[at]) * 65536 + u32(encoded[at + 1]) * 256 + u32(encoded[at + 2])
     letters.push(try Char.of(code))

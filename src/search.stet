@@ -203,9 +203,7 @@ fn hits_at(
   }
 
   var hits = List<Hit>()
-  for done, place in places {
-    invariant hits.size == done
-
+  for place in places {
     hits.push(runs[place.run].hit(place.index, rules, letters, context))
   }
 
@@ -227,14 +225,7 @@ fn find_runs(store: Store, catalog: Catalog, ids: [SegmentId], pattern: Pattern)
   }
 
   var runs = List<Run>()
-  for done, id in ids {
-    invariant runs.size == done and every i, run in runs { run.segment.id() == ids[i] }
-    invariant every archive: Archive {
-      if archive.is_read_by(catalog) { are_runs_of(runs, archive, ids[..done], pattern) }
-    }
-
-    runs.push(Run.find(store, catalog, id, pattern))
-  }
+  for id in ids { runs.push(Run.find(store, catalog, id, pattern)) }
 
   runs
 }

@@ -45,15 +45,7 @@ fn mark(edit marks: [Bool], positions: [Position]) {
     }
   }
 
-  for done, marked in positions {
-    invariant every position: Position {
-      if position < marks.size {
-        marks[position] == ((old marks)[position] or positions[..done].has(position))
-      }
-    }
-
-    marks[marked] = true
-  }
+  for marked in positions { marks[marked] = true }
 }
 
 fn whole_words_in(
@@ -91,8 +83,6 @@ fn whole_words_in(
         )
       }
     }
-  } by {
-    part_keeps_word(sealed, text, from, position, last, length)
   }
 
   stretch.filter(position => {

@@ -66,14 +66,4 @@ pub proof fn nothing_else_is_a_break(rules: CharTable, char: Char, letter: Char)
     is_listed(other)
       and (rules.are_on_one_line(char, other) or (rules.is_run([char]) and rules.is_run([other])))
   }
-
-  prove every other: Char {
-    if rules.letters_in([other]) == [letter] {
-      char == other
-        or rules.are_on_one_line(char, other)
-        or (rules.is_run([char]) and rules.is_run([other]))
-    }
-  } by {
-    char_table.nothing_else_is_confused(rules, char, other)
-  }
 }

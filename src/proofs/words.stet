@@ -9,32 +9,6 @@ spec fn is_word_in(sealed: Sealed, position: Position, length: Int) -> Bool {
   word_breaks.is_whole_word(sealed.rules, sealed.texts[index], start, start + length)
 }
 
-// `text` starts at `from`, and has any neighbors of the matches from `position` to `last`.
-proof fn part_keeps_word(
-  sealed: Sealed,
-  text: [Char],
-  from: Position,
-  position: Position,
-  last: Position,
-  length: Int,
-) {
-  spec following = sealed.suffix(from).letters
-
-  require sealed.is_sound(), from <= position <= last, has_room(sealed, last, length)
-  require sealed.owner(position) == sealed.owner(last)
-  require sealed.owner(last) is some(index)
-    and sealed.entries[index].first_position <= from
-    and (from < position or from == sealed.entries[index].first_position)
-  require text == following[..min(following.size, last - from + length + 1)]
-
-  claim is_word_in(sealed, position, length)
-    == word_breaks.is_whole_word(sealed.rules, text, position - from, position - from + length)
-
-  if sealed.owner(last) is some(owner) {
-    sealed_segments.suffix_within(sealed, owner, from - sealed.entries[owner].first_position)
-  }
-}
-
 proof fn word_is_in_transcription(
   archive: Archive,
   id: SegmentId,
