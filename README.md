@@ -23,6 +23,33 @@ between tabs: `manuscript:line:column`, the text before, the match and the text 
 to one line, a line break is written as `\n`, and tabs, backslashes, controls and direction marks are
 escaped too. With `--json`, passages are plain JSON strings.
 
+## Finding a whole word
+
+With `--word`, `count`, `find` and `spellings` keep only the matches that have a word break just
+before them and just after them. To go on from the example above, where `\342\200\257` is U+202F:
+
+```sh
+printf 'ᠭᠡᠷ ᠭᠡᠷᠡᠯ ᠭᠡᠷ\342\200\257ᠦᠨ ᠭᠡᠷ᠃' > house.txt
+./concordance archive add house.txt
+./concordance archive count ᠭᠡᠷ         # 4
+./concordance archive count ᠭᠡᠷ --word  # 2, the first and the last
+./concordance archive find ᠭᠡᠷ --word
+```
+
+A word break is the start or end of a manuscript, or one of these:
+
+- space, tab, LF, CR and the byte-order mark U+FEFF
+- the Mongolian punctuation U+1800 to U+1805, U+1808 and U+1809
+- `.` `,` `:` `;` `!` `?`
+
+Every other character is part of a word, including U+202F, which joins an ending to its stem. The
+query may be a phrase, and only what's outside the match is tested. The breaks are quoted as context.
+
+The [table](#tables) applies first. An ignored character neither hides a break nor makes one, and a
+character that counts as the same as a break is one too. So **with tables/variants.txt, where U+202F
+and the space are both gaps, U+202F divides words**, and the count above is 3. To keep endings with
+their stems, take U+202F off that table's `gap` line.
+
 ## Finding a phrase however it was typed
 
 [tables/variants.txt](tables/variants.txt) is the standard table, plus ᠣ/ᠤ, ᠥ/ᠦ and ᠲ/ᠳ as
@@ -58,9 +85,9 @@ Each one follows `concordance STORE`, where STORE is a folder.
 | `remove NAME...` | Withdraws manuscripts |
 | `list` | Prints each manuscript's name, size in bytes and segment |
 | `show NAME` | Prints a transcription, byte for byte |
-| `count QUERY` | Counts the matches, including those that overlap |
-| `find QUERY [--page N] [--page-size N] [--context N] [--json]` | Lists matches in order of the text that follows them |
-| `spellings QUERY` | Lists the ways in which the matches were typed |
+| `count QUERY [--word]` | Counts the matches, including those that overlap |
+| `find QUERY [--word] [--page N] [--page-size N] [--context N] [--json]` | Lists matches in order of the text that follows them |
+| `spellings QUERY [--word]` | Lists the ways in which the matches were typed |
 | `merge` | Merges the segments, and frees the space of old transcriptions |
 | `show-table`, `set-table FILE` | Prints the table, or replaces it for all the manuscripts |
 | `check` | Reads the whole store, and names the manuscripts in any segment that's damaged, or newer than the catalog |
@@ -127,6 +154,7 @@ of Mongolian script is about 3.5 times the size of its text, and sealing a full 
 The stripped texts hold what each character counts as, so a query is one search however many variants
 it has. `spellings` reads the original of every match, and took 3 s for 7.6 million of them. Quoting
 a match reads up to 128 letters beyond its context, so a run of millions of gaps slows those near it.
+`--word` reads the stripped letters beside every match, and took 0.8 s for 8.4 million of them.
 
 ## What's proved
 
@@ -145,6 +173,11 @@ right answer is defined in [src/archive.stet](src/archive.stet), and the lemmas 
 - `spellings` lists no spelling twice, and gives each the number of matches that `find` would quote
   with that text. Those numbers add up to the count. The numbers of manuscripts, and the order of the
   lines, are only tested.
+- With `--word`, all of that holds of just the occurrences that have a break on each side. So `find`
+  lists each of those once, in the same order and with the same passages as without it, and the three
+  commands agree on their number.
+- Each character in the list of breaks is one, unless the table ignores it. No other is, unless it
+  shares a `same` line or the gaps with one of them.
 
 The proofs begin after the command line has been read, stop before printing, and don't show that a
 search succeeds.
@@ -185,9 +218,9 @@ search succeeds.
 - That sorts and searches succeed, and how tables and queries are read and results are printed.
 - That `add` refuses UTF-16.
 - That a search stays quick however the manuscripts repeat themselves.
-- Counts, order, passages and spellings from end to end, against a slow model, through random
-  additions, revisions, removals, merges and changes of table. That includes passages of many
-  hundreds of characters, and the merge that `add` sets off.
+- Counts, order, passages and spellings from end to end, with and without `--word`, against a slow
+  model, through random additions, revisions, removals, merges and changes of table. That includes
+  passages of many hundreds of characters, and the merge that `add` sets off.
 - That a change is all or nothing under a kill, a power cut or a failing disk, in simulation. That
   includes one that seals several segments, and an addition that sets off a merge.
 - That commands which run at once act as if they took turns.
