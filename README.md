@@ -158,49 +158,49 @@ a match reads up to 128 letters beyond its context, so a run of millions of gaps
 
 ## What's proved
 
-**Searches.** These hold for any answer that `count`, `find` or `spellings` works out, provided that
-each segment in the catalog was sealed with the catalog's table, and reads back as it was written. The
-right answer is defined in [src/archive.stet](src/archive.stet), and the lemmas are in src/proofs/.
+**Searches.** These rules hold for any answer that `count`, `find` or `spellings` works out. The
+proofs assume that each segment was sealed with the store's present table, and reads back as it was
+written. They don't cover reading the command line or a table's file, or printing, and they don't
+show that a search succeeds. The right answer is defined in [src/archive.stet](src/archive.stet).
 
 - A count is the number of places in current transcriptions where the query occurs, overlapping or
   not, once the table is applied to both. No match runs into another manuscript.
-- A page has just the occurrences that belong on it, in order of the text that follows and then of
-  name. So the pages list each one once, in the same order however the manuscripts are divided into
-  segments. This covers the real comparison, and all that it remembers.
+- The pages list each match once, in order of the text that follows and then of manuscript name.
+  That order is the same however the manuscripts are divided into segments.
 - Each passage is an unbroken piece of its own manuscript's original, with the right line and
   column, and as much context as was asked for or as the manuscript has. A run of gaps counts as one
   character, and is never divided.
+- Putting an ignored character anywhere in a manuscript or a query changes neither the count nor the
+  order. Nor does swapping a character for another on its `same` line, or a run of gaps for another.
+  No other characters are taken for one another. That look-alikes and gaps sort as the first one
+  listed is only tested.
 - `spellings` lists no spelling twice, and gives each the number of matches that `find` would quote
   with that text. Those numbers add up to the count. The numbers of manuscripts, and the order of the
   lines, are only tested.
-- With `--word`, all of that holds of just the occurrences that have a break on each side. So `find`
-  lists each of those once, in the same order and with the same passages as without it, and the three
-  commands agree on their number.
-- Each character in the list of breaks is one, unless the table ignores it. No other is, unless it
-  shares a `same` line or the gaps with one of them.
+- `--word` keeps just the matches that have a word break on each side. `find` lists each of those
+  once, in the same order and with the same passages as without it, and the three commands agree on
+  their number.
+- The characters [listed as word breaks](#finding-a-whole-word) divide words, unless the table
+  ignores them. No other character does, unless the table makes it count as the same as one of them,
+  as tables/variants.txt does with U+202F.
+- These three commands change no file.
 
-The proofs begin after the command line has been read, stop before printing, and don't show that a
-search succeeds.
+**Changes.** These proofs cover the steps of a change, and not a whole command. It's only tested that
+`add`, `remove`, `merge` and `set-table` save just the change that was asked for, store the right
+text under each name, and write and delete the right files.
 
-**Sealing and changes.**
-
-- The contents that are made for a segment have all that those proofs need: the originals, the map
-  back to them, the stripped texts, and every letter's position in the order above. For the sort
-  itself this rests on the check below.
-- Putting an ignored character anywhere in a text doesn't change what searches see of it, which is
-  all that counts and order depend on. Nor does swapping a character for another on its `same` line,
-  or a run of gaps for another. No other characters are taken for one another.
-- Adding a manuscript makes its new segment the only current one, and removing it leaves none.
-  Neither affects another manuscript.
-- However a batch is divided, all of it is listed. A merge keeps the same names listed, and a new
-  table has every manuscript sealed again with that table. That each name is given the right text on
-  the way is only tested.
+- A new segment has all that the proofs about searches need: the originals, the stripped texts, the
+  map between them and the suffix array. The sort itself isn't proved, but its answer is checked
+  every time.
+- When the catalog lists a new transcription, that becomes the manuscript's only current one. When it
+  drops a manuscript, none is current. Neither affects another manuscript.
+- A batch is listed in full, even if it's divided into several segments. A merge neither drops a
+  manuscript from the list nor brings one back. A new table is applied to every manuscript.
 - A change succeeds only after the catalog has been saved. A new segment is saved before it's
-  listed, and an old one is deleted only after saving a catalog that doesn't need it. That the saved
-  catalog has just the change that was asked for is only tested.
-- No segment is sealed or deleted unless a search for newer segments has found none. That it finds
-  the right ones in the folder is only tested.
-- `count`, `find` and `spellings` change no file.
+  listed, and an old one is deleted only after saving a catalog that doesn't need it.
+- A change first looks for segments that are newer than the catalog, and seals and deletes none if it
+  finds one. That it finds them all isn't proved, and **it can miss some after a backup is copied over
+  the store's folder**, which are then deleted ([REVIEWS.md](REVIEWS.md)).
 
 ## What's checked as it runs
 
