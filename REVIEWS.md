@@ -66,3 +66,107 @@ Each of these was seen. All but the last are named in README.md or NOTES.md.
   there was, and wasn't tried.
 - Links to a store, a segment and a catalog; a store inside another; the program piped into itself;
   tables with a byte-order mark or in UTF-16; queries that look like options; and the largest pages.
+
+## 2027-01-08, at e1326a3
+
+Four more bugs, worst first. None gives a wrong search result, or loses data by itself. The code
+hasn't changed since the review above, so its bug is still open.
+
+### Bug 1: a slow search doesn't finish until the archivist stops making changes
+
+```sh
+yes 'ᠨᠣᠮ ᠤᠨ ᠮᠣᠷᠢ ᠭᠡᠷ' | head -n 5000000 > canon; echo ᠨᠣᠮ > draft
+concordance s init; concordance s add canon; concordance s add draft
+time concordance s spellings ᠤᠨ  # 1.8 s
+for i in $(seq 120); do echo $i >> draft; concordance s add --replace draft; sleep 1; done &
+time concordance s spellings ᠤᠨ  # 123 s
+```
+
+**The right answer:** the same line in about 2 s. README.md says "Writers take turns, and searches
+never wait for them."
+
+**What it did:** it printed nothing until the revisions had stopped. `count --word` and
+`find --word`, which take 0.3 s alone, were held up in the same way by ten revisions a second. Plain
+additions do it too: on 260 MB of varied text, a `spellings` of 4 s outlasted a loop that added 6,000
+files one at a time, and took 57 s. Without `--word`, `count` and `find` stayed quick.
+
+### Bug 2: after a passing read error, `check` advises removing intact manuscripts
+
+Here `strace` gives the error that a dropped network share would. No real share was tried.
+
+```sh
+printf 'ᠨᠣᠮ' > a; concordance s init; concordance s add a
+strace -o /dev/null -P "$PWD/s/segment-1" -e inject=pread64:error=ENOTCONN concordance s check
+concordance s check  # no damage found
+```
+
+**The right answer:** the first `check` fails and names nothing, as it does for `EACCES`. NOTES.md
+counts a missing segment or a disk error as damage, and says that for another reason `check` "just
+fails, and names no manuscripts".
+
+**What it did:** it said `"s/segment-1": the system reported an error, which affects:`, named `a`,
+and ended with "to mend the store, replace or remove those manuscripts". `remove a` then deletes the
+sound segment. It says the same for `ESTALE`, `EHOSTDOWN`, `ETIMEDOUT` and `ENOMEM`.
+
+### Bug 3: a table with many ignored lines turns seconds into minutes
+
+An archivist ignores all of Unicode's nonspacing marks and format characters, which is 2,113 lines.
+`canon` is the file from bug 1, and has none of them.
+
+```sh
+python3 -c 'import unicodedata as u
+for c in range(0x110000):
+  if u.category(chr(c)) in ("Mn", "Cf"): print(f"U+{c:04X}")' > marks
+concordance t init --table marks
+time concordance t add canon     # 112 s
+time concordance t spellings ᠤᠨ  # 154 s
+```
+
+**The right answer:** about the 5 s and 2 s that the standard table takes for the same result.
+README.md sets no limit on a table, and gives no warning.
+
+**What it did:** the answer was right, but took minutes. Writing the table as 351 ranges only helps
+in part: on the 260 MB, `spellings` then took 45 s in place of 4 s.
+
+### Bug 4: a store whose path ends in `/.` can be searched, but not checked or changed
+
+With a sound store `s`, run `concordance s/. check`, or `concordance "$PWD/." check` inside it.
+
+**The right answer:** "no damage found", as for `s` and `s/./`, which are the same folder.
+
+**What it did:** it exited with 1, and said `"(an invalid path, …)": the path or the operation is
+invalid`. So do `init`, `add`, `remove`, `merge` and `set-table`, while `list` and `count` work.
+
+### More for the owner to decide
+
+Each of these was seen. The first four are named in README.md or NOTES.md.
+
+1. **A newer segment that's put back is deleted without a word.** Restore an old catalog, move
+   `segment-2` out as `check` advises, add something else, and move it back. `check` passes, and the
+   next `add` deletes it. Should unlisted segments be set aside, as the first review asked?
+2. **An earlier build's store has no protection until this build changes it.** With its old catalog
+   restored, `check` passed, and `add` destroyed the later manuscript.
+3. **One bad byte in the catalog locks up every text,** though the segments are whole. Nor can any
+   command read the manuscripts in a newer segment, which `check` says to add again. Should there be
+   a way to get texts out of a segment?
+4. **`check`'s advice for damage can cost texts that are still readable.** After one changed byte,
+   it said to replace or remove all 100 manuscripts of a batch. `show` still gave 99 of them exactly,
+   and `remove` deleted them all. Should the advice say to save them with `show` first?
+5. **Other people's files in the store's folder are deleted if their names look like its own.** `add`
+   silently deleted text files named `segment-12`, `pending-2027` and `receipt-2027`.
+6. **A change can exit with 1 and yet take effect,** if the sync after the catalog is replaced fails.
+   The message doesn't say so.
+
+### What else was tried, and was right
+
+- 1,967 runs of the built program, each with one failed system call or a kill: a full disk, failed
+  reads, syncs, renames, deletions and locks, and no file handles. Every change was all or nothing,
+  and the store took the next one.
+- 411 stores begun by three earlier builds (9bd4cd7, af3a1a5 and 81c2532), each through 30 random
+  changes with kills. Texts and `--word` counts matched a model, and after each of 9,320 restored
+  catalogs, the newer segments that this build had sealed were reported and kept.
+- Every allowed code point, in a manuscript and in queries, through `show`, `find`, `find --json` and
+  `spellings`.
+- Pages of a million matches, over 24 segments and over seven slightly different copies of a work.
+  They took at most 15 s, and were the same after `merge`.
+- Odd names for stores and manuscripts, linked input files, and a backup made of hard links.
