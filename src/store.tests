@@ -2,6 +2,7 @@ import codec
 import file_details
 import random
 import system { FakeDisk }
+import tasks
 import ./search
 
 with Fs, Disk, FileInfo, FileControl = FakeDisk.new()
@@ -357,6 +358,46 @@ test "a segment that's restored with its catalog isn't newer, though the one tha
   store.add_named(["b", "c"])
   copy_back(second)
   expect store.newer_names() == ["c"]
+}
+
+fn go_back_to(backup: Backup) {
+  io.remove_tree("db")
+  copy_back(backup)
+}
+
+// Makes Monday's backup, with a, and Tuesday's, with d merged in. Goes back to Monday's on the next
+// day, and returns Tuesday's.
+fn Store.abandon_tuesday(self) -> Backup {
+  @add_named(["a"])
+  monday = back_up()
+  @add_named(["d"])
+  @merge()
+  tuesday = back_up()
+  _ = tasks.sleep(24h)
+  go_back_to(monday)
+  tuesday
+}
+
+test "a backup that had sealed more segments doesn't hide a newer one" {
+  store = new_store(segment_bytes: 100)
+  tuesday = store.abandon_tuesday()
+  store.add_named(["b"])
+  latest = io.read("db/catalog")
+  copy_back(tuesday)
+  expect store.newer_names() == ["b"]
+  expect store.add_named(["e"]) fails :old_catalog
+
+  // Either remedy is enough.
+  if each(false, true) {
+    io.save("db/catalog", latest)
+  } else {
+    io.remove("db/segment-2")
+    store.add_named(["b"])
+  }
+
+  expect store.faults().is_empty()
+  store.add_named(["e"])
+  expect store.transcription("b") == "b" and store.faults().is_empty()
 }
 
 test "a newer segment that's moved back in is named, though no receipt has its fingerprint" {
