@@ -400,6 +400,81 @@ test "a backup that had sealed more segments doesn't hide a newer one" {
   expect store.transcription("b") == "b" and store.faults().is_empty()
 }
 
+// When each file in a folder took effect, by its name. It's 0 for what an unfinished change left.
+type Times = Map<Text, Size>
+
+// Removes a manuscript, or adds a few with texts that no other change has. It may be cut short.
+fn Store.change_at(self, time: Size, edit times: Times, edit rng: random.Rng) -> Bool {
+  earlier = Map.of_pairs(back_up())
+  is_cut_short = rng.below(3) == 0
+  if is_cut_short { Disk.power_loss_after = rng.below(max_operations) }
+  texts = Map.of_pairs(List.filled_by(rng.below(4), _ => (Name("m{rng.below(3)}"), "{time}")))
+  is_made = is_successful(() => {
+    if texts.is_empty() { @make(:remove_one) } else { @add(texts, true, text => text) }
+  })
+
+  Disk.restart(rng.below(10))
+  took_effect = io.read("db/catalog") != earlier["catalog"]
+  for (name, contents) in back_up() {
+    if earlier.get(name) != contents {
+      times[name] = if took_effect { time } else { 0 }
+    }
+  }
+
+  is_made or is_cut_short
+}
+
+// The names of the files that check calls newer.
+fn Store.newer_files(self) -> List<Text> {
+  faults = @faults().filter(fault => fault.is_newer)
+  io.list_names("db").filter(name => faults.any(fault => fault.problem.contains("/{name}\"")))
+}
+
+test "however backups are copied, each newer segment is reported, and no change leaves one" (
+  seed: u64,
+) {
+  set_time_limit(120s)
+  store = new_store(segment_bytes: 1)
+  var times = Times(), backups = List<(Backup, Times)>()
+  times["catalog"] = 0
+  var rng = random.new(seed)
+  for time in 1..30 {
+    _ = tasks.sleep(1s)
+    backups.push((back_up(), times))
+    (backup, its_times) = backups[rng.below(backups.size)]
+    match rng.below(6) {
+      0 => {
+        go_back_to(backup)
+        times = its_times
+      }
+      1..=2 => {
+        is_whole = rng.below(4) > 0
+        copied = backup.filter(((name, _)) => is_whole or name == "catalog")
+        copy_back(copied)
+        for (name, _) in copied { times[name] = its_times[name] }
+      }
+      else => {
+        for name in store.newer_files() { io.remove("db/{name}") }
+        expect store.change_at(time, edit times, edit rng)
+        expect store.newer_files() == []
+      }
+    }
+
+    files = back_up()
+    reported = store.newer_files()
+    for (name, _) in files {
+      if name.starts_with("segment-") and times[name] > times["catalog"] {
+        expect reported.has(name)
+      }
+    }
+
+    if not reported.is_empty() {
+      expect store.add_named(["e"]) fails :old_catalog
+      expect back_up() == files
+    }
+  }
+}
+
 test "a newer segment that's moved back in is named, though no receipt has its fingerprint" {
   store = new_store(segment_bytes: 100)
   empty = back_up()
