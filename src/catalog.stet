@@ -15,7 +15,7 @@ pub type Catalog {
   pub readonly listings: Map<Name, Listing> = Map(),
   pub readonly next_segment: SegmentId = 1,
   // These outlast their segments, so that one which turns up again isn't taken for a newer one.
-  fingerprints: Map<SegmentId, Fingerprint> = Map(),
+  pub readonly fingerprints: Map<SegmentId, Fingerprint> = Map(),
 }
   // A new segment never takes the place of one that's in use.
   claim every _, listing in @listings { listing.segment < @next_segment }
@@ -75,7 +75,7 @@ pub fn Catalog.remove(edit self, name: Name) {
     other == name or @listings.get(other) == (old @listings).get(other)
   }
 
-  // A removal needs no new receipt, since the catalog still agrees with the last one.
+  // The catalog still knows its segments, so none that's left behind seems newer.
   claim @fingerprints == old @fingerprints
 
   _ = @listings.swap_remove(name)

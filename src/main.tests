@@ -556,17 +556,24 @@ test "check reports damage first, and lists no names that it can't read" with sc
   })
 }
 
+fn receipt_file() -> Text {
+  [name] =
+    io.list_names("db").filter(each => each.starts_with("receipt-")) else panic("there's one")
+  "db/{name}"
+}
+
 test "a damaged receipt is reported, and stops changes until it's deleted" with scenarios {
   with_store(() => {
     change("add a")
-    damage("db/receipt-2", 0)
+    receipt = receipt_file()
+    damage(receipt, 0)
     for command in ["check", "add b"] {
       expect run_command("db {command}")
-        == refusal(`"db/receipt-2" is damaged; delete it, if the catalog is the latest one`)
+        == refusal("\"{receipt}\" is damaged; delete it, if the catalog is the latest one")
     }
 
     expect output("count ana") == "2\n"
-    remove_file("db/receipt-2")
+    remove_file(receipt)
     change("add b")
   })
 }
@@ -592,12 +599,14 @@ const reads: List<Text> = ["db find an", "db count ban", "db spellings an", "db 
 
 // A fault may leave an old segment or receipt behind until the next change. While it's in use,
 // `check` reads it.
-const old_files: List<Text> = ["db/segment-1", "db/segment-2", "db/receipt-3"]
+fn old_files(segment_count: Size = 2) -> List<Text> {
+  List.filled_by(segment_count, index => "db/segment-{index + 1}") + [receipt_file()]
+}
 
 test "whatever fails during a change, it's made whole or not at all" with scenarios {
   set_time_limit(120s)
   command = each(changes)
-  with_segments(() => check_all_or_nothing(command, reads: reads, ignored_files: old_files))
+  with_segments(() => check_all_or_nothing(command, reads: reads, ignored_files: old_files()))
 }
 
 test "whatever fails during init, it can be run again" with scenarios {
@@ -647,9 +656,8 @@ test "the eighth small batch is merged with the other seven" with scenarios {
 test "whatever fails, an addition and the merge that it sets off are made together or not at all"
     with scenarios {
   set_time_limit(120s)
-  superseded = List.filled_by(8, index => "db/segment-{index + 1}") + ["db/receipt-8"]
   with_a_merge_due(
-    () => check_all_or_nothing("db add last", reads: whole_store, ignored_files: superseded)
+    () => check_all_or_nothing("db add last", reads: whole_store, ignored_files: old_files(8))
   )
 }
 
@@ -705,7 +713,7 @@ test "whatever fails, a change that seals several segments is made whole or not 
     () => check_all_or_nothing(
       "db {command}",
       reads: whole_store + ["db show-table"],
-      ignored_files: old_files,
+      ignored_files: old_files(),
     )
   )
 }

@@ -4,10 +4,23 @@ import bytes { Bytes }
 import ./block_file { Fingerprint }
 import ./catalog as catalogs { Catalog, SegmentId }
 
-// The defaults stand for a store that has no receipt, in which nothing is known to be newer.
 pub data Receipt { next_segment: SegmentId = 1, fingerprints: Map<SegmentId, Fingerprint> = Map() }
 
 pub Receipt is Bytes { is_saved = true }
+
+// The number in a receipt's file name.
+pub type Serial = Int where it >= 1
+
+pub type Receipts = Map<Serial, Receipt>
+
+// A serial number is the time, and not a count, which another copy of the store could reach too.
+// Copying a backup over the folder would then replace the receipt. It rises even if the clock is
+// behind.
+pub fn next_serial(receipts: Receipts) -> Serial {
+  last = receipts.keys().max() else 1
+  now = Clock.now().micros()
+  if now > last { now } else { last + 1 + Random.below(1_000_000) }
+}
 
 pub fn Receipt.new(catalog: Catalog) -> Receipt {
   // A change never makes its own catalog seem old.
@@ -20,10 +33,16 @@ pub fn Receipt.new(catalog: Catalog) -> Receipt {
     }
   }
 
-  Receipt {
-    next_segment: catalog.next_segment,
-    fingerprints: Map.of(catalog.segments().keys(), id => (id, catalog.fingerprint(id))),
+  // Nor is a segment whose number that catalog has used for another, or skipped.
+  claim every restored: Catalog {
+    every id, fingerprint in catalog.fingerprints {
+      if id < catalog.next_segment and fingerprint != restored.fingerprint(id) {
+        result.is_ahead_of(restored, id)
+      }
+    }
   }
+
+  Receipt { next_segment: catalog.next_segment, fingerprints: catalog.fingerprints }
 }
 
 // Whether a change that took effect sealed a segment with this number, unknown to the catalog.

@@ -5,7 +5,7 @@ import bytes
 import ./block_file { BlockFile, Extent, Fingerprint }
 import ./char_table { CharTable }
 import ./letter_format { common_length, decode_letters, encode_letters, letter_bytes, letter_size }
-import ./manuscript { Manuscript }
+import ./manuscript { Manuscript, Name }
 import ./sealed as sealed_segments { Sealed, stores_original }
 import ./segment_format { Directory, Entry, Position, footer_size, landmark_size, position_size }
 import ./source_map { Landmark, Passage, Span, Window, byte_size, landmark_offset }
@@ -67,6 +67,8 @@ fn read_directory(file: BlockFile) -> Directory? {
 pub fn Segment.verify(self) { @file.verify() }
 
 pub fn Segment.entries(self) -> [Entry] { @directory.entries }
+
+pub fn Segment.names(self) -> List<Name> { @entries().map(entry => entry.name) }
 
 // The index of the entry that a position belongs to.
 pub fn Segment.entry_index(self, position: Position) -> Size {

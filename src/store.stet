@@ -1,11 +1,11 @@
-// A store is a folder that holds a catalog, its segments and a receipt.
+// A store is a folder that holds a catalog, its segments and the last change's receipt.
 //
 // A change seals any new segments first, and then replaces the catalog in one atomic step. So
 // whenever it's interrupted, the store is either as it was or fully changed. Segments that are no
 // longer needed are deleted last.
 //
 // An interrupted change and a restored catalog both leave segments that the catalog doesn't list.
-// The first kind are deleted, and the second must be kept. The receipt tells them apart.
+// The first kind are deleted, and the second must be kept. The receipts tell them apart.
 import bytes
 import file_changes
 import file_trees
@@ -15,7 +15,7 @@ import ./catalog as catalogs { Catalog, SegmentId }
 import ./char_table { CharTable }
 import ./manuscript { Manuscript, Name }
 import ./merge_policy
-import ./receipt as receipts { Receipt }
+import ./receipt as receipt_rules { Receipt, Receipts, Serial }
 import ./segment { Segment }
 
 // Sealing takes several times a segment's text in memory, so a larger batch becomes several
@@ -26,11 +26,10 @@ const default_segment_bytes = 128 << 20
 const catalog_id = 0
 
 // A receipt's id as a block file, which no other file has.
-fn receipt_id(number: SegmentId) -> Int { -number }
+fn receipt_id(serial: Serial) -> Int { -serial }
 
-// The kinds of file whose names end with a number, as in segment-3. A receipt has the number of the
-// next segment, so copying an old backup over the folder doesn't replace it. A pending file is a
-// catalog that hasn't taken effect, and it cancels the receipt with the same number.
+// The kinds of file whose names end with a number, as in segment-3. A pending file is a catalog
+// that hasn't taken effect, and it cancels the receipt with the same serial number.
 type FileKind = segment | receipt | pending
 
 pub data Store { folder: Path, segment_bytes: Size = default_segment_bytes }
@@ -61,13 +60,15 @@ Refusal is Shown {
 
 // The folder has to be new or empty.
 pub fn Store.create(self, take rules: CharTable) {
+  claim if succeeds { block_file.save(id: catalog_id) returned _ }
+
   io.make_folders(@folder)
   _lock = @lock()
   if not io.list_names(@folder).all(name => file_trees.is_unfinished(name)) {
     fail Refusal.not_empty(@folder.display())
   }
 
-  @save_catalog(Catalog.new(rules))
+  _ = block_file.save(@catalog_path(), catalog_id, bytes.encode(Catalog.new(rules)))
 }
 
 pub fn Store.read_catalog(self) -> Catalog {
@@ -121,10 +122,10 @@ pub fn Store.faults(self) -> List<Fault> {
     }
   }
 
-  receipt = @read_receipt()
-  for id in @newer_segments(catalog, receipt) {
+  receipts = @read_receipts().values()
+  for id in @newer_segments(catalog, receipts) {
     problem: LogLine = "{@segment_path(id).display()} is newer than the catalog"
-    manuscripts = @names_in_newer(receipt, id) catch _ { [] }
+    manuscripts = @names_in_newer(receipts, id) catch _ { [] }
     faults.push(Fault { problem: "{problem}", manuscripts, is_newer: true })
   }
 
@@ -132,21 +133,26 @@ pub fn Store.faults(self) -> List<Fault> {
 }
 
 // The segments in the folder that were sealed by successful changes after this catalog's, in order.
-fn Store.newer_segments(self, catalog: Catalog, receipt: Receipt) -> List<SegmentId> {
-  @numbers(:segment).filter(id => receipt.is_ahead_of(catalog, id) and not @belongs_to(catalog, id))
+fn Store.newer_segments(self, catalog: Catalog, receipts: [Receipt]) -> List<SegmentId> {
+  @numbers(:segment).filter(
+    id => receipts.any(receipt => receipt.is_ahead_of(catalog, id)) and not @belongs_to(catalog, id)
+  )
 }
 
-// A catalog's own segment may have been restored with it, in place of the one on the receipt.
+// A catalog's own segment may have been restored with it, in place of the one on a receipt.
 fn Store.belongs_to(self, catalog: Catalog, id: SegmentId) -> Bool {
-  if not catalog.segments().has(id) { return false }
+  if id >= catalog.next_segment { return false }
   _ = @open_segment(catalog, id) catch _ { return false }
   true
 }
 
-fn Store.names_in_newer(self, receipt: Receipt, id: SegmentId) -> List<Name> {
+fn Store.names_in_newer(self, receipts: [Receipt], id: SegmentId) -> List<Name> {
   path = @segment_path(id)
-  fingerprint = receipt.fingerprints.get(id) else block_file.open_unrecorded(path, id).fingerprint
-  segment.open(path, id, fingerprint).entries().map(entry => entry.name)
+  for fingerprint in receipts.filter_map(receipt => receipt.fingerprints.get(id)) {
+    return segment.open(path, id, fingerprint).names() catch block_file.Damaged(_) { continue }
+  }
+
+  segment.open(path, id, block_file.open_unrecorded(path, id).fingerprint).names()
 }
 
 // The file is gone, or its disk is failing. Any other failure, such as a lack of permission, says
@@ -205,50 +211,44 @@ pub fn Store.set_table(self, rules: CharTable) {
 
 // Every change to an existing store goes through here.
 fn Store.change<E>(self, apply: fn(edit Catalog) fails E) {
-  claim if succeeds {
-    Store.save_catalog returned _ or Store.save_with_receipt returned _
-  }
+  claim if succeeds { Store.save_with_receipt returned _ }
 
   _lock = @lock()
   var catalog = @read_catalog()
-  receipt = @read_receipt()
-  if not @newer_segments(catalog, receipt).is_empty() { fail Refusal.old_catalog }
+  receipts = @read_receipts()
+  if not @newer_segments(catalog, receipts.values()).is_empty() { fail Refusal.old_catalog }
 
   // If this change reused a number and was interrupted, what it left would seem to be newer.
-  catalog.skip_to(receipt.next_segment)
+  for _, receipt in receipts { catalog.skip_to(receipt.next_segment) }
   apply(edit catalog)
-  @commit(catalog, receipt)
+  @commit(catalog, receipt_rules.next_serial(receipts))
 }
 
-fn Store.commit(self, catalog: Catalog, last_receipt: Receipt) {
+fn Store.commit(self, catalog: Catalog, serial: Serial) {
   // A segment is only deleted once a catalog that doesn't need it has been saved.
   claim before Store.delete_segment(_, id) {
-    (Store.save_catalog(_, catalog) returned _ or Store.save_with_receipt(_, catalog) returned _)
+    Store.save_with_receipt(_, catalog, _) returned _
       and every _, listing in catalog.listings { listing.segment != id }
   }
 
-  if catalog.next_segment > last_receipt.next_segment {
-    @save_with_receipt(catalog)
-  } else {
-    @save_catalog(catalog)
-  }
+  @save_with_receipt(catalog, serial)
 
   // The change has been made by now, so it mustn't be reported as a failure.
-  @delete_unused(catalog) catch e {
+  @delete_unused(catalog, serial) catch e {
     Log.line("concordance: the change is saved, but unused files remain until the next one: {e}")
   }
 }
 
 // This also clears away whatever an interrupted change left behind.
-fn Store.delete_unused(self, catalog: Catalog) {
+fn Store.delete_unused(self, catalog: Catalog, latest: Serial) {
   in_use = catalog.segments()
   for id in @numbers(:segment) {
     if not in_use.has(id) { @delete_segment(id) }
   }
 
-  for number in @numbers(:pending) { @delete_pending(number) }
-  for number in @numbers(:receipt) {
-    if number < catalog.next_segment { io.remove(@receipt_path(number), durable: false) }
+  for serial in @numbers(:pending) { @delete_pending(serial) }
+  for serial in @numbers(:receipt) {
+    if serial != latest { io.remove(@receipt_path(serial), durable: false) }
   }
 
   _ = file_changes.remove_temps(@folder)
@@ -257,9 +257,9 @@ fn Store.delete_unused(self, catalog: Catalog) {
 fn Store.delete_segment(self, id: SegmentId) { io.remove(@segment_path(id)) }
 
 // The receipt has to go first, as it would count once the pending catalog was gone.
-fn Store.delete_pending(self, number: SegmentId) {
-  io.remove(@receipt_path(number))
-  io.remove(@pending_path(number))
+fn Store.delete_pending(self, serial: Serial) {
+  io.remove(@receipt_path(serial))
+  io.remove(@pending_path(serial))
 }
 
 // Writers take turns.
@@ -269,36 +269,32 @@ fn Store.lock(self) -> io.Lock {
   }
 }
 
-fn Store.save_catalog(self, catalog: Catalog) {
-  claim if succeeds { block_file.save(id: catalog_id) returned _ }
-
-  _ = block_file.save(@catalog_path(), catalog_id, bytes.encode(catalog))
-}
-
 // The rename both replaces the catalog and makes the receipt count. So no interruption can leave
 // a change that took effect without a receipt, or a receipt for a change that didn't.
-fn Store.save_with_receipt(self, catalog: Catalog) {
+fn Store.save_with_receipt(self, catalog: Catalog, serial: Serial) {
   claim if succeeds { io.rename(durable: true) returned _ }
   claim before io.rename(from, _, _) {
     block_file.save(path: from, id: catalog_id) returned _
-      and block_file.save(id: receipt_id(catalog.next_segment)) returned _
+      and block_file.save(id: receipt_id(serial)) returned _
   }
 
-  number = catalog.next_segment
-  pending = @pending_path(number)
-  if io.exists(pending) { @delete_pending(number) }
+  pending = @pending_path(serial)
   _ = io.create_new(pending, replacing: @catalog_path())  // The catalog keeps its permissions.
   _ = block_file.save(pending, catalog_id, bytes.encode(catalog))
-  _ = block_file.save(@receipt_path(number), receipt_id(number), bytes.encode(Receipt(catalog)))
+  _ = block_file.save(@receipt_path(serial), receipt_id(serial), bytes.encode(Receipt(catalog)))
   io.rename(pending, @catalog_path())
 }
 
-// Reads the latest receipt that counts.
-fn Store.read_receipt(self) -> Receipt {
+// Reads all the receipts that count. Each backup that's copied over the folder brings its own.
+fn Store.read_receipts(self) -> Receipts {
   canceled = @numbers(:pending)
-  number = @numbers(:receipt).filter(each => not canceled.has(each)).max() else return Receipt {}
+  serials = @numbers(:receipt).filter(serial => not canceled.has(serial))
+  Map.of(serials, serial => (serial, @read_receipt(serial)))
+}
+
+fn Store.read_receipt(self, serial: Serial) -> Receipt {
   {
-    file = block_file.open_unrecorded(@receipt_path(number), receipt_id(number))
+    file = block_file.open_unrecorded(@receipt_path(serial), receipt_id(serial))
     bytes.try_decode<Receipt>(file.read_all()) else fail file.damaged()
   } catch block_file.Damaged(damaged) {
     fail Refusal.damaged_receipt(damaged.file)
@@ -408,9 +404,9 @@ fn Store.catalog_path(self) -> Path { "{@folder}/catalog" }
 
 fn Store.segment_path(self, id: SegmentId) -> Path { "{@folder}/segment-{id}" }
 
-fn Store.receipt_path(self, number: SegmentId) -> Path { "{@folder}/receipt-{number}" }
+fn Store.receipt_path(self, serial: Serial) -> Path { "{@folder}/receipt-{serial}" }
 
-fn Store.pending_path(self, number: SegmentId) -> Path { "{@folder}/pending-{number}" }
+fn Store.pending_path(self, serial: Serial) -> Path { "{@folder}/pending-{serial}" }
 
 // The numbers of the folder's files of this kind, in order.
 fn Store.numbers(self, kind: FileKind) -> List<SegmentId> {

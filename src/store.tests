@@ -26,6 +26,11 @@ fn Store.placement(self) -> List<SegmentId> {
     .map(entry => entry.value.segment)
 }
 
+// The store's files, without the receipts' serial numbers.
+fn file_names() -> List<Text> {
+  io.list_names("db").map(name => if name.starts_with("receipt-") { "receipt" } else { name })
+}
+
 test "a large batch becomes several segments, and no manuscript is split" {
   store = new_store(segment_bytes: 4)
   store.add_named(["aa", "bb", "c", "dddddd", "e"])
@@ -39,7 +44,7 @@ test "a change deletes the segments that nothing uses, and no other file" {
   io.save("db/segment-9", "left by a crash")
   io.save("db/segment-1.bak", "the archivist's")
   store.remove(Set.of(["a", "b"]))
-  expect io.list_names("db") == ["catalog", "receipt-3", "segment-1.bak", "segment-2"]
+  expect file_names() == ["catalog", "receipt", "segment-1.bak", "segment-2"]
 }
 
 test "small batches are merged as they pile up" {
@@ -76,11 +81,11 @@ test "a batch that fails after it has sealed a segment leaves nothing for a late
     name
   }) fails Unreadable {}
 
-  expect io.list_names("db") == ["catalog", "receipt-2", "segment-1", "segment-2", "segment-3"]
+  expect file_names() == ["catalog", "receipt", "segment-1", "segment-2", "segment-3"]
   expect store.placement() == [1]
 
   store.add_named(["zz"])
-  expect io.list_names("db") == ["catalog", "receipt-3", "segment-1", "segment-2"]
+  expect file_names() == ["catalog", "receipt", "segment-1", "segment-2"]
   expect store.placement() == [1, 2] and store.transcription("zz") == "zz"
 }
 
@@ -287,7 +292,7 @@ test "a change's segments are protected from the very moment that it takes effec
   expect store.newer_names() == if took_effect { ["b", "c"] } else { [] }
   expect is_successful(() => store.add_named(["d"])) == not took_effect
   if not took_effect {
-    expect io.list_names("db") == ["catalog", "receipt-3", "segment-1", "segment-2"]
+    expect file_names() == ["catalog", "receipt", "segment-1", "segment-2"]
   }
 }
 
@@ -333,7 +338,8 @@ test "a newer segment is kept even if the restored catalog had another with its 
   store.add_named(["a"])
   first = back_up()
   store.add_named(["b"])
-  if each(false, true) { store.merge() }
+  is_merged = each(false, true)
+  if is_merged { store.merge() }
   second = back_up()
   abandoned = io.read("db/catalog")
 
@@ -344,8 +350,10 @@ test "a newer segment is kept even if the restored catalog had another with its 
   expect store.newer_names() == ["d"]
   expect store.remove(Set.of(["b"])) fails :old_catalog
 
+  // The copy itself overwrites that segment, unless the backup's own had been merged away.
   copy_back(second)
-  expect store.faults().is_empty()
+  expect store.faults().size == Int(is_merged)
+  expect store.newer_names() == if is_merged { ["d"] } else { [] }
 }
 
 test "a segment that's restored with its catalog isn't newer, though the one that it replaced was" {
@@ -491,11 +499,11 @@ test "without a receipt, as in an earlier build's store, an unlisted segment is 
   store = new_store(segment_bytes: 1)
   empty = back_up()
   store.add_named(["a", "b"])
-  io.remove("db/receipt-3")
+  for serial in store.numbers(:receipt) { io.remove(store.receipt_path(serial)) }
   copy_back(empty)
   expect store.faults().is_empty()
   store.add_named(["c"])
-  expect io.list_names("db") == ["catalog", "receipt-2", "segment-1"]
+  expect file_names() == ["catalog", "receipt", "segment-1"]
 }
 
 test "a change keeps the catalog's permissions" {
