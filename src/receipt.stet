@@ -4,7 +4,14 @@ import bytes { Bytes }
 import ./block_file { Fingerprint }
 import ./catalog as catalogs { Catalog, SegmentId }
 
-pub data Receipt { next_segment: SegmentId = 1, fingerprints: Map<SegmentId, Fingerprint> = Map() }
+pub data Receipt {
+  next_segment: SegmentId = 1,
+  fingerprints: Map<SegmentId, Fingerprint> = Map(),
+  origin: Origin?,  // Earlier builds didn't record this.
+}
+
+// The store's full path at the time of a change, if it could be found, and the catalog it wrote.
+pub data Origin { folder: Text?, catalog: Fingerprint }
 
 pub Receipt is Bytes { is_saved = true }
 
@@ -22,7 +29,7 @@ pub fn next_serial(receipts: Receipts) -> Serial {
   if now > last { now } else { last + 1 + Random.below(1_000_000) }
 }
 
-pub fn Receipt.new(catalog: Catalog) -> Receipt {
+pub fn Receipt.new(catalog: Catalog, take folder: Text?) -> Receipt {
   // A change never makes its own catalog seem old.
   claim every id: SegmentId { not result.is_ahead_of(catalog, id) }
 
@@ -42,7 +49,29 @@ pub fn Receipt.new(catalog: Catalog) -> Receipt {
     }
   }
 
-  Receipt { next_segment: catalog.next_segment, fingerprints: catalog.fingerprints }
+  origin = Origin { folder, catalog: fingerprint_of(catalog) }
+  Receipt { next_segment: catalog.next_segment, fingerprints: catalog.fingerprints, origin }
+}
+
+fn fingerprint_of(catalog: Catalog) -> Fingerprint {
+  block_file.fingerprint_of(bytes.encode(catalog))
+}
+
+// Leaves out the changes that came before the one that wrote this catalog, at the same path. Either
+// it built on them, or the archivist had abandoned them by going back to a backup. A change at
+// another path may be a second working copy's, which nobody has abandoned.
+pub fn without_earlier(receipts: Receipts, catalog: Catalog) -> List<Receipt> {
+  fingerprint = fingerprint_of(catalog)
+  var kept = copy receipts
+  for serial, receipt in receipts {
+    if receipt.origin is some(own) and own.catalog == fingerprint and own.folder is not none {
+      kept.retain(
+        (other_serial, other) => other_serial >= serial or other.origin?.folder != own.folder
+      )
+    }
+  }
+
+  kept.values()
 }
 
 // Whether a change that took effect sealed a segment with this number, unknown to the catalog.

@@ -122,10 +122,10 @@ pub fn Store.faults(self) -> List<Fault> {
     }
   }
 
-  receipts = @read_receipts().values()
+  receipts = @read_receipts()
   for id in @newer_segments(catalog, receipts) {
     problem: LogLine = "{@segment_path(id).display()} is newer than the catalog"
-    manuscripts = @names_in_newer(receipts, id) catch _ { [] }
+    manuscripts = @names_in_newer(receipts.values(), id) catch _ { [] }
     faults.push(Fault { problem: "{problem}", manuscripts, is_newer: true })
   }
 
@@ -133,7 +133,12 @@ pub fn Store.faults(self) -> List<Fault> {
 }
 
 // The segments in the folder that were sealed by successful changes after this catalog's, in order.
-fn Store.newer_segments(self, catalog: Catalog, receipts: [Receipt]) -> List<SegmentId> {
+fn Store.newer_segments(self, catalog: Catalog, receipts: Receipts) -> List<SegmentId> {
+  @unknown_segments(catalog, receipt_rules.without_earlier(receipts, catalog))
+}
+
+// The segments in the folder that these receipts tell of, and the catalog doesn't, in order.
+fn Store.unknown_segments(self, catalog: Catalog, receipts: [Receipt]) -> List<SegmentId> {
   @numbers(:segment).filter(
     id => receipts.any(receipt => receipt.is_ahead_of(catalog, id)) and not @belongs_to(catalog, id)
   )
@@ -216,12 +221,22 @@ fn Store.change<E>(self, apply: fn(edit Catalog) fails E) {
   _lock = @lock()
   var catalog = @read_catalog()
   receipts = @read_receipts()
-  if not @newer_segments(catalog, receipts.values()).is_empty() { fail Refusal.old_catalog }
+  if not @newer_segments(catalog, receipts).is_empty() { fail Refusal.old_catalog }
+  abandoned = @unknown_segments(catalog, receipts.values())
 
   // If this change reused a number and was interrupted, what it left would seem to be newer.
   for _, receipt in receipts { catalog.skip_to(receipt.next_segment) }
   apply(edit catalog)
-  @commit(catalog, receipt_rules.next_serial(receipts))
+  serial = receipt_rules.next_serial(receipts)
+  for id in abandoned { @set_aside(id, serial) }
+  @commit(catalog, serial)
+}
+
+// Only the clock says that an abandoned segment isn't newer, and that's no ground to delete it.
+fn Store.set_aside(self, id: SegmentId, serial: Serial) {
+  kept: Path = "{@folder}/aside-{serial}-segment-{id}"
+  io.rename(@segment_path(id), kept)
+  Log.line("concordance: a segment that the catalog doesn't know is now {kept.display()}")
 }
 
 fn Store.commit(self, catalog: Catalog, serial: Serial) {
@@ -281,7 +296,8 @@ fn Store.save_with_receipt(self, catalog: Catalog, serial: Serial) {
   pending = @pending_path(serial)
   _ = io.create_new(pending, replacing: @catalog_path())  // The catalog keeps its permissions.
   _ = block_file.save(pending, catalog_id, bytes.encode(catalog))
-  _ = block_file.save(@receipt_path(serial), receipt_id(serial), bytes.encode(Receipt(catalog)))
+  receipt = Receipt(catalog, @full_path())
+  _ = block_file.save(@receipt_path(serial), receipt_id(serial), bytes.encode(receipt))
   io.rename(pending, @catalog_path())
 }
 
@@ -398,6 +414,11 @@ fn Store.seal(self, edit catalog: Catalog, batch: [Manuscript]) {
   id = catalog.next_segment
   fingerprint = segment.seal(@segment_path(id), id, catalog.rules, batch)
   catalog.add_segment(batch, fingerprint)
+}
+
+// This may be unknown to a user who can't search the folders above, and can still make changes.
+fn Store.full_path(self) -> Text? {
+  io.real_path(@folder) catch _ { return none }
 }
 
 fn Store.catalog_path(self) -> Path { "{@folder}/catalog" }

@@ -408,6 +408,43 @@ test "a backup that had sealed more segments doesn't hide a newer one" {
   expect store.transcription("b") == "b" and store.faults().is_empty()
 }
 
+test "a newer segment isn't deleted, even if the clock says that the backup is later" {
+  store = new_store(segment_bytes: 1)
+  empty = back_up()
+  Clock.now.answer_next(Clock.now() + 10_000h)
+  store.add_named(["a"])
+  misdated = back_up()
+  go_back_to(empty)
+  store.add_named(["b", "c"])
+  sealed = io.read("db/segment-2")
+  copy_back(misdated)
+  store.add_named(["e"])
+  store.merge()
+  expect back_up().any(((name, contents)) => name.starts_with("aside-") and contents == sealed)
+}
+
+test "changes that follow one another stay in order, though the clock goes back" {
+  store = new_store(segment_bytes: 1)
+  Clock.now.answer_next(Clock.now() + 10_000h)
+  store.add_named(["a"])
+  misdated = back_up()
+  store.add_named(["b"])
+  copy_back(misdated)
+  expect store.newer_names() == ["b"]
+}
+
+test "a second working copy hides no segment, even if it was changed later" {
+  store = new_store(segment_bytes: 100)
+  store.add_named(["b"])
+  store.merge()
+  _ = tasks.sleep(24h)
+  other = Store { folder: "other" }
+  other.create(char_table.standard())
+  for _ in 0..each(1, 3) { other.add_named(["d"]) }
+  copy_back(io.list_names("other").map(name => (name, io.read("other/{name}"))))
+  expect store.newer_names() == ["b"]
+}
+
 // When each file in a folder took effect, by its name. It's 0 for what an unfinished change left.
 type Times = Map<Text, Size>
 
