@@ -82,3 +82,7 @@ pub fn Receipt.is_ahead_of(self, catalog: Catalog, id: SegmentId) -> Bool {
   // A number is used twice if the whole store goes back to a backup, and is then changed.
   @fingerprints.get(id) is some(fingerprint) and fingerprint != catalog.fingerprint(id)
 }
+
+// An earlier build named its receipt after the next segment. So one that came with a backup may
+// have overwritten the receipt for this segment.
+pub fn Receipt.may_hide(self, id: SegmentId) -> Bool { @origin is none and id < @next_segment }

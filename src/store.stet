@@ -125,7 +125,7 @@ pub fn Store.faults(self) -> List<Fault> {
   receipts = @read_receipts()
   for id in @newer_segments(catalog, receipts) {
     problem: LogLine = "{@segment_path(id).display()} is newer than the catalog"
-    manuscripts = @names_in_newer(receipts.values(), id) catch _ { [] }
+    manuscripts = @open_unknown(receipts.values(), id).map(newer => newer.names()) else []
     faults.push(Fault { problem: "{problem}", manuscripts, is_newer: true })
   }
 
@@ -139,9 +139,16 @@ fn Store.newer_segments(self, catalog: Catalog, receipts: Receipts) -> List<Segm
 
 // The segments in the folder that these receipts tell of, and the catalog doesn't, in order.
 fn Store.unknown_segments(self, catalog: Catalog, receipts: [Receipt]) -> List<SegmentId> {
-  @numbers(:segment).filter(
-    id => receipts.any(receipt => receipt.is_ahead_of(catalog, id)) and not @belongs_to(catalog, id)
-  )
+  in_use = catalog.segments()
+  @numbers(:segment).filter(id => {
+    if receipts.any(each => each.is_ahead_of(catalog, id)) { return not @belongs_to(catalog, id) }
+
+    // The segment's own receipt may be gone, so the file has to speak for itself.
+    receipts.any(each => each.may_hide(id))
+      and not in_use.has(id)
+      and not @belongs_to(catalog, id)
+      and @open_unknown(receipts, id) is not none
+  })
 }
 
 // A catalog's own segment may have been restored with it, in place of the one on a receipt.
@@ -151,13 +158,14 @@ fn Store.belongs_to(self, catalog: Catalog, id: SegmentId) -> Bool {
   true
 }
 
-fn Store.names_in_newer(self, receipts: [Receipt], id: SegmentId) -> List<Name> {
+// Opens a segment that the catalog has no fingerprint for, if it can.
+fn Store.open_unknown(self, receipts: [Receipt], id: SegmentId) -> Segment? {
   path = @segment_path(id)
   for fingerprint in receipts.filter_map(receipt => receipt.fingerprints.get(id)) {
-    return segment.open(path, id, fingerprint).names() catch block_file.Damaged(_) { continue }
+    return segment.open(path, id, fingerprint) catch _ { continue }
   }
 
-  segment.open(path, id, block_file.open_unrecorded(path, id).fingerprint).names()
+  segment.open(path, id, block_file.open_unrecorded(path, id).fingerprint) catch _ { return none }
 }
 
 // The file is gone, or its disk is failing. Any other failure, such as a lack of permission, says

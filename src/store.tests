@@ -445,6 +445,48 @@ test "a second working copy hides no segment, even if it was changed later" {
   expect store.newer_names() == ["b"]
 }
 
+// Replaces the receipt with the one that an earlier build would have written.
+fn Store.make_receipt_early(self) {
+  for serial in @numbers(:receipt) { io.remove(@receipt_path(serial)) }
+  catalog = @read_catalog()
+  next_segment = catalog.next_segment
+  fingerprints = Map.of(catalog.segments().keys(), id => (id, catalog.fingerprint(id)))
+  receipt = Receipt { next_segment, fingerprints, origin: none }
+  _ = block_file.save(@receipt_path(next_segment), receipt_id(next_segment), bytes.encode(receipt))
+}
+
+test "an earlier build's backup hides no segment, even if it overwrites the receipt" {
+  store = new_store(segment_bytes: 100)
+  store.add_named(["a"])
+  store.make_receipt_early()
+  monday = back_up()
+  store.add_named(["d"])
+  store.merge()
+  store.make_receipt_early()
+  tuesday = back_up()
+
+  go_back_to(monday)
+  store.add_named(["b"])
+  if each(false, true) { store.add_named(["c"]) }
+  store.make_receipt_early()
+  copy_back(tuesday)
+  expect store.newer_names() == ["b"]
+  expect store.add_named(["e"]) fails :old_catalog
+  io.remove("db/segment-2")
+  store.add_named(["b"])
+  expect file_names() == ["catalog", "receipt", "segment-3", "segment-4"]
+}
+
+test "mending damage needs no help if it's cut short, whichever build wrote the receipt" {
+  store = new_store(segment_bytes: 100)
+  store.add_named(["c"])
+  if each(false, true) { store.make_receipt_early() }
+  io.save("db/segment-1", "spoiled")
+  _ = store.add_until_power_cut(each(0..=max_operations), seed: 0)
+  store.add_named(["c"])
+  expect store.faults().is_empty()
+}
+
 // When each file in a folder took effect, by its name. It's 0 for what an unfinished change left.
 type Times = Map<Text, Size>
 
