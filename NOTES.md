@@ -17,9 +17,9 @@
    list each match once.
 6. A change is saved whole or not at all, and is never lost once the command has reported it.
 7. A damaged file is reported, and never gives a wrong answer.
-8. Restoring an old catalog never leads the program to delete or overwrite a newer segment, unless an
-   earlier build sealed it. A segment is newer if it was sealed by a successful change that came
-   after the one that wrote the present catalog.
+8. Restoring an old catalog, or copying a backup over the store, never leads the program to delete or
+   overwrite a newer segment, within the limits that README.md gives. A segment is newer if it was
+   sealed by a successful change that came after the one that wrote the present catalog.
 9. After a kill or a power cut at any moment, the store is whole and takes the next change without
    help.
 10. A refused command leaves every answer as it was.
@@ -64,7 +64,7 @@
   version of this one. Segments that were sealed before there were fingerprints are told apart only
   by their manuscripts' names and sizes, until `merge` seals them again.
 - A build from before there were `same` and `gap` lines calls a store damaged once this one has made
-  or changed it, whatever its table.
+  or changed it, whatever its table. Any other earlier build calls this one's receipts damaged.
 - An interrupted change may leave unused files, which the next successful change deletes.
 - A change counts as successful once it takes effect, even if it's killed before it can say so.
 - `check` lists every manuscript in a newer segment, including any that were later replaced or
@@ -72,6 +72,7 @@
 - The numbers of newer segments that were moved out aren't used again. If such a file is put back
   after a later change, it's no longer newer, and the next change deletes it.
 - A catalog from another store, or from a copy that has since gone its own way, counts as old: the
-  segments here that it doesn't know are kept as newer.
+  segments here that it doesn't know are kept as newer. They're set aside instead if the receipts
+  show that it was written after them, at the same path.
 - A damaged receipt stops `check` and every change until it's deleted. Searches don't read it.
 - A file that isn't valid UTF-8 is refused as that, even if it's UTF-16.

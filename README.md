@@ -122,20 +122,34 @@ Copy the whole folder while no change is running, as in `cp -a archive backup`. 
 the present folder aside, and copy the whole backup to its place. The file `catalog` alone isn't a
 backup, since later changes may delete the segments that it needs.
 
-If an old catalog is put back anyway, the segments that later changes sealed are *newer* than it.
-While the folder holds one, `check` fails and names its manuscripts, and `add`, `remove`, `merge` and
-`set-table` are refused. The other commands answer from the old catalog. Either restore the latest
-catalog, or move those files out of the folder and add their manuscripts again.
+If an old catalog is put back anyway, or a backup is copied over the folder, the segments that later
+changes sealed are *newer* than that catalog. While the folder holds one, `check` fails and names its
+manuscripts, and `add`, `remove`, `merge` and `set-table` are refused. The other commands answer from
+the old catalog. Either restore the latest catalog, or move those files out of the folder and add
+their manuscripts again.
+
+A copied backup may bring in segments that the latest catalog doesn't know, if the store had gone
+back to a still earlier backup. Once the latest catalog is restored, the next change renames them to
+`aside-…`, and says so. Those files are yours to delete. Segments that were sealed at another path,
+as in a second working copy, count as newer whenever they were sealed, and have to be moved out.
 
 The files can't always show that a catalog is old:
 
 - A `remove` seals nothing. So an old catalog silently brings those manuscripts back, or `check`
   reports their segment as missing if it has been deleted.
-- Newer segments are known from the file `receipt-N`, which earlier builds didn't write. Their
+- Newer segments are known from the files `receipt-N`, which the first builds didn't write. Their
   segments are protected once this build has changed the store. Until then, or if the receipt is
   deleted, the next change clears any that the catalog doesn't list.
-- A backup that holds an unfinished change, and is copied over the folder, makes that change or its
-  retry look unfinished again.
+- A backup that was made during a change, and is copied over the folder, makes that change look
+  unfinished again. If an earlier build made the change, the same goes for its retry.
+
+The copy itself overwrites any segment that has the same number as one of the backup's.
+
+Earlier builds' receipts, whose numbers are small, don't say when they were written, and a backup's
+can overwrite the folder's. So while the folder holds one, **any segment with a lower number that the
+catalog doesn't know counts as newer.** That can include one from before the latest catalog, or one
+that a killed change left before a backup was copied in. Move it out like the others. It misses one
+that has lost its receipt and is also too damaged to open, or has the number of one that's listed.
 
 ## How it works
 
@@ -199,8 +213,7 @@ text under each name, and write and delete the right files.
 - A change succeeds only after the catalog has been saved. A new segment is saved before it's
   listed, and an old one is deleted only after saving a catalog that doesn't need it.
 - A change first looks for segments that are newer than the catalog, and seals and deletes none if it
-  finds one. That it finds them all isn't proved, and **it can miss some after a backup is copied over
-  the store's folder**, which are then deleted ([REVIEWS.md](REVIEWS.md)).
+  finds one. That it finds them all is only tested.
 
 ## What's checked as it runs
 
@@ -227,5 +240,5 @@ text under each name, and write and delete the right files.
 - That damage is reported, and doesn't change an answer. That includes files and blocks from
   another store. [NOTES.md](NOTES.md) has the exception: segments from before there were
   fingerprints.
-- That newer segments are reported and kept, through random changes and restored catalogs, and that
-  a change which is cut short at any step leaves none.
+- That newer segments are reported and kept, through random changes, restored catalogs and copied
+  backups, and that a change which is cut short at any step leaves none.
