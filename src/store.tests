@@ -143,6 +143,13 @@ test "a segment that this user may not read isn't a fault in the store" {
   expect store.faults() fails io.Error { reason: :denied, .. }
 }
 
+test "a read that fails once doesn't make a sound segment a fault" {
+  store = new_store(segment_bytes: 100)
+  store.add_named(["a"])
+  Fs.failing_calls = [each(0..40)]
+  expect (store.faults() catch io.Error(_) { [] }) == []
+}
+
 type Condition = intact | forbidden | lost | spoiled
 
 test "only a segment that's lost or spoiled is a fault" (conditions: [Condition; 3]) {
