@@ -30,6 +30,7 @@
 13. With `--word`, `find` lists just the whole-word matches, each once, in the same order and with
     the same passages as without it.
 14. With `--word`, `count`, `find` and `spellings` agree on how many matches there are.
+15. `check` never advises removing a manuscript merely because a read failed.
 
 ## Other rules
 - Matches are ordered by the code points that the text which follows counts as, up to the end of the
@@ -58,8 +59,6 @@
 - `add` also merges any eight segments of similar size that have at most 16 MiB of text each.
 - A command fails if it reads a damaged block. Replacing or removing all the manuscripts that
   `check` names, in one command, mends the store. A damaged catalog needs a backup of the store.
-- `check` counts a missing segment or a disk error as damage. If it can't read a segment for another
-  reason, such as a lack of permission, it just fails, and names no manuscripts.
 - A segment, or any block of a file, counts as damaged if it comes from another store or another
   version of this one. Segments that were sealed before there were fingerprints are told apart only
   by their manuscripts' names and sizes, until `merge` seals them again.

@@ -116,6 +116,20 @@ Ignored characters don't break a run. A run is quoted whole or not at all, and c
 A character may appear only once in all the `same` and `gap` lines, and can't also be ignored. A
 table that's wrong is refused, with the number of the first line that makes it so.
 
+## Damage
+
+A segment is damaged only if it's missing, isn't a file, or has the wrong bytes. `check` then names
+its manuscripts, and replacing or removing them all mends the store.
+
+On any other error from the system, such as a disk error, a dropped network share or a lack of
+permission, `check` exits with 1 and names just the file. The segment may be sound, so try again. If
+the error lasts, `list` shows the manuscripts at stake, as its last column is each one's segment. For
+`segment-3`, they are:
+
+```sh
+./concordance archive list | awk -F '\t' '$3 == 3 { print $1 }'
+```
+
 ## Backing up and restoring
 
 Copy the whole folder while no change is running, as in `cp -a archive backup`. To restore it, move

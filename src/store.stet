@@ -117,7 +117,7 @@ pub fn Store.faults(self) -> List<Fault> {
   var faults = List<Fault>()
   for id in catalog.segments().keys().sorted() {
     @open_segment(catalog, id).verify() catch e {
-      if e is io.Error(failure) and not is_loss(failure) { fail failure }
+      if e is io.Error(failure) and not @is_loss(id, failure) { fail failure }
       faults.push(Fault { problem: "{e}", manuscripts: catalog.names_in(id) })
     }
   }
@@ -153,25 +153,38 @@ fn Store.unknown_segments(self, catalog: Catalog, receipts: [Receipt]) -> List<S
 
 // A catalog's own segment may have been restored with it, in place of the one on a receipt.
 fn Store.belongs_to(self, catalog: Catalog, id: SegmentId) -> Bool {
-  if id >= catalog.next_segment { return false }
-  _ = @open_segment(catalog, id) catch _ { return false }
-  true
+  id < catalog.next_segment and @unless_damaged(id, () => @open_segment(catalog, id)) is not none
 }
 
-// Opens a segment that the catalog has no fingerprint for, if it can.
+// Opens a segment that the catalog has no fingerprint for, unless it's damaged.
 fn Store.open_unknown(self, receipts: [Receipt], id: SegmentId) -> Segment? {
   path = @segment_path(id)
   for fingerprint in receipts.filter_map(receipt => receipt.fingerprints.get(id)) {
-    return segment.open(path, id, fingerprint) catch _ { continue }
+    return @unless_damaged(id, () => segment.open(path, id, fingerprint)) else continue
   }
 
-  segment.open(path, id, block_file.open_unrecorded(path, id).fingerprint) catch _ { return none }
+  @unless_damaged(
+    id,
+    () => segment.open(path, id, block_file.open_unrecorded(path, id).fingerprint),
+  )
 }
 
-// The file is gone, or its disk is failing. Any other failure, such as a lack of permission, says
-// nothing against the file.
-fn is_loss(failure: io.Error) -> Bool {
-  failure.reason is :missing | :is_folder | :not_file | :other
+fn Store.unless_damaged(
+  self,
+  id: SegmentId,
+  open: fn() -> Segment fails block_file.Damaged | io.Error,
+) -> Segment? {
+  open() catch e {
+    if e is io.Error(failure) and not @is_loss(id, failure) { fail failure }
+    return none
+  }
+}
+
+// The segment is missing, or isn't a file. Any other failure, even a disk's, may pass, and says
+// nothing against its bytes. The reason alone won't do, as a pipe gives just `invalid`.
+fn Store.is_loss(self, id: SegmentId, failure: io.Error) -> Bool {
+  failure.reason is :missing | :is_folder | :not_file | :invalid
+    and io.stat(@segment_path(id))?.kind != :file
 }
 
 // Adds a batch of manuscripts. Each one's text is read from its source only as it's sealed.
