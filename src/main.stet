@@ -67,6 +67,9 @@ spec fn has_no_newer_segment() -> Bool {
   last Store.newer_segments returned found and found.is_empty()
 }
 
+// No search starts again on a later state of the store, or changes could keep it from ending.
+claim before Store.read_catalog(_) { segment.Segment.slots_matching never called }
+
 fn main() -> u8 {
   options = cli.read<Options>("concordance") catch e { return cli.report(e) }
   run(Store { folder: options.store.path() }, options.command) catch e {
