@@ -437,9 +437,9 @@ fn Store.seal(self, edit catalog: Catalog, batch: [Manuscript]) {
   catalog.add_segment(batch, fingerprint)
 }
 
-// This may be unknown to a user who can't search the folders above, and can still make changes.
+// A store can be changed even if its full path is too long, or this user may not follow it.
 fn Store.full_path(self) -> Text? {
-  io.real_path(@folder) catch _ { return none }
+  io.real_path(@folder) catch io.Error { reason: :denied | :invalid, .. } { return none }
 }
 
 fn Store.catalog_path(self) -> Path { "{@folder}/catalog" }
