@@ -31,6 +31,7 @@
     the same passages as without it.
 14. With `--word`, `count`, `find` and `spellings` agree on how many matches there are.
 15. `check` never advises removing a manuscript merely because a read failed.
+16. A search that runs during changes finishes, with the right answer for one state of the store.
 
 ## Other rules
 - Matches are ordered by the code points that the text which follows counts as, up to the end of the
@@ -50,6 +51,9 @@
   ignored ones. A table's lines may end with LF, CR LF or CR.
 - Finding nothing isn't a failure, and a page past the last one is empty.
 - Each page comes from the store as it is then, so adding or removing a manuscript can shift pages.
+- A search holds every segment open, so a deleted one's space is freed when the search ends. With
+  more segments than the system lets it open, `find` fails, and `count` and `spellings` fail if a
+  change deletes one of the older segments meanwhile.
 - A manuscript's name is its file's name without the folders, and can't hold control characters.
 - `add` refuses a name that's already stored unless it's given `--replace`, and a batch in which two
   files have the same name. `remove` refuses a name that isn't stored. Nothing changes then.

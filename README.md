@@ -172,8 +172,8 @@ between them and a suffix array ([src/segment_format.stet](src/segment_format.st
 which segment has each manuscript's current text, and replacing it commits a change
 ([src/store.stet](src/store.stet)). The same step puts a receipt for its segments into effect
 ([src/receipt.stet](src/receipt.stet)). A search bisects each suffix array on disk, and merges just
-the page that was asked for ([src/search.stet](src/search.stet)). Writers take turns, and searches
-never wait for them.
+the page that was asked for ([src/search.stet](src/search.stet)). Writers take turns. A search opens
+all its segments before it reads any, so it neither waits for writers nor holds them up.
 
 On 90 million characters (260 MB), a page took 0.02 to 0.35 s and a full merge took 30 s. A store
 of Mongolian script is about 3.5 times the size of its text, and sealing a full segment takes about
@@ -211,7 +211,8 @@ show that a search succeeds. The right answer is defined in [src/archive.stet](s
 - The characters [listed as word breaks](#finding-a-whole-word) divide words, unless the table
   ignores them. No other character does, unless the table makes it count as the same as one of them,
   as tables/variants.txt does with U+202F.
-- These three commands change no file.
+- These three commands change no file, and never start again once they've begun to search. That they
+  finish while changes go on is only tested.
 
 **Changes.** These proofs cover the steps of a change, and not a whole command. It's only tested that
 `add`, `remove`, `merge` and `set-table` save just the change that was asked for, store the right

@@ -85,7 +85,10 @@ pub fn save(path: Path, id: Int, contents: [u8]) -> Fingerprint {
 }
 
 pub fn open(path: Path, id: Int, fingerprint: Fingerprint) -> BlockFile {
-  file = io.open(path)
+  from_file(io.open(path), id, fingerprint)
+}
+
+pub fn from_file(take file: io.File, id: Int, fingerprint: Fingerprint) -> BlockFile {
   file_size = file.size()
   size = file_size - file_size.ceil_div(block_size) * checksum_size
   if size <= 0 { fail Damaged { file: file.name } }

@@ -625,6 +625,20 @@ test "a reader sees the store as it was before a change or after it" with scenar
   with_segments(() => check_concurrent(first, second, reads: ["db list"]))
 }
 
+test "a search that's held up holds up no change, and keeps to the state that it began with"
+    with scenarios {
+  command = each("count an", "find an", "spellings an", "count bandana --word")
+  with_segments(() => {
+    answer = output(command)
+    scenarios.set_disk_fault(:stalled("db/segment-1"))
+    reader = scenarios.start_command("db {command}")
+    expect reader.wait_for_exit(1s) is none
+    change("remove b")
+    scenarios.set_disk_fault(:ok)
+    expect reader.wait_for_exit(1s) == 0 and reader.stdout() == answer
+  })
+}
+
 // Runs a test on a store that has seven small segments, so that adding "last" sets off a merge.
 fn with_a_merge_due(scene: fn()) {
   with_store(() => {

@@ -13,7 +13,7 @@ import ./sealed as sealed_segments { Sealed, Suffix }
 import ./segment as segments { Segment, Slots }
 import ./segment_format { Position }
 import ./source_map { Passage }
-import ./store as stores { Store }
+import ./store as stores { SegmentFiles, Store }
 import ./suffix_order { Comparer }
 import ./word_breaks { WordBreaks }
 
@@ -61,7 +61,8 @@ pub fn count(store: Store, query: Str, is_word: Bool = false) -> Int {
     }
   }
 
-  store.read(catalog => count_in(store, catalog, pattern_of(query, is_word, catalog)))
+  var (catalog, files) = store.snapshot()
+  count_in(edit files, catalog, pattern_of(query, is_word, catalog))
 }
 
 // The search ended up reading this state of the store, and its segments were as they were written.
@@ -70,7 +71,7 @@ spec fn has_read(archive: Archive) -> Bool {
     and archive.reads_back()
 }
 
-fn count_in(store: Store, catalog: Catalog, pattern: Pattern) -> Int {
+fn count_in(edit files: SegmentFiles, catalog: Catalog, pattern: Pattern) -> Int {
   proved require not pattern.letters.is_empty()
   claim every archive: Archive {
     if succeeds and archive.is_read_by(catalog) { result == archive.occurrences(pattern) }
@@ -86,9 +87,9 @@ fn count_in(store: Store, catalog: Catalog, pattern: Pattern) -> Int {
     }
 
     total += if pattern.is_word {
-      Run.find(store, catalog, id, pattern).positions.size
+      Run.find(edit files, catalog, id, pattern).positions.size
     } else {
-      Matches.find(store, catalog, id, pattern.letters).count()
+      Matches.find(edit files, catalog, id, pattern.letters).count()
     }
   }
 
@@ -113,7 +114,8 @@ pub fn find(store: Store, query: Str, request: PageRequest, is_word: Bool = fals
     }
   }
 
-  store.read(catalog => find_in(store, catalog, pattern_of(query, is_word, catalog), request))
+  var (catalog, files) = store.snapshot()
+  find_in(edit files, catalog, pattern_of(query, is_word, catalog), request)
 }
 
 spec fn Page.is_right(self, archive: Archive, pattern: Pattern, request: PageRequest) -> Bool {
@@ -144,14 +146,19 @@ spec fn Hit.is_right(self, archive: Archive, pattern: Pattern, context: Size, ra
   }
 }
 
-fn find_in(store: Store, catalog: Catalog, pattern: Pattern, request: PageRequest) -> Page {
+fn find_in(
+  edit files: SegmentFiles,
+  catalog: Catalog,
+  pattern: Pattern,
+  request: PageRequest,
+) -> Page {
   proved require not pattern.letters.is_empty()
   claim every archive: Archive {
     if succeeds and archive.is_read_by(catalog) { result.is_right(archive, pattern, request) }
   }
 
   ids = catalog.segments().keys()
-  runs = find_runs(store, catalog, ids, pattern)
+  runs = find_runs(edit files, catalog, ids, pattern)
   total = runs.sum(run => run.positions.size)
   prove every archive: Archive {
     if archive.is_read_by(catalog) {
@@ -210,7 +217,12 @@ fn hits_at(
   hits
 }
 
-fn find_runs(store: Store, catalog: Catalog, ids: [SegmentId], pattern: Pattern) -> List<Run> {
+fn find_runs(
+  edit files: SegmentFiles,
+  catalog: Catalog,
+  ids: [SegmentId],
+  pattern: Pattern,
+) -> List<Run> {
   proved require not pattern.letters.is_empty()
   proved require every id in ids {
     any _, listing in catalog.listings { listing.segment == id }
@@ -225,7 +237,7 @@ fn find_runs(store: Store, catalog: Catalog, ids: [SegmentId], pattern: Pattern)
   }
 
   var runs = List<Run>()
-  for id in ids { runs.push(Run.find(store, catalog, id, pattern)) }
+  for id in ids { runs.push(Run.find(edit files, catalog, id, pattern)) }
 
   runs
 }
@@ -379,7 +391,7 @@ fn pattern_of(query: Str, is_word: Bool, catalog: Catalog) -> Pattern {
   Pattern { letters, is_word }
 }
 
-fn Run.find(store: Store, catalog: Catalog, id: SegmentId, pattern: Pattern) -> Run {
+fn Run.find(edit files: SegmentFiles, catalog: Catalog, id: SegmentId, pattern: Pattern) -> Run {
   proved require not pattern.letters.is_empty()
   claim if succeeds { result.segment.id() == id }
   claim every archive: Archive {
@@ -393,12 +405,17 @@ fn Run.find(store: Store, catalog: Catalog, id: SegmentId, pattern: Pattern) -> 
     matches_are_among_candidates(archive, id, pattern)
   }
 
-  var run = Matches.find(store, catalog, id, pattern.letters).into_run()
+  var run = Matches.find(edit files, catalog, id, pattern.letters).into_run()
   if pattern.is_word { run.keep_whole_words(catalog.rules, pattern.letters.size) }
   run
 }
 
-fn Matches.find(store: Store, catalog: Catalog, id: SegmentId, letters: [Char]) -> Matches {
+fn Matches.find(
+  edit files: SegmentFiles,
+  catalog: Catalog,
+  id: SegmentId,
+  letters: [Char],
+) -> Matches {
   claim if succeeds { result.segment.id() == id }
   claim every archive: Archive {
     sealed = archive.segment(id)
@@ -412,7 +429,7 @@ fn Matches.find(store: Store, catalog: Catalog, id: SegmentId, letters: [Char]) 
     current_slots_are_the_candidates(result, archive, id, letters)
   }
 
-  segment = store.open_segment(catalog, id)
+  segment = files.take_segment(catalog, id)
   slots = segment.slots_matching(letters)
   is_current = segment.entries().map(entry => catalog.is_current(entry.name, id))
   Matches { segment, slots, is_current }

@@ -2,6 +2,7 @@
 part proofs/bisection, proofs/originals
 
 import bytes
+import io
 import ./block_file { BlockFile, Extent, Fingerprint }
 import ./char_table { CharTable }
 import ./letter_format { common_length, decode_letters, encode_letters, letter_bytes, letter_size }
@@ -44,7 +45,7 @@ pub fn seal(path: Path, id: Int, rules: CharTable, manuscripts: [Manuscript]) ->
   block_file.save(path, id, segment_format.encode(rules, manuscripts))
 }
 
-pub fn open(path: Path, id: Int, fingerprint: Fingerprint) -> Segment {
+pub fn open(take opened: io.File, id: Int, fingerprint: Fingerprint) -> Segment {
   claim if succeeds { result.id() == id }
   claim every sealed: Sealed {
     if succeeds and sealed.is_sound() and block_file.reads_as(id, sealed.contents) {
@@ -52,7 +53,7 @@ pub fn open(path: Path, id: Int, fingerprint: Fingerprint) -> Segment {
     }
   }
 
-  file = block_file.open(path, id, fingerprint)
+  file = block_file.from_file(opened, id, fingerprint)
   directory = read_directory(file) else fail file.damaged()
   Segment { file, directory }
 }

@@ -6,7 +6,7 @@ with Fs, Disk, FileInfo, FileControl = FakeDisk.new()
 fn sealed(texts: [Str]) -> Segment {
   manuscripts = List.filled_by(texts.size, i => Manuscript { name: "m{i}", text: texts[i] })
   fingerprint = seal("segment", 1, char_table.standard(), manuscripts)
-  open("segment", 1, fingerprint)
+  open(io.open("segment"), 1, fingerprint)
 }
 
 fn matches(texts: [Str], query: Str) -> List<Text> {

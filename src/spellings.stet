@@ -25,7 +25,8 @@ pub fn spellings(store: Store, query: Str, is_word: Bool = false) -> List<Spelli
     }
   }
 
-  store.read(catalog => spellings_in(store, catalog, pattern_of(query, is_word, catalog)))
+  var (catalog, files) = store.snapshot()
+  spellings_in(edit files, catalog, pattern_of(query, is_word, catalog))
 }
 
 spec fn are_spellings(found: [Spelling], archive: Archive, pattern: Pattern) -> Bool {
@@ -34,7 +35,7 @@ spec fn are_spellings(found: [Spelling], archive: Archive, pattern: Pattern) -> 
     and every each in found { each.matches == archive.times_spelled(pattern, each.text) }
 }
 
-fn spellings_in(store: Store, catalog: Catalog, pattern: Pattern) -> List<Spelling> {
+fn spellings_in(edit files: SegmentFiles, catalog: Catalog, pattern: Pattern) -> List<Spelling> {
   proved require not pattern.letters.is_empty()
   claim every archive: Archive {
     if succeeds and archive.is_read_by(catalog) { are_spellings(result, archive, pattern) }
@@ -48,7 +49,7 @@ fn spellings_in(store: Store, catalog: Catalog, pattern: Pattern) -> List<Spelli
     }
 
     spec earlier = tallies
-    run = Run.find(store, catalog, id, pattern)
+    run = Run.find(edit files, catalog, id, pattern)
     run.tally(edit tallies, catalog.rules, pattern.letters)
     prove every archive: Archive {
       if archive.is_read_by(catalog) { are_tallies_of(tallies, archive, ids[..done + 1], pattern) }

@@ -34,6 +34,9 @@ type FileKind = segment | receipt | pending
 
 pub data Store { folder: Path, segment_bytes: Size = default_segment_bytes }
 
+// The files of one catalog's segments. They're open, so they outlast a change that deletes them.
+pub type SegmentFiles { store: Store, files: Map<SegmentId, io.File> }
+
 // A segment that can't be read in full or is newer than the catalog, and the manuscripts at stake.
 pub data Fault { problem: Text, manuscripts: List<Name>, is_newer: Bool = false }
 
@@ -80,22 +83,56 @@ pub fn Store.read_catalog(self) -> Catalog {
   bytes.try_decode<Catalog>(file.read_all()) else fail file.damaged()
 }
 
-// Runs `look` on one state of the store. Readers take no lock, so a change may delete a segment
-// before `look` has opened it. It's then run again on the new state, so it mustn't print.
-pub fn Store.read<R: Owned, E>(self, look: fn(Catalog) -> R fails E | io.Error) -> R {
+// Opens the files of one state of the store, or just the one that has the manuscript `only`.
+// Readers take no lock, so a change may delete a file first. Only this short step is then repeated.
+pub fn Store.snapshot(self, only: Name? = none) -> (Catalog, SegmentFiles) {
+  claim if succeeds {
+    last Store.read_catalog returned catalog and identical(catalog, result.0)
+  }
+
   loop {
     catalog = @read_catalog()
-    return look(catalog) catch io.Error(e) {
+    ids = catalog.segments()
+      .keys()
+      .filter(id => only.map(name => catalog.is_current(name, id)) else true)
+    files = @open_files(ids) catch e {
       if e.reason is :missing and @read_catalog() != catalog { continue }
       fail e
     }
+
+    return (catalog, SegmentFiles { store: self, files })
   }
+}
+
+// The newest go first, since a change is likeliest to delete those. If the system's limit on open
+// files is reached, the older ones are left until they're needed.
+fn Store.open_files(self, ids: [SegmentId]) -> Map<SegmentId, io.File> {
+  newest_first = ids.sorted().reversed()
+  var files = Map<SegmentId, io.File>()
+  for done, id in newest_first {
+    files[id] = io.open(@segment_path(id)) catch io.Error { reason: :too_many, .. } {
+      files.retain((kept, _) => kept > newest_first[done / 2])
+      break
+    }
+  }
+
+  files
+}
+
+// Each segment can be taken once.
+pub fn SegmentFiles.take_segment(edit self, catalog: Catalog, id: SegmentId) -> Segment {
+  file = @files.swap_remove(id) else return @store.open_segment(catalog, id)
+  read_segment(file, catalog, id)
+}
+
+fn Store.open_segment(self, catalog: Catalog, id: SegmentId) -> Segment {
+  read_segment(io.open(@segment_path(id)), catalog, id)
 }
 
 // If a segment lacked a transcription that the catalog lists there, a search would miss that
 // without noticing. The checksums rule that out, except in a segment that has no fingerprint.
-pub fn Store.open_segment(self, catalog: Catalog, id: SegmentId) -> Segment {
-  opened = segment.open(@segment_path(id), id, catalog.fingerprint(id))
+fn read_segment(take file: io.File, catalog: Catalog, id: SegmentId) -> Segment {
+  opened = segment.open(file, id, catalog.fingerprint(id))
   for name, listing in catalog.listings {
     if listing.segment == id { opened.verify_entry(name, listing.size) }
   }
@@ -104,10 +141,9 @@ pub fn Store.open_segment(self, catalog: Catalog, id: SegmentId) -> Segment {
 }
 
 pub fn Store.transcription(self, name: Name) -> Text {
-  @read(catalog => {
-    listing = catalog.listings.get(name) else fail Refusal.not_stored(name)
-    @open_segment(catalog, listing.segment).original(name)
-  })
+  var (catalog, files) = @snapshot(only: name)
+  listing = catalog.listings.get(name) else fail Refusal.not_stored(name)
+  files.take_segment(catalog, listing.segment).original(name)
 }
 
 // Reads every segment in the catalog from start to end, and then looks for newer ones.
@@ -160,12 +196,12 @@ fn Store.belongs_to(self, catalog: Catalog, id: SegmentId) -> Bool {
 fn Store.open_unknown(self, receipts: [Receipt], id: SegmentId) -> Segment? {
   path = @segment_path(id)
   for fingerprint in receipts.filter_map(receipt => receipt.fingerprints.get(id)) {
-    return @unless_damaged(id, () => segment.open(path, id, fingerprint)) else continue
+    return @unless_damaged(id, () => segment.open(io.open(path), id, fingerprint)) else continue
   }
 
   @unless_damaged(
     id,
-    () => segment.open(path, id, block_file.open_unrecorded(path, id).fingerprint),
+    () => segment.open(io.open(path), id, block_file.open_unrecorded(path, id).fingerprint),
   )
 }
 

@@ -78,3 +78,12 @@ done
 for writer in $writers; do wait "$writer"; done
 expect_output '23\n' count ᠷᠠ
 expect_output 'no damage found\n' check
+
+# A count needs no more open files than the system allows, however many segments there are.
+"$PROGRAM" many init
+for size in 1 2 3 4 5 6 7 11 12 13 14 15 16 17 101 102 103 104 105 106 107; do
+  printf "%${size}s" x > "size-$size"
+  "$PROGRAM" many add "size-$size"
+done
+
+test "$(ulimit -n 16; "$PROGRAM" many count x)" = 21
