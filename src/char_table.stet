@@ -5,6 +5,7 @@
 part proofs/letters
 
 import bytes { Bytes }
+import cost
 
 pub data CharRange { first: Char, last: Char } where first <= last
 
@@ -52,6 +53,9 @@ pub fn standard() -> CharTable {
 
 pub fn CharTable.keeps(self, char: Char) -> Bool {
   claim result == every range in @ranges { char < range.first or char > range.last }
+
+  // It's asked of every character in a text, so it mustn't take longer with a longer table.
+  claim cost.steps() <= 10
 
   not @ranges.any(range => range.first <= char <= range.last)
 }
