@@ -6,27 +6,21 @@ part proofs/letters
 
 import bytes { Bytes }
 import cost
-
-pub data CharRange { first: Char, last: Char } where first <= last
+import ./char_set { CharRange, CharSet }
 
 // The lines of one kind. It has their characters in the order given, each with the first one on its
 // line, so a long table is as quick to apply as a short one.
 pub type Lines = Map<Char, Char>
 
-// The characters in `ranges` are ignored.
-pub type CharTable { ranges: List<CharRange>, same: Lines = Map(), gaps: Lines = Map() }
+pub type CharTable { ignored: CharSet, same: Lines = Map(), gaps: Lines = Map() }
   // No character has two rules.
   claim every char, first in @same { not @gaps.has(char) and @same.has(first) }
-  // allow(slow-guard): the table is the archivist's own, and has few ranges.
-  claim every range in @ranges { range.avoids(@same) and range.avoids(@gaps) }
+  claim every char, _ in @same { not @ignored.has(char) }
+  claim every char, _ in @gaps { not @ignored.has(char) }
 
-pub CharTable is Bytes
+pub CharTable is Bytes { ignored as "ranges" }
 
-pub fn CharTable.empty() -> CharTable { CharTable { ranges: [] } }
-
-spec fn CharRange.avoids(self, lines: Lines) -> Bool {
-  every char, _ in lines { char < @first or char > @last }
-}
+pub fn CharTable.empty() -> CharTable { CharTable { ignored: CharSet.of([]) } }
 
 pub data InvalidLine { line_number: Int }
 
@@ -52,12 +46,12 @@ pub fn standard() -> CharTable {
 }
 
 pub fn CharTable.keeps(self, char: Char) -> Bool {
-  claim result == every range in @ranges { char < range.first or char > range.last }
+  claim result == every range in @ignored.ranges { char < range.first or char > range.last }
 
   // It's asked of every character in a text, so it mustn't take longer with a longer table.
   claim cost.steps() <= 10
 
-  not @ranges.any(range => range.first <= char <= range.last)
+  not @ignored.has(char)
 }
 
 fn CharTable.counts_as(self, char: Char) -> Char {
@@ -190,7 +184,7 @@ fn CharTable.add_line(edit self, words: [Str], line_number: Int) {
     [word] => {
       range = parse_range(word) else fail InvalidLine { line_number }
       if @first_listed_in(range) is some(char) { fail RepeatedChar { line_number, char } }
-      @ranges.push(range)
+      @ignored.add(range)
     }
     ["same", _, _, ..] | ["gap", ..] => {
       chars = words[1..].map(word => parse_code_point(word) else fail InvalidLine { line_number })
@@ -226,7 +220,7 @@ fn parse_code_point(word: Str) -> Char? {
 // Writes the table in the form that `parse` reads.
 pub fn CharTable.source(self) -> Text {
   var source = ""
-  for range in @ranges {
+  for range in @ignored.ranges {
     source.add(code_point(range.first))
     if range.last != range.first { source.add("..{code_point(range.last)}") }
     source.add("\n")

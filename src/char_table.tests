@@ -86,7 +86,7 @@ test "the first line that gives a character a second rule is named" {
 data Draft { ranges: List<CharRange>, same: List<List<Char>>, gaps: List<List<Char>> }
 
 fn Draft.rules(self) -> CharTable {
-  var rules = CharTable { ranges: @ranges }
+  var rules = CharTable { ignored: CharSet.of(@ranges) }
   for line in @same {
     chars = Set.of(line).keys().filter(char => not rules.has_rule_for(char))
     if chars.size < 2 { continue }
@@ -105,6 +105,7 @@ test "a table reads back as it was written" (draft: Draft) {
   rules = draft.rules()
   parsed = parse(rules.source())
   expect parsed == rules
+  expect bytes.try_decode<CharTable>(bytes.encode(rules)) == rules
   expect parsed.same.keys() == rules.same.keys() and parsed.gaps.keys() == rules.gaps.keys()
 }
 
