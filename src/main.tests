@@ -111,6 +111,32 @@ test "only init makes a store, and only in an empty folder" with scenarios {
   })
 }
 
+test "a store's path may end in /." with scenarios {
+  with_store(() => {
+    write_file(
+      "t",
+      "U+E0100..U+E01EF\nU+180B..U+180F\nU+0300..U+036F\nU+180C\nU+0301..U+0302\nU+200D\n",
+    )
+    write_file("u", "U+200C\nU+180D\nU+02FF\n")
+    write_file("a", "ᠨᠣ\u{36F}ᠮ ᠨᠣ\u{370}ᠮ ᠨᠣ\u{E01EF}ᠮ ᠨᠣ\u{180A}ᠮ ᠨᠣ\u{180D}ᠮ ᠨᠣ\u{200C}ᠮ")
+    write_file("b", "ᠨᠣ\u{180D}ᠮ ᠨᠣ\u{2FF}ᠮ")
+    for command in ["s/. init --table t", "s/. add a b"] {
+      expect run_command(command) == CommandResult {}
+    }
+
+    expect run_command("s spellings ᠨᠣᠮ").stdout
+      == "2\t2\tᠨᠣ\u{180D}ᠮ\tU+1828 U+1823 U+180D U+182E\n"
+        + "1\t1\tᠨᠣ\u{36F}ᠮ\tU+1828 U+1823 U+036F U+182E\n"
+        + "1\t1\tᠨᠣ\u{E01EF}ᠮ\tU+1828 U+1823 U+E01EF U+182E\n"
+    for command in ["./s/./. remove b", "s/. merge", "s/. set-table u"] {
+      expect run_command(command) == CommandResult {}
+    }
+
+    expect run_command("s count ᠨᠣᠮ") == CommandResult { stdout: "2\n" }
+    expect run_command("s/. check") == CommandResult { stdout: "no damage found\n" }
+  })
+}
+
 test "manuscripts are removed together or not at all" with scenarios {
   with_store(() => {
     change("add a b")
