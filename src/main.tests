@@ -1,4 +1,5 @@
 // These tests run the real main on a simulated machine.
+import file_details
 import server/scenarios {
   CommandResult, check_all_or_nothing, check_concurrent, read_file_bytes, remove_file, run_command,
   write_file,
@@ -643,6 +644,40 @@ test "two changes at once act as if one ran after the other" with scenarios {
   set_time_limit(120s)
   (first, second) = (each(changes), each(changes))
   with_segments(() => check_concurrent(first, second, reads: reads))
+}
+
+// Ways to write the path of db, given that `link` leads there.
+fn any_spelling() -> Text {
+  each("db", "./db", "new/../db", "link") + each("", "/", "/.", "/./", "//.", "/./.")
+}
+
+test "every command answers alike, however the store's path is spelled" with scenarios {
+  path = any_spelling()
+  with_store(() => {
+    file_details.make_symlink("db", "link")
+    remove_file("db/catalog")
+    write_file("table", "U+0062")
+    for line in ["db init", "db add a b", "db list", "db show-table"] + reads + changes + reads {
+      command = line.trim_prefix("db ")
+      expect run_command("{path} {command}") == run_command("plain {command}")
+    }
+  })
+}
+
+test "writers take turns, however they spell the store's path" with scenarios {
+  path = any_spelling()
+  with_store(() => {
+    file_details.make_symlink("db", "link")
+    change("add a")
+    scenarios.set_disk_fault(:stalled("b"))
+    first = scenarios.start_command("db add b")
+    expect first.wait_for_exit(1s) is none
+    second = scenarios.start_command("{path} remove a")
+    expect second.wait_for_exit(1s) is none
+    scenarios.set_disk_fault(:ok)
+    expect first.wait_for_exit(1s) == 0 and second.wait_for_exit(1s) == 0
+    expect output("list") == "b\t10\t2\n"
+  })
 }
 
 test "a reader sees the store as it was before a change or after it" with scenarios {

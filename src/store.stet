@@ -336,7 +336,7 @@ fn Store.delete_pending(self, serial: Serial) {
 
 // Writers take turns.
 fn Store.lock(self) -> io.Lock {
-  io.lock("{@folder}/") catch io.Error { reason: :missing, .. } {
+  io.Folder.open_to_edit(@folder).lock() catch io.Error { reason: :missing, .. } {
     fail Refusal.not_a_store(@folder.display())
   }
 }
