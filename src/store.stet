@@ -351,6 +351,7 @@ fn Store.save_with_receipt(self, catalog: Catalog, serial: Serial) {
   }
 
   pending = @pending_path(serial)
+  if io.exists(pending) { @delete_pending(serial) }
   _ = io.create_new(pending, replacing: @catalog_path())  // The catalog keeps its permissions.
   _ = block_file.save(pending, catalog_id, bytes.encode(catalog))
   receipt = Receipt(catalog, @full_path())

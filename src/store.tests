@@ -348,6 +348,15 @@ test "however many changes in a row are cut short, the store takes the next one"
     == ["catalog", "receipt", "segment", "segment", "segment"]
 }
 
+test "a change that was cut short needs no help, even if the clock has stopped" {
+  store = new_store(segment_bytes: 1)
+  stopped = Clock.now()
+  for _ in 0..2 { Clock.now.answer_next(stopped) }
+  _ = store.add_until_power_cut(each(0..=max_operations), seed: 0)
+  store.add_named(["b", "c"])
+  expect store.faults().is_empty()
+}
+
 type Backup = List<(Text, List<u8>)>
 
 fn back_up() -> Backup {
