@@ -1,12 +1,7 @@
 # Notes
 
 ## Open questions
-1. Should U+202F stay part of a word when the table makes it a gap along with the space, as
-   tables/variants.txt does? The ticket for `--word` says that it's part of a word, but then swapping
-   one gap for another would change a count, against rule 11. The rule was kept, so with such a table
-   `--word` finds a stem before its ending. A table without U+202F among its gaps doesn't.
-2. Should a word break that the table ignores still divide words? For now it doesn't: searches can't
-   see it, and after a match it's quoted as part of that match, which a break never is.
+None.
 
 ## Rules that must always hold
 1. A count includes every occurrence, even those that overlap, and only in current transcriptions.
@@ -43,8 +38,8 @@
   even within one such line. Where two lines clash, the later one is named.
 - A whole word has a break just before it and just after it. The breaks are a manuscript's start and
   end, space, tab, LF, CR, U+FEFF, U+1800 to U+1805, U+1808, U+1809 and `.` `,` `:` `;` `!` `?`.
-- `--word` looks past ignored characters (rule 2). If one character on a `same` line is a break, they
-  all are, and the same goes for the gaps (rule 11).
+- `--word` looks past ignored characters, even breaks (rule 2). If one character on a `same` line is
+  a break, they all are, and the same goes for the gaps, even U+202F (rule 11).
 - A query that's empty, or has only ignored characters, is refused.
 - An ignored character is quoted with the character before it, and doesn't count toward `--context`.
 - A transcription's lines end at LF. Columns count the original's code points from 1, including

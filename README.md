@@ -182,7 +182,8 @@ of Mongolian script is about 3.5 times the size of its text, and sealing a full 
 The stripped texts hold what each character counts as, so a query is one search however many variants
 it has. `spellings` reads the original of every match, and took 3 s for 7.6 million of them. Quoting
 a match reads up to 128 letters beyond its context, so a run of millions of gaps slows those near it.
-`--word` reads the stripped letters beside every match, and took 0.8 s for 8.4 million of them.
+`--word` reads the stripped letters beside every match, and took 0.8 s for 8.4 million of them. A
+table with thousands of lines is as quick to apply as the standard one.
 
 ## What's proved
 
@@ -211,6 +212,7 @@ show that a search succeeds. The right answer is defined in [src/archive.stet](s
 - The characters [listed as word breaks](#finding-a-whole-word) divide words, unless the table
   ignores them. No other character does, unless the table makes it count as the same as one of them,
   as tables/variants.txt does with U+202F.
+- Testing whether a character is ignored takes no more steps with a longer table.
 - These three commands change no file, and never start again once they've begun to search. That they
   finish while changes go on is only tested.
 
@@ -251,7 +253,8 @@ text under each name, and write and delete the right files.
   passages of many hundreds of characters, and the merge that `add` sets off.
 - That a change is all or nothing under a kill, a power cut or a failing disk, in simulation. That
   includes one that seals several segments, and an addition that sets off a merge.
-- That commands which run at once act as if they took turns.
+- That commands which run at once act as if they took turns, however they spell the store's path.
+- That a failed read never changes which manuscripts `check` names, except by making it name none.
 - That damage is reported, and doesn't change an answer. That includes files and blocks from
   another store. [NOTES.md](NOTES.md) has the exception: segments from before there were
   fingerprints.

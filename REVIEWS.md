@@ -1,5 +1,7 @@
 # Reviews
 
+The five bugs in the reviews at 0d3232c and e1326a3 have since been fixed.
+
 ## 2027-01-07, at 0d3232c
 
 One bug, which loses data.
