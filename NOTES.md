@@ -61,8 +61,8 @@ None.
 - A segment, or any block of a file, counts as damaged if it comes from another store or another
   version of this one. Segments that were sealed before there were fingerprints are told apart only
   by their manuscripts' names and sizes, until `merge` seals them again.
-- A build from before there were `same` and `gap` lines calls a store damaged once this one has made
-  or changed it, whatever its table. Any other earlier build calls this one's receipts damaged.
+- An earlier build calls a store damaged once this one has changed it. One from before there were
+  `same` and `gap` lines also does so if this one just made it.
 - An interrupted change may leave unused files, which the next successful change deletes.
 - A change counts as successful once it takes effect, even if it's killed before it can say so.
 - `check` lists every manuscript in a newer segment, including any that were later replaced or

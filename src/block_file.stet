@@ -15,8 +15,6 @@ pub type Fingerprint = u32
 // Stands in for the fingerprint of a file that was saved before there were any.
 pub const no_fingerprint: Fingerprint = 0
 
-pub fn fingerprint_of(contents: [u8]) -> Fingerprint { crc.crc32c(0, contents) }
-
 pub data Damaged { file: Text }
 
 Damaged is Shown {
@@ -71,7 +69,7 @@ pub fn save(path: Path, id: Int, contents: [u8]) -> Fingerprint {
   require not contents.is_empty()
   claim if succeeds { io.save_with(path: path, durable: true) returned _ }
 
-  fingerprint = fingerprint_of(contents)
+  fingerprint = crc.crc32c(0, contents)
   io.save_with(
     path,
     add => for index in 0..contents.size.ceil_div(payload_size) {

@@ -7,6 +7,9 @@ import ./manuscript { Manuscript, Name }
 
 pub type SegmentId = Int where it >= 1
 
+// Stands for one change, and is in the name of its receipt.
+pub type Serial = Int where it >= 1
+
 // `size` is that of the transcription, in bytes.
 pub data Listing { segment: SegmentId, size: Size }
 
@@ -16,6 +19,8 @@ pub type Catalog {
   pub readonly next_segment: SegmentId = 1,
   // These outlast their segments, so that one which turns up again isn't taken for a newer one.
   pub readonly fingerprints: Map<SegmentId, Fingerprint> = Map(),
+  // The change that wrote this, unless it was init or an earlier build's.
+  pub serial: Serial? = none,
 }
   // A new segment never takes the place of one that's in use.
   claim every _, listing in @listings { listing.segment < @next_segment }

@@ -2,7 +2,7 @@
 // it still tells of the later segments after an old catalog has been restored.
 import bytes { Bytes }
 import ./block_file { Fingerprint }
-import ./catalog as catalogs { Catalog, SegmentId }
+import ./catalog as catalogs { Catalog, SegmentId, Serial }
 
 pub data Receipt {
   next_segment: SegmentId = 1,
@@ -10,13 +10,10 @@ pub data Receipt {
   origin: Origin?,  // Earlier builds didn't record this.
 }
 
-// The store's full path at the time of a change, if it could be found, and the catalog it wrote.
-pub data Origin { folder: Text?, catalog: Fingerprint }
+// The store's full path at the time of a change, if it could be found.
+pub data Origin { folder: Text? }
 
 pub Receipt is Bytes { is_saved = true }
-
-// The number in a receipt's file name.
-pub type Serial = Int where it >= 1
 
 pub type Receipts = Map<Serial, Receipt>
 
@@ -49,28 +46,18 @@ pub fn Receipt.new(catalog: Catalog, take folder: Text?) -> Receipt {
     }
   }
 
-  origin = Origin { folder, catalog: fingerprint_of(catalog) }
+  origin = Origin { folder }
   Receipt { next_segment: catalog.next_segment, fingerprints: catalog.fingerprints, origin }
-}
-
-fn fingerprint_of(catalog: Catalog) -> Fingerprint {
-  block_file.fingerprint_of(bytes.encode(catalog))
 }
 
 // Leaves out the changes that came before the one that wrote this catalog, at the same path. Either
 // it built on them, or the archivist had abandoned them by going back to a backup. A change at
 // another path may be a second working copy's, which nobody has abandoned.
 pub fn without_earlier(receipts: Receipts, catalog: Catalog) -> List<Receipt> {
-  fingerprint = fingerprint_of(catalog)
+  serial = catalog.serial else return receipts.values()
+  folder = receipts.get(serial)?.origin?.folder else return receipts.values()
   var kept = copy receipts
-  for serial, receipt in receipts {
-    if receipt.origin is some(own) and own.catalog == fingerprint and own.folder is not none {
-      kept.retain(
-        (other_serial, other) => other_serial >= serial or other.origin?.folder != own.folder
-      )
-    }
-  }
-
+  kept.retain((other, receipt) => other >= serial or receipt.origin?.folder != folder)
   kept.values()
 }
 

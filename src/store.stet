@@ -11,11 +11,11 @@ import file_changes
 import file_trees
 import io
 import ./block_file
-import ./catalog as catalogs { Catalog, SegmentId }
+import ./catalog as catalogs { Catalog, SegmentId, Serial }
 import ./char_table { CharTable }
 import ./manuscript { Manuscript, Name }
 import ./merge_policy
-import ./receipt as receipt_rules { Receipt, Receipts, Serial }
+import ./receipt as receipt_rules { Receipt, Receipts }
 import ./segment { Segment }
 
 // Sealing takes several times a segment's text in memory, so a larger batch becomes several
@@ -285,6 +285,7 @@ fn Store.change<E>(self, apply: fn(edit Catalog) fails E) {
   for _, receipt in receipts { catalog.skip_to(receipt.next_segment) }
   apply(edit catalog)
   serial = receipt_rules.next_serial(receipts)
+  catalog.serial = serial
   for id in abandoned { @set_aside(id, serial) }
   @commit(catalog, serial)
 }

@@ -479,6 +479,20 @@ test "changes that follow one another stay in order, though the clock goes back"
   expect store.newer_names() == ["b"]
 }
 
+test "an old catalog isn't taken for a later one that lists the same" {
+  store = new_store(segment_bytes: 100)
+  empty = back_up()
+  store.add_named(["a"])
+  first = back_up()
+  store.add_named(["b"])
+  second = back_up()
+  go_back_to(empty)
+  store.add_named(["a"])
+  copy_back(second)
+  copy_back(first)
+  expect store.newer_names() == ["b"]
+}
+
 test "a second working copy hides no segment, even if it was changed later" {
   store = new_store(segment_bytes: 100)
   store.add_named(["b"])
