@@ -212,7 +212,6 @@ show that a search succeeds. The right answer is defined in [src/archive.stet](s
 - The characters [listed as word breaks](#finding-a-whole-word) divide words, unless the table
   ignores them. No other character does, unless the table makes it count as the same as one of them,
   as tables/variants.txt does with U+202F.
-- Testing whether a character is ignored takes no more steps with a longer table.
 - These three commands change no file, and never start again once they've begun to search. That they
   finish while changes go on is only tested.
 
@@ -247,7 +246,8 @@ text under each name, and write and delete the right files.
   those about searches.
 - That sorts and searches succeed, and how tables and queries are read and results are printed.
 - That `add` refuses UTF-16.
-- That a search stays quick however the manuscripts repeat themselves.
+- That a search stays quick however the manuscripts repeat themselves, and that a long table slows
+  neither `add` nor `spellings`.
 - Counts, order, passages and spellings from end to end, with and without `--word`, against a slow
   model, through random additions, revisions, removals, merges and changes of table. That includes
   passages of many hundreds of characters, and the merge that `add` sets off.

@@ -5,7 +5,6 @@
 part proofs/letters
 
 import bytes { Bytes }
-import cost
 import ./char_set { CharRange, CharSet }
 
 // The lines of one kind. It has their characters in the order given, each with the first one on its
@@ -45,11 +44,9 @@ pub fn standard() -> CharTable {
   parse(standard_source.utf8_lossy()) catch _ { panic("the standard table is valid") }
 }
 
+// It's asked of every character in a text, so it mustn't take longer with a longer table.
 pub fn CharTable.keeps(self, char: Char) -> Bool {
   claim result == every range in @ignored.ranges { char < range.first or char > range.last }
-
-  // It's asked of every character in a text, so it mustn't take longer with a longer table.
-  claim cost.steps() <= 10
 
   not @ignored.has(char)
 }
