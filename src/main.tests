@@ -233,6 +233,37 @@ test "merging leaves one segment, and the same results" with scenarios {
   })
 }
 
+test "a revision's matches take their place among the others, before a merge and after it"
+    with scenarios {
+  with_store(() => {
+    write_file("b", "ᠠᠨᠠ ᠠᠨᠠ ᠠᠨᠠ")
+    write_file("c", "ᠠᠰᠠᠨᠠ")
+    change("add c b")
+    revised = "ᠮᠠᠨᠠᠨ\u{180E}ᠠ\r\nᠠᠨ"
+    write_file("revised/b", revised)
+    write_file("a", "ᠠ\nᠠᠨᠠ")
+    change("add --replace revised/b a")
+    expect output("list") == "a\t13\t2\nb\t29\t2\nc\t15\t1\n"
+
+    // These two tie, and go by name, though c's segment is the older.
+    expect output("find ᠠᠨᠠ --context 1 --page-size 2 --json")
+      == `{"total":4,"number":1,"page_count":2,"hits":[{"manuscript":"a","passage":`
+        + `{"line":2,"column":1,"before":"\n","matched":"ᠠᠨᠠ","after":""}},`
+        + `{"manuscript":"c","passage":`
+        + `{"line":1,"column":3,"before":"ᠰ","matched":"ᠠᠨᠠ","after":""}}]}`
+        + "\n"
+
+    change("merge")
+    expect output("find ᠠᠨᠠ --context 1")
+      == "a:2:1\t\\n\tᠠᠨᠠ\t\n"
+        + "c:1:3\tᠰ\tᠠᠨᠠ\t\n"
+        + "b:1:4\tᠨ\tᠠᠨ\u{180E}ᠠ\t\\r\n"
+        + "b:1:2\tᠮ\tᠠᠨᠠ\tᠨ\u{180E}\n"
+        + "page 1 of 1, 4 matches\n"
+    expect output("show b") == revised
+  })
+}
+
 test "a new table applies to the manuscripts that are already stored" with scenarios {
   with_store(() => {
     change("add a b")
