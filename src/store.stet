@@ -6,6 +6,8 @@
 //
 // An interrupted change and a restored catalog both leave segments that the catalog doesn't list.
 // The first kind are deleted, and the second must be kept. The receipts tell them apart.
+part store/folder
+
 import bytes
 import file_changes
 import file_trees
@@ -21,16 +23,6 @@ import ./segment { Segment }
 // Sealing takes several times a segment's text in memory, so a larger batch becomes several
 // segments. A manuscript is never split.
 const default_segment_bytes = 128 << 20
-
-// The catalog's id as a block file, which no segment has.
-const catalog_id = 0
-
-// A receipt's id as a block file, which no other file has.
-fn receipt_id(serial: Serial) -> Int { -serial }
-
-// The kinds of file whose names end with a number, as in segment-3. A pending file is a catalog
-// that hasn't taken effect, and it cancels the receipt with the same serial number.
-type FileKind = segment | receipt | pending
 
 pub data Store { folder: Path, segment_bytes: Size = default_segment_bytes }
 
@@ -72,15 +64,6 @@ pub fn Store.create(self, take rules: CharTable) {
   }
 
   _ = block_file.save(@catalog_path(), catalog_id, bytes.encode(Catalog.new(rules)))
-}
-
-pub fn Store.read_catalog(self) -> Catalog {
-  path = @catalog_path()
-  file = block_file.open_unrecorded(path, catalog_id) catch io.Error { reason: :missing, .. } {
-    fail Refusal.not_a_store(@folder.display())
-  }
-
-  bytes.try_decode<Catalog>(file.read_all()) else fail file.damaged()
 }
 
 // Opens the files of one state of the store, or just the one that has the manuscript `only`.
@@ -176,7 +159,7 @@ fn Store.newer_segments(self, catalog: Catalog, receipts: Receipts) -> List<Segm
 // The segments in the folder that these receipts tell of, and the catalog doesn't, in order.
 fn Store.unknown_segments(self, catalog: Catalog, receipts: [Receipt]) -> List<SegmentId> {
   in_use = catalog.segments()
-  @numbers(:segment).filter(id => {
+  @segment_ids().filter(id => {
     if receipts.any(each => each.is_ahead_of(catalog, id)) { return not @belongs_to(catalog, id) }
 
     // The segment's own receipt may be gone, so the file has to speak for itself.
@@ -292,7 +275,7 @@ fn Store.change<E>(self, apply: fn(edit Catalog) fails E) {
 
 // Only the clock says that an abandoned segment isn't newer, and that's no ground to delete it.
 fn Store.set_aside(self, id: SegmentId, serial: Serial) {
-  kept: Path = "{@folder}/aside-{serial}-segment-{id}"
+  kept = @aside_path(serial, id)
   io.rename(@segment_path(id), kept)
   Log.line("concordance: a segment that the catalog doesn't know is now {kept.display()}")
 }
@@ -315,12 +298,12 @@ fn Store.commit(self, catalog: Catalog, serial: Serial) {
 // This also clears away whatever an interrupted change left behind.
 fn Store.delete_unused(self, catalog: Catalog, latest: Serial) {
   in_use = catalog.segments()
-  for id in @numbers(:segment) {
+  for id in @segment_ids() {
     if not in_use.has(id) { @delete_segment(id) }
   }
 
-  for serial in @numbers(:pending) { @delete_pending(serial) }
-  for serial in @numbers(:receipt) {
+  for serial in @pending_serials() { @delete_pending(serial) }
+  for serial in @receipt_serials() {
     if serial != latest { io.remove(@receipt_path(serial), durable: false) }
   }
 
@@ -333,13 +316,6 @@ fn Store.delete_segment(self, id: SegmentId) { io.remove(@segment_path(id)) }
 fn Store.delete_pending(self, serial: Serial) {
   io.remove(@receipt_path(serial))
   io.remove(@pending_path(serial))
-}
-
-// Writers take turns.
-fn Store.lock(self) -> io.Lock {
-  io.Folder.open_to_edit(@folder).lock() catch io.Error { reason: :missing, .. } {
-    fail Refusal.not_a_store(@folder.display())
-  }
 }
 
 // The rename both replaces the catalog and makes the receipt count. So no interruption can leave
@@ -358,22 +334,6 @@ fn Store.save_with_receipt(self, catalog: Catalog, serial: Serial) {
   receipt = Receipt(catalog, @full_path())
   _ = block_file.save(@receipt_path(serial), receipt_id(serial), bytes.encode(receipt))
   io.rename(pending, @catalog_path())
-}
-
-// Reads all the receipts that count. Each backup that's copied over the folder brings its own.
-fn Store.read_receipts(self) -> Receipts {
-  canceled = @numbers(:pending)
-  serials = @numbers(:receipt).filter(serial => not canceled.has(serial))
-  Map.of(serials, serial => (serial, @read_receipt(serial)))
-}
-
-fn Store.read_receipt(self, serial: Serial) -> Receipt {
-  {
-    file = block_file.open_unrecorded(@receipt_path(serial), receipt_id(serial))
-    bytes.try_decode<Receipt>(file.read_all()) else fail file.damaged()
-  } catch block_file.Damaged(damaged) {
-    fail Refusal.damaged_receipt(damaged.file)
-  }
 }
 
 // Moves the current transcriptions of these segments into new ones. Sorting them afresh takes
@@ -473,28 +433,4 @@ fn Store.seal(self, edit catalog: Catalog, batch: [Manuscript]) {
   id = catalog.next_segment
   fingerprint = segment.seal(@segment_path(id), id, catalog.rules, batch)
   catalog.add_segment(batch, fingerprint)
-}
-
-// A store can be changed even if its full path is too long, or this user may not follow it.
-fn Store.full_path(self) -> Text? {
-  io.real_path(@folder) catch io.Error { reason: :denied | :invalid, .. } { return none }
-}
-
-fn Store.catalog_path(self) -> Path { "{@folder}/catalog" }
-
-fn Store.segment_path(self, id: SegmentId) -> Path { "{@folder}/segment-{id}" }
-
-fn Store.receipt_path(self, serial: Serial) -> Path { "{@folder}/receipt-{serial}" }
-
-fn Store.pending_path(self, serial: Serial) -> Path { "{@folder}/pending-{serial}" }
-
-// The numbers of the folder's files of this kind, in order.
-fn Store.numbers(self, kind: FileKind) -> List<SegmentId> {
-  io.list_names(@folder).filter_map(name => number_of(name, kind)).sorted()
-}
-
-fn number_of(file_name: Str, kind: FileKind) -> SegmentId? {
-  digits = try file_name.strip_prefix("{kind.name}-")
-  if digits.starts_with("0") { return none }
-  SegmentId.of(try digits.parse_digits(10))
 }

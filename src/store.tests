@@ -507,7 +507,7 @@ test "a second working copy hides no segment, even if it was changed later" {
 
 // Replaces the receipt with the one that an earlier build would have written.
 fn Store.make_receipt_early(self) {
-  for serial in @numbers(:receipt) { io.remove(@receipt_path(serial)) }
+  for serial in @receipt_serials() { io.remove(@receipt_path(serial)) }
   catalog = @read_catalog()
   next_segment = catalog.next_segment
   fingerprints = Map.of(catalog.segments().keys(), id => (id, catalog.fingerprint(id)))
@@ -638,7 +638,7 @@ test "without a receipt, as in an earlier build's store, an unlisted segment is 
   store = new_store(segment_bytes: 1)
   empty = back_up()
   store.add_named(["a", "b"])
-  for serial in store.numbers(:receipt) { io.remove(store.receipt_path(serial)) }
+  for serial in store.receipt_serials() { io.remove(store.receipt_path(serial)) }
   copy_back(empty)
   expect store.faults().is_empty()
   store.add_named(["c"])
