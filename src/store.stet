@@ -6,7 +6,7 @@
 //
 // An interrupted change and a restored catalog both leave segments that the catalog doesn't list.
 // The first kind are deleted, and the second must be kept. The receipts tell them apart.
-part store/folder
+part store/folder, store/snapshot
 
 import bytes
 import file_changes
@@ -25,9 +25,6 @@ import ./segment { Segment }
 const default_segment_bytes = 128 << 20
 
 pub data Store { folder: Path, segment_bytes: Size = default_segment_bytes }
-
-// The files of one catalog's segments. They're open, so they outlast a change that deletes them.
-pub type SegmentFiles { store: Store, files: Map<SegmentId, io.File> }
 
 // A segment that can't be read in full or is newer than the catalog, and the manuscripts at stake.
 pub data Fault { problem: Text, manuscripts: List<Name>, is_newer: Bool = false }
@@ -64,63 +61,6 @@ pub fn Store.create(self, take rules: CharTable) {
   }
 
   _ = block_file.save(@catalog_path(), catalog_id, bytes.encode(Catalog.new(rules)))
-}
-
-// Opens the files of one state of the store, or just the one that has the manuscript `only`.
-// Readers take no lock, so a change may delete a file first. Only this short step is then repeated.
-pub fn Store.snapshot(self, only: Name? = none) -> (Catalog, SegmentFiles) {
-  claim if succeeds {
-    last Store.read_catalog returned catalog and identical(catalog, result.0)
-  }
-
-  loop {
-    catalog = @read_catalog()
-    ids = catalog.segments()
-      .keys()
-      .filter(id => only.map(name => catalog.is_current(name, id)) else true)
-    files = @open_files(ids) catch e {
-      if e.reason is :missing and @read_catalog() != catalog { continue }
-      fail e
-    }
-
-    return (catalog, SegmentFiles { store: self, files })
-  }
-}
-
-// The newest go first, since a change is likeliest to delete those. If the system's limit on open
-// files is reached, the older ones are left until they're needed.
-fn Store.open_files(self, ids: [SegmentId]) -> Map<SegmentId, io.File> {
-  newest_first = ids.sorted().reversed()
-  var files = Map<SegmentId, io.File>()
-  for done, id in newest_first {
-    files[id] = io.open(@segment_path(id)) catch io.Error { reason: :too_many, .. } {
-      files.retain((kept, _) => kept > newest_first[done / 2])
-      break
-    }
-  }
-
-  files
-}
-
-// Each segment can be taken once.
-pub fn SegmentFiles.take_segment(edit self, catalog: Catalog, id: SegmentId) -> Segment {
-  file = @files.swap_remove(id) else return @store.open_segment(catalog, id)
-  read_segment(file, catalog, id)
-}
-
-fn Store.open_segment(self, catalog: Catalog, id: SegmentId) -> Segment {
-  read_segment(io.open(@segment_path(id)), catalog, id)
-}
-
-// If a segment lacked a transcription that the catalog lists there, a search would miss that
-// without noticing. The checksums rule that out, except in a segment that has no fingerprint.
-fn read_segment(take file: io.File, catalog: Catalog, id: SegmentId) -> Segment {
-  opened = segment.open(file, id, catalog.fingerprint(id))
-  for name, listing in catalog.listings {
-    if listing.segment == id { opened.verify_entry(name, listing.size) }
-  }
-
-  opened
 }
 
 pub fn Store.transcription(self, name: Name) -> Text {
