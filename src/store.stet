@@ -6,7 +6,7 @@
 //
 // An interrupted change and a restored catalog both leave segments that the catalog doesn't list.
 // The first kind are deleted, and the second must be kept. The receipts tell them apart.
-part store/folder, store/snapshot, store/sealing
+part store/folder, store/snapshot, store/sealing, store/faults
 
 import bytes
 import file_changes
@@ -25,9 +25,6 @@ import ./segment { Segment }
 const default_segment_bytes = 128 << 20
 
 pub data Store { folder: Path, segment_bytes: Size = default_segment_bytes }
-
-// A segment that can't be read in full or is newer than the catalog, and the manuscripts at stake.
-pub data Fault { problem: Text, manuscripts: List<Name>, is_newer: Bool = false }
 
 pub type Refusal =
   | not_a_store(Text)
@@ -69,28 +66,6 @@ pub fn Store.transcription(self, name: Name) -> Text {
   files.take_segment(catalog, listing.segment).original(name)
 }
 
-// Reads every segment in the catalog from start to end, and then looks for newer ones.
-pub fn Store.faults(self) -> List<Fault> {
-  _lock = @lock()  // Otherwise a segment that a change deletes meanwhile would seem lost.
-  catalog = @read_catalog()
-  var faults = List<Fault>()
-  for id in catalog.segments().keys().sorted() {
-    @open_segment(catalog, id).verify() catch e {
-      if e is io.Error(failure) and not @is_loss(id, failure) { fail failure }
-      faults.push(Fault { problem: "{e}", manuscripts: catalog.names_in(id) })
-    }
-  }
-
-  receipts = @read_receipts()
-  for id in @newer_segments(catalog, receipts) {
-    problem: LogLine = "{@segment_path(id).display()} is newer than the catalog"
-    manuscripts = @open_unknown(receipts.values(), id).map(newer => newer.names()) else []
-    faults.push(Fault { problem: "{problem}", manuscripts, is_newer: true })
-  }
-
-  faults
-}
-
 // The segments in the folder that were sealed by successful changes after this catalog's, in order.
 fn Store.newer_segments(self, catalog: Catalog, receipts: Receipts) -> List<SegmentId> {
   @unknown_segments(catalog, receipt_rules.without_earlier(receipts, catalog))
@@ -112,38 +87,22 @@ fn Store.unknown_segments(self, catalog: Catalog, receipts: [Receipt]) -> List<S
 
 // A catalog's own segment may have been restored with it, in place of the one on a receipt.
 fn Store.belongs_to(self, catalog: Catalog, id: SegmentId) -> Bool {
-  id < catalog.next_segment and @unless_damaged(id, () => @open_segment(catalog, id)) is not none
+  id < catalog.next_segment and @try_reading(id, () => @open_segment(catalog, id)) is :sound(_)
 }
 
 // Opens a segment that the catalog has no fingerprint for, unless it's damaged.
 fn Store.open_unknown(self, receipts: [Receipt], id: SegmentId) -> Segment? {
   path = @segment_path(id)
   for fingerprint in receipts.filter_map(receipt => receipt.fingerprints.get(id)) {
-    return @unless_damaged(id, () => segment.open(io.open(path), id, fingerprint)) else continue
+    reading = @try_reading(id, () => segment.open(io.open(path), id, fingerprint))
+    if take reading is :sound(opened) { return opened }
   }
 
-  @unless_damaged(
+  reading = @try_reading(
     id,
     () => segment.open(io.open(path), id, block_file.open_unrecorded(path, id).fingerprint),
   )
-}
-
-fn Store.unless_damaged(
-  self,
-  id: SegmentId,
-  open: fn() -> Segment fails block_file.Damaged | io.Error,
-) -> Segment? {
-  open() catch e {
-    if e is io.Error(failure) and not @is_loss(id, failure) { fail failure }
-    return none
-  }
-}
-
-// The segment is missing, or isn't a file. Any other failure, even a disk's, may pass, and says
-// nothing against its bytes. The reason alone won't do, as a pipe gives just `invalid`.
-fn Store.is_loss(self, id: SegmentId, failure: io.Error) -> Bool {
-  failure.reason is :missing | :is_folder | :not_file | :invalid
-    and io.stat(@segment_path(id))?.kind != :file
+  if take reading is :sound(opened) { opened } else { none }
 }
 
 // Adds a batch of manuscripts. Each one's text is read from its source only as it's sealed.
