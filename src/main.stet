@@ -61,7 +61,7 @@ claim never uses io.remove except [Store.commit]
 
 // No segment is written or deleted unless the folder was found to hold no newer one.
 claim before segment.seal(_, _, _, _) { has_no_newer_segment() }
-claim before Store.commit(_, _, _) { has_no_newer_segment() }
+claim before Store.commit(_, _) { has_no_newer_segment() }
 
 spec fn has_no_newer_segment() -> Bool {
   last Store.newer_segments returned found and found.is_empty()

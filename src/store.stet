@@ -6,7 +6,7 @@
 //
 // An interrupted change and a restored catalog both leave segments that the catalog doesn't list.
 // The first kind are deleted, and the second must be kept. The receipts tell them apart.
-part store/folder, store/snapshot, store/sealing, store/faults
+part store/folder, store/snapshot, store/sealing, store/commit, store/faults
 
 import bytes
 import file_changes
@@ -155,7 +155,7 @@ pub fn Store.set_table(self, rules: CharTable) {
 
 // Every change to an existing store goes through here.
 fn Store.change<E>(self, apply: fn(edit Catalog) fails E) {
-  claim if succeeds { Store.save_with_receipt returned _ }
+  claim if succeeds { Store.save returned _ }
 
   _lock = @lock()
   var catalog = @read_catalog()
@@ -169,7 +169,7 @@ fn Store.change<E>(self, apply: fn(edit Catalog) fails E) {
   serial = receipt_rules.next_serial(receipts)
   catalog.serial = serial
   for id in abandoned { @set_aside(id, serial) }
-  @commit(catalog, serial)
+  @commit(catalog)
 }
 
 // Only the clock says that an abandoned segment isn't newer, and that's no ground to delete it.
@@ -177,60 +177,4 @@ fn Store.set_aside(self, id: SegmentId, serial: Serial) {
   kept = @aside_path(serial, id)
   io.rename(@segment_path(id), kept)
   Log.line("concordance: a segment that the catalog doesn't know is now {kept.display()}")
-}
-
-fn Store.commit(self, catalog: Catalog, serial: Serial) {
-  // A segment is only deleted once a catalog that doesn't need it has been saved.
-  claim before Store.delete_segment(_, id) {
-    Store.save_with_receipt(_, catalog, _) returned _
-      and every _, listing in catalog.listings { listing.segment != id }
-  }
-
-  @save_with_receipt(catalog, serial)
-
-  // The change has been made by now, so it mustn't be reported as a failure.
-  @delete_unused(catalog, serial) catch e {
-    Log.line("concordance: the change is saved, but unused files remain until the next one: {e}")
-  }
-}
-
-// This also clears away whatever an interrupted change left behind.
-fn Store.delete_unused(self, catalog: Catalog, latest: Serial) {
-  in_use = catalog.segments()
-  for id in @segment_ids() {
-    if not in_use.has(id) { @delete_segment(id) }
-  }
-
-  for serial in @pending_serials() { @delete_pending(serial) }
-  for serial in @receipt_serials() {
-    if serial != latest { io.remove(@receipt_path(serial), durable: false) }
-  }
-
-  _ = file_changes.remove_temps(@folder)
-}
-
-fn Store.delete_segment(self, id: SegmentId) { io.remove(@segment_path(id)) }
-
-// The receipt has to go first, as it would count once the pending catalog was gone.
-fn Store.delete_pending(self, serial: Serial) {
-  io.remove(@receipt_path(serial))
-  io.remove(@pending_path(serial))
-}
-
-// The rename both replaces the catalog and makes the receipt count. So no interruption can leave
-// a change that took effect without a receipt, or a receipt for a change that didn't.
-fn Store.save_with_receipt(self, catalog: Catalog, serial: Serial) {
-  claim if succeeds { io.rename(durable: true) returned _ }
-  claim before io.rename(from, _, _) {
-    block_file.save(path: from, id: catalog_id) returned _
-      and block_file.save(id: receipt_id(serial)) returned _
-  }
-
-  pending = @pending_path(serial)
-  if io.exists(pending) { @delete_pending(serial) }
-  _ = io.create_new(pending, replacing: @catalog_path())  // The catalog keeps its permissions.
-  _ = block_file.save(pending, catalog_id, bytes.encode(catalog))
-  receipt = Receipt(catalog, @full_path())
-  _ = block_file.save(@receipt_path(serial), receipt_id(serial), bytes.encode(receipt))
-  io.rename(pending, @catalog_path())
 }
