@@ -4,14 +4,15 @@ import bytes { Bytes }
 import ./block_file { Fingerprint }
 import ./catalog as catalogs { Catalog, SegmentId, Serial }
 
-pub data Receipt {
-  next_segment: SegmentId = 1,
-  fingerprints: Map<SegmentId, Fingerprint> = Map(),
-  origin: Origin?,  // Earlier builds didn't record this.
+pub type Receipt {
+  pub readonly next_segment: SegmentId = 1,
+  pub readonly fingerprints: Map<SegmentId, Fingerprint> = Map(),
+  origin: Origin?,
 }
 
-// The store's full path at the time of a change, if it could be found.
-pub data Origin { folder: Text? }
+// Saved receipts keep two facts in this one optional field, so it's only read through `folder` and
+// `is_from_earlier_build`.
+data Origin { folder: Text? }
 
 pub Receipt is Bytes { is_saved = true }
 
@@ -50,16 +51,11 @@ pub fn Receipt.new(catalog: Catalog, take folder: Text?) -> Receipt {
   Receipt { next_segment: catalog.next_segment, fingerprints: catalog.fingerprints, origin }
 }
 
-// Leaves out the changes that came before the one that wrote this catalog, at the same path. Either
-// it built on them, or the archivist had abandoned them by going back to a backup. A change at
-// another path may be a second working copy's, which nobody has abandoned.
-pub fn without_earlier(receipts: Receipts, catalog: Catalog) -> List<Receipt> {
-  serial = catalog.serial else return receipts.values()
-  folder = receipts.get(serial)?.origin?.folder else return receipts.values()
-  var kept = copy receipts
-  kept.retain((other, receipt) => other >= serial or receipt.origin?.folder != folder)
-  kept.values()
-}
+// The store's full path at the time of the change, if that was recorded.
+pub fn Receipt.folder(self) -> Text? { @origin?.folder }
+
+// Its serial is then the number of the next segment, and not a time.
+pub fn Receipt.is_from_earlier_build(self) -> Bool { @origin is none }
 
 // Whether a change that took effect sealed a segment with this number, unknown to the catalog.
 pub fn Receipt.is_ahead_of(self, catalog: Catalog, id: SegmentId) -> Bool {
@@ -69,7 +65,3 @@ pub fn Receipt.is_ahead_of(self, catalog: Catalog, id: SegmentId) -> Bool {
   // A number is used twice if the whole store goes back to a backup, and is then changed.
   @fingerprints.get(id) is some(fingerprint) and fingerprint != catalog.fingerprint(id)
 }
-
-// An earlier build named its receipt after the next segment. So one that came with a backup may
-// have overwritten the receipt for this segment.
-pub fn Receipt.may_hide(self, id: SegmentId) -> Bool { @origin is none and id < @next_segment }

@@ -1,12 +1,12 @@
-// A store is a folder that holds a catalog, its segments and the last change's receipt.
+// A store is a folder that holds a catalog, its segments and receipts. A change leaves just its own
+// receipt, but each backup that's copied over the folder brings another.
 //
-// A change seals any new segments first, and then replaces the catalog in one atomic step. So
-// whenever it's interrupted, the store is either as it was or fully changed. Segments that are no
-// longer needed are deleted last.
+// A change seals any new segments first, and then commits by replacing the catalog in one atomic
+// step. So whenever it's interrupted, the store is either as it was or fully changed.
 //
-// An interrupted change and a restored catalog both leave segments that the catalog doesn't list.
-// The first kind are deleted, and the second must be kept. The receipts tell them apart.
-part store/folder, store/snapshot, store/sealing, store/commit, store/faults
+// The folder may also hold segments that the catalog doesn't list, which are newer, abandoned or
+// unused. store/unlisted.stet says what becomes of each kind.
+part store/folder, store/snapshot, store/sealing, store/commit, store/unlisted, store/faults
 
 import bytes
 import file_changes
@@ -66,45 +66,6 @@ pub fn Store.transcription(self, name: Name) -> Text {
   files.take_segment(catalog, listing.segment).original(name)
 }
 
-// The segments in the folder that were sealed by successful changes after this catalog's, in order.
-fn Store.newer_segments(self, catalog: Catalog, receipts: Receipts) -> List<SegmentId> {
-  @unknown_segments(catalog, receipt_rules.without_earlier(receipts, catalog))
-}
-
-// The segments in the folder that these receipts tell of, and the catalog doesn't, in order.
-fn Store.unknown_segments(self, catalog: Catalog, receipts: [Receipt]) -> List<SegmentId> {
-  in_use = catalog.segments()
-  @segment_ids().filter(id => {
-    if receipts.any(each => each.is_ahead_of(catalog, id)) { return not @belongs_to(catalog, id) }
-
-    // The segment's own receipt may be gone, so the file has to speak for itself.
-    receipts.any(each => each.may_hide(id))
-      and not in_use.has(id)
-      and not @belongs_to(catalog, id)
-      and @open_unknown(receipts, id) is not none
-  })
-}
-
-// A catalog's own segment may have been restored with it, in place of the one on a receipt.
-fn Store.belongs_to(self, catalog: Catalog, id: SegmentId) -> Bool {
-  id < catalog.next_segment and @try_reading(id, () => @open_segment(catalog, id)) is :sound(_)
-}
-
-// Opens a segment that the catalog has no fingerprint for, unless it's damaged.
-fn Store.open_unknown(self, receipts: [Receipt], id: SegmentId) -> Segment? {
-  path = @segment_path(id)
-  for fingerprint in receipts.filter_map(receipt => receipt.fingerprints.get(id)) {
-    reading = @try_reading(id, () => segment.open(io.open(path), id, fingerprint))
-    if take reading is :sound(opened) { return opened }
-  }
-
-  reading = @try_reading(
-    id,
-    () => segment.open(io.open(path), id, block_file.open_unrecorded(path, id).fingerprint),
-  )
-  if take reading is :sound(opened) { opened } else { none }
-}
-
 // Adds a batch of manuscripts. Each one's text is read from its source only as it's sealed.
 pub fn Store.add<S: Copy, E>(
   self,
@@ -161,7 +122,7 @@ fn Store.change<E>(self, apply: fn(edit Catalog) fails E) {
   var catalog = @read_catalog()
   receipts = @read_receipts()
   if not @newer_segments(catalog, receipts).is_empty() { fail Refusal.old_catalog }
-  abandoned = @unknown_segments(catalog, receipts.values())
+  abandoned = @abandoned_segments(catalog, receipts)
 
   // If this change reused a number and was interrupted, what it left would seem to be newer.
   for _, receipt in receipts { catalog.skip_to(receipt.next_segment) }
@@ -170,11 +131,4 @@ fn Store.change<E>(self, apply: fn(edit Catalog) fails E) {
   catalog.serial = serial
   for id in abandoned { @set_aside(id, serial) }
   @commit(catalog)
-}
-
-// Only the clock says that an abandoned segment isn't newer, and that's no ground to delete it.
-fn Store.set_aside(self, id: SegmentId, serial: Serial) {
-  kept = @aside_path(serial, id)
-  io.rename(@segment_path(id), kept)
-  Log.line("concordance: a segment that the catalog doesn't know is now {kept.display()}")
 }

@@ -340,12 +340,14 @@ test "a second working copy hides no segment, even if it was changed later" {
 
 // Replaces the receipt with the one that an earlier build would have written.
 fn Store.make_receipt_early(self) {
+  @delete_receipts()
+  receipt = receipt_rules.early_receipt(@read_catalog())
+  serial = Serial(receipt.next_segment)
+  _ = block_file.save(@receipt_path(serial), receipt_id(serial), bytes.encode(receipt))
+}
+
+fn Store.delete_receipts(self) {
   for serial in @receipt_serials() { io.remove(@receipt_path(serial)) }
-  catalog = @read_catalog()
-  next_segment = catalog.next_segment
-  fingerprints = Map.of(catalog.segments().keys(), id => (id, catalog.fingerprint(id)))
-  receipt = Receipt { next_segment, fingerprints, origin: none }
-  _ = block_file.save(@receipt_path(next_segment), receipt_id(next_segment), bytes.encode(receipt))
 }
 
 test "an earlier build's backup hides no segment, even if it overwrites the receipt" {
@@ -471,7 +473,7 @@ test "without a receipt, as in an earlier build's store, an unlisted segment is 
   store = new_store(segment_bytes: 1)
   empty = back_up()
   store.add_named(["a", "b"])
-  for serial in store.receipt_serials() { io.remove(store.receipt_path(serial)) }
+  store.delete_receipts()
   copy_back(empty)
   expect store.faults().is_empty()
   store.add_named(["c"])

@@ -41,11 +41,7 @@ fn Store.save(self, catalog: Catalog) {
 
 // This also clears away whatever an interrupted change left behind.
 fn Store.delete_unused(self, catalog: Catalog) {
-  in_use = catalog.segments()
-  for id in @segment_ids() {
-    if not in_use.has(id) { @delete_segment(id) }
-  }
-
+  for id in @unused_segments(catalog) { @delete_segment(id) }
   for serial in @pending_serials() { @delete_pending(serial) }
   for serial in @receipt_serials() {
     if serial != catalog.serial { io.remove(@receipt_path(serial), durable: false) }

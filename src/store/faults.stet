@@ -26,7 +26,7 @@ pub fn Store.faults(self) -> List<Fault> {
   receipts = @read_receipts()
   for id in @newer_segments(catalog, receipts) {
     problem: LogLine = "{@segment_path(id).display()} is newer than the catalog"
-    manuscripts = @open_unknown(receipts.values(), id).map(newer => newer.names()) else []
+    manuscripts = @open_unknown(receipts, id).map(newer => newer.names()) else []
     faults.push(Fault { segment: id, problem: "{problem}", manuscripts, is_newer: true })
   }
 
