@@ -6,8 +6,8 @@ import ./search
 
 with Fs, Disk, FileInfo, FileControl = FakeDisk.new()
 
-fn new_store(segment_bytes: Size) -> Store {
-  store = Store { folder: "db", segment_bytes }
+fn new_store(segment_bytes: Size, folder: Path = "db") -> Store {
+  store = Store { folder, segment_bytes }
   store.create(char_table.standard())
   store
 }
@@ -170,14 +170,14 @@ test "whichever catalog is restored, just the newer segments are reported and st
       expect Fs.files == files
     }
 
-    expect store.faults().map(fault => fault.problem).filter(problem => problem.contains("newer"))
-      == history.newer().map(id => "\"db/segment-{id}\" is newer than the catalog")
+    expect store.newer_faults().map(fault => (fault.segment, fault.problem))
+      == history.newer().map(id => (id, "\"db/segment-{id}\" is newer than the catalog"))
   }
 }
 
-fn Store.newer_names(self) -> List<Name> {
-  @faults().filter(fault => fault.is_newer).flat_map(fault => fault.manuscripts)
-}
+fn Store.newer_faults(self) -> List<Fault> { @faults().filter(fault => fault.is_newer) }
+
+fn Store.newer_names(self) -> List<Name> { @newer_faults().flat_map(fault => fault.manuscripts) }
 
 // Adds b and c, with a power cut after this many writes and syncs. Returns whether they're listed.
 fn Store.add_until_power_cut(self, operations: Size, seed: Int) -> Bool {
@@ -192,8 +192,8 @@ const max_operations = 45
 
 type Backup = List<(Text, List<u8>)>
 
-fn back_up() -> Backup {
-  io.list_names("db").map(name => (name, io.read("db/{name}")))
+fn back_up(folder: Path = "db") -> Backup {
+  io.list_names(folder).map(name => (name, io.read("{folder}/{name}")))
 }
 
 fn copy_back(backup: Backup) {
@@ -222,8 +222,7 @@ test "a newer segment is kept even if the restored catalog had another with its 
   second = back_up()
   abandoned = io.read("db/catalog")
 
-  io.remove_tree("db")
-  copy_back(first)
+  go_back_to(first)
   store.add_named(["d"])
   io.save("db/catalog", abandoned)
   expect store.newer_names() == ["d"]
@@ -240,8 +239,7 @@ test "a segment that's restored with its catalog isn't newer, though the one tha
   first = back_up()
   store.add_named(["a"])
   second = back_up()
-  io.remove_tree("db")
-  copy_back(first)
+  go_back_to(first)
   store.add_named(["b", "c"])
   copy_back(second)
   expect store.newer_names() == ["c"]
@@ -254,11 +252,13 @@ fn go_back_to(backup: Backup) {
 
 // Makes Monday's backup, with a, and Tuesday's, with d merged in. Goes back to Monday's on the next
 // day, and returns Tuesday's.
-fn Store.abandon_tuesday(self) -> Backup {
+fn Store.abandon_tuesday(self, is_earlier_build: Bool = false) -> Backup {
   @add_named(["a"])
+  if is_earlier_build { @make_receipt_early() }
   monday = back_up()
   @add_named(["d"])
   @merge()
+  if is_earlier_build { @make_receipt_early() }
   tuesday = back_up()
   _ = tasks.sleep(24h)
   go_back_to(monday)
@@ -331,10 +331,9 @@ test "a second working copy hides no segment, even if it was changed later" {
   store.add_named(["b"])
   store.merge()
   _ = tasks.sleep(24h)
-  other = Store { folder: "other" }
-  other.create(char_table.standard())
+  other = new_store(segment_bytes: 100, folder: "other")
   for _ in 0..each(1, 3) { other.add_named(["d"]) }
-  copy_back(io.list_names("other").map(name => (name, io.read("other/{name}"))))
+  copy_back(back_up("other"))
   expect store.newer_names() == ["b"]
 }
 
@@ -352,15 +351,7 @@ fn Store.delete_receipts(self) {
 
 test "an earlier build's backup hides no segment, even if it overwrites the receipt" {
   store = new_store(segment_bytes: 100)
-  store.add_named(["a"])
-  store.make_receipt_early()
-  monday = back_up()
-  store.add_named(["d"])
-  store.merge()
-  store.make_receipt_early()
-  tuesday = back_up()
-
-  go_back_to(monday)
+  tuesday = store.abandon_tuesday(is_earlier_build: true)
   store.add_named(["b"])
   if each(false, true) { store.add_named(["c"]) }
   store.make_receipt_early()
@@ -406,12 +397,6 @@ fn Store.change_at(self, time: Size, edit times: Times, edit rng: random.Rng) ->
   is_made or is_cut_short
 }
 
-// The names of the files that check calls newer.
-fn Store.newer_files(self) -> List<Text> {
-  faults = @faults().filter(fault => fault.is_newer)
-  io.list_names("db").filter(name => faults.any(fault => fault.problem.contains("/{name}\"")))
-}
-
 test "however backups are copied, each newer segment is reported, and no change leaves one" (
   seed: u64,
 ) {
@@ -436,14 +421,14 @@ test "however backups are copied, each newer segment is reported, and no change 
         for (name, _) in copied { times[name] = its_times[name] }
       }
       else => {
-        for name in store.newer_files() { io.remove("db/{name}") }
+        for fault in store.newer_faults() { io.remove("db/segment-{fault.segment}") }
         expect store.change_at(time, edit times, edit rng)
-        expect store.newer_files() == []
+        expect store.newer_faults() == []
       }
     }
 
     files = back_up()
-    reported = store.newer_files()
+    reported = store.newer_faults().map(fault => "segment-{fault.segment}")
     for (name, _) in files {
       if name.starts_with("segment-") and times[name] > times["catalog"] {
         expect reported.has(name)
