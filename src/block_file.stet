@@ -82,7 +82,7 @@ pub fn save(path: Path, id: Int, contents: [u8]) -> Fingerprint {
   fingerprint
 }
 
-pub fn open(path: Path, id: Int, fingerprint: Fingerprint) -> BlockFile {
+fn open(path: Path, id: Int, fingerprint: Fingerprint) -> BlockFile {
   from_file(io.open(path), id, fingerprint)
 }
 

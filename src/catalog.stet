@@ -27,7 +27,7 @@ pub type Catalog {
 
 pub Catalog is Bytes {
   is_saved = true
-  rules as "ignored"
+  rules as "ignored"  // Saved catalogs have this name, from when a table only ignored characters.
 }
 
 pub fn Catalog.new(take rules: CharTable) -> Catalog { Catalog { rules } }

@@ -17,6 +17,7 @@ pub type CharTable { ignored: CharSet, same: Lines = Map(), gaps: Lines = Map() 
   claim every char, _ in @same { not @ignored.has(char) }
   claim every char, _ in @gaps { not @ignored.has(char) }
 
+// Saved tables have the name that this field had when it was a plain list of ranges.
 pub CharTable is Bytes { ignored as "ranges" }
 
 pub fn CharTable.empty() -> CharTable { CharTable { ignored: CharSet.of([]) } }
