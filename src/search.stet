@@ -1,5 +1,6 @@
 // Searches all the segments of a store, as if they were one.
-part spellings, whole_words, proofs/matches, proofs/ranks, proofs/hits, proofs/tallies, proofs/words
+part search/spellings, search/whole_words, search/stretches
+part proofs/matches, proofs/ranks, proofs/hits, proofs/tallies, proofs/words
 
 import json { Json }
 import ./archive as archives { Archive }

@@ -24,31 +24,6 @@ spec fn spelled_among(positions: [Position], sealed: Sealed, length: Int, text: 
   positions.count(position => spelling_in(sealed, position, length) == text)
 }
 
-spec fn has_room(sealed: Sealed, position: Position, length: Int) -> Bool {
-  0 < length <= sealed.suffix(position).letters.size
-}
-
-spec fn have_room(sealed: Sealed, positions: [Position], length: Int) -> Bool {
-  every position in positions { has_room(sealed, position, length) }
-}
-
-spec fn can_quote(segment: Segment, sealed: Sealed, rules: CharTable) -> Bool {
-  segment.reads_as(sealed) and identical(sealed.rules, rules)
-}
-
-// The positions are in one manuscript, and all lie between the first and the last.
-spec fn is_stretch(sealed: Sealed, positions: [Position]) -> Bool {
-  every position in positions {
-    positions[0] <= position <= positions[positions.size - 1]
-      and sealed.owner(position) == sealed.owner(positions[0])
-  }
-}
-
-proof fn stretch_has_room(sealed: Sealed, first: Position, last: Position, length: Int) {
-  require first <= last, sealed.owner(first) == sealed.owner(last), has_room(sealed, last, length)
-  claim has_room(sealed, first, last - first + length)
-}
-
 proof fn stretch_keeps_spelling(
   passage: Passage,
   sealed: Sealed,

@@ -9,10 +9,6 @@ data Tally { matches: Int = 0, manuscripts: Set<Name> = Set() }
 // There's one for each spelling, by its text.
 type Tallies = Map<List<Char>, Tally>
 
-// A query may have millions of matches, so all that begin in a stretch of this many letters are
-// read together.
-const stretch_size = 512
-
 // The most frequent comes first, and ties are in order of their text.
 pub fn spellings(store: Store, query: Str, is_word: Bool = false) -> List<Spelling> {
   claim never uses files except [files.read]
@@ -106,22 +102,6 @@ fn Run.tally(self, edit tallies: Tallies, rules: CharTable, letters: [Char]) {
     tally_stretch(edit tallies, @segment, stretch, rules, letters)
     spec done = done + stretch
   }
-}
-
-fn into_stretches(segment: Segment, positions: [Position]) -> List<[Position]> {
-  proved require positions.is_sorted()
-  claim result.flat_map(each => each) == positions
-  claim every stretch in result {
-    stretch.size > 0 and every position in stretch { positions.has(position) }
-  }
-
-  claim every sealed: Sealed {
-    every stretch in result {
-      if segment.is_open_on(sealed) { is_stretch(sealed, stretch) }
-    }
-  }
-
-  positions.chunks_by(position => (segment.entry_index(position), position / stretch_size))
 }
 
 fn tally_stretch(
