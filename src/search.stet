@@ -1,6 +1,6 @@
 // Searches all the segments of a store, as if they were one.
-part search/spellings, search/whole_words, search/stretches
-part proofs/matches, proofs/ranks, proofs/hits, proofs/tallies, proofs/words
+part search/spellings, search/runs, search/whole_words, search/stretches
+part proofs/candidates, proofs/ranks, proofs/hits, proofs/tallies, proofs/words
 
 import json { Json }
 import ./archive as archives { Archive }
@@ -32,13 +32,6 @@ pub data EmptyQuery {}
 EmptyQuery is Shown {
   fn text(self) -> LogLine { "the query needs a character that the table doesn't ignore" }
 }
-
-// Where one segment has a query's letters, even inside a word. That includes transcriptions that
-// were later replaced or removed, so `is_current` says which of the segment's entries count.
-type Matches { segment: Segment, slots: Slots, is_current: List<Bool> }
-
-// One segment's current matches, in order.
-type Run { segment: Segment, positions: List<Position> }
 
 // There's one for each pair of runs, by their indexes.
 type Comparers = Map<(Size, Size), Comparer>
@@ -90,7 +83,7 @@ fn count_in(edit files: SegmentFiles, catalog: Catalog, pattern: Pattern) -> Int
     total += if pattern.is_word {
       Run.find(edit files, catalog, id, pattern).positions.size
     } else {
-      Matches.find(edit files, catalog, id, pattern.letters).count()
+      Candidates.find(edit files, catalog, id, pattern.letters).count()
     }
   }
 
@@ -390,80 +383,6 @@ fn pattern_of(query: Str, is_word: Bool, catalog: Catalog) -> Pattern {
   letters = catalog.rules.strip(query.char_list())
   if letters.is_empty() { fail EmptyQuery {} }
   Pattern { letters, is_word }
-}
-
-fn Run.find(edit files: SegmentFiles, catalog: Catalog, id: SegmentId, pattern: Pattern) -> Run {
-  proved require not pattern.letters.is_empty()
-  claim if succeeds { result.segment.id() == id }
-  claim every archive: Archive {
-    if succeeds
-        and archive.is_read_by(catalog)
-        and (any _, listing in catalog.listings { listing.segment == id }) {
-      result.segment.is_open_on(archive.segment(id))
-        and result.positions == archive.matches(id, pattern)
-    }
-  } by {
-    matches_are_among_candidates(archive, id, pattern)
-  }
-
-  var run = Matches.find(edit files, catalog, id, pattern.letters).into_run()
-  if pattern.is_word { run.keep_whole_words(catalog.rules, pattern.letters.size) }
-  run
-}
-
-fn Matches.find(
-  edit files: SegmentFiles,
-  catalog: Catalog,
-  id: SegmentId,
-  letters: [Char],
-) -> Matches {
-  claim if succeeds { result.segment.id() == id }
-  claim every archive: Archive {
-    sealed = archive.segment(id)
-    if succeeds
-        and identical(archive.catalog, catalog)
-        and sealed.is_sound()
-        and block_file.reads_as(id, sealed.contents) {
-      result.are_in(sealed) and result.current(sealed) == archive.candidates(id, letters)
-    }
-  } by {
-    current_slots_are_the_candidates(result, archive, id, letters)
-  }
-
-  segment = files.take_segment(catalog, id)
-  slots = segment.slots_matching(letters)
-  is_current = segment.entries().map(entry => catalog.is_current(entry.name, id))
-  Matches { segment, slots, is_current }
-}
-
-fn Matches.count(self) -> Int {
-  claim every sealed: Sealed {
-    if succeeds and @are_in(sealed) and @segment.reads_as(sealed) {
-      result == @current(sealed).size
-    }
-  }
-
-  if @is_current.has(false) { @current_positions().size } else { @slots.end - @slots.start }
-}
-
-fn Matches.current_positions(self) -> List<Position> {
-  claim every sealed: Sealed {
-    if succeeds and @are_in(sealed) and @segment.reads_as(sealed) { result == @current(sealed) }
-  } by {
-    nothing_to_drop(self, sealed)
-  }
-
-  var positions = @segment.positions(@slots)
-  if @is_current.has(false) {
-    positions.retain(position => @is_current[@segment.entry_index(position)])
-  }
-
-  positions
-}
-
-fn Matches.into_run(take self) -> Run {
-  positions = @current_positions()
-  Run { segment: take @segment, positions }
 }
 
 fn Run.hit(self, index: Size, rules: CharTable, letters: [Char], context: Size) -> Hit {

@@ -1,48 +1,49 @@
-// Why dropping the replaced and removed transcriptions leaves just a segment's current matches.
+// Why dropping the replaced and removed transcriptions leaves just a segment's candidates.
 part of search
 
-spec fn Matches.are_in(self, sealed: Sealed) -> Bool {
+spec fn Candidates.are_in(self, sealed: Sealed) -> Bool {
   @segment.is_open_on(sealed)
     and @slots.end <= sealed.positions.size
     and @is_current.size == sealed.entries.size
 }
 
-spec fn Matches.keeps(self, sealed: Sealed, position: Position) -> Bool {
+spec fn Candidates.keeps(self, sealed: Sealed, position: Position) -> Bool {
   sealed.owner(position) is some(index) and @is_current.get(index) == true
 }
 
-spec fn Matches.current(self, sealed: Sealed) -> [Position] {
+spec fn Candidates.current(self, sealed: Sealed) -> [Position] {
   require @slots.end <= sealed.positions.size
 
   sealed.positions[@slots.start..@slots.end].filter(position => @keeps(sealed, position))
 }
 
-proof fn nothing_to_drop(matches: Matches, sealed: Sealed) {
-  require matches.are_in(sealed)
+proof fn nothing_to_drop(candidates: Candidates, sealed: Sealed) {
+  require candidates.are_in(sealed)
 
-  spec found = sealed.positions[matches.slots.start..matches.slots.end]
-  claim matches.is_current.has(false) or matches.current(sealed) == found
+  spec found = sealed.positions[candidates.slots.start..candidates.slots.end]
+  claim candidates.is_current.has(false) or candidates.current(sealed) == found
 }
 
 proof fn current_slots_are_the_candidates(
-  matches: Matches,
+  candidates: Candidates,
   archive: Archive,
   id: SegmentId,
   letters: [Char],
 ) {
   spec sealed = archive.segment(id)
 
-  require matches.slots.are_matches(sealed, letters), matches.is_current.size == sealed.entries.size
+  require candidates.slots.are_matches(sealed, letters),
+    candidates.is_current.size == sealed.entries.size
   require every i, entry in sealed.entries {
-    matches.is_current[i] == archive.catalog.is_current(entry.name, id)
+    candidates.is_current[i] == archive.catalog.is_current(entry.name, id)
   }
 
-  claim matches.current(sealed) == archive.candidates(id, letters)
+  claim candidates.current(sealed) == archive.candidates(id, letters)
 
   filter_within(
     sealed.positions,
-    matches.slots,
-    position => matches.keeps(sealed, position),
+    candidates.slots,
+    position => candidates.keeps(sealed, position),
     position => archive.is_current(id, position)
       and letters.is_prefix_of(sealed.suffix(position).letters),
   )
