@@ -27,7 +27,7 @@ EmptyQuery is Shown {
   fn text(self) -> LogLine { "the query needs a character that the table doesn't ignore" }
 }
 
-// The search ended up reading this state of the store, and its segments were as they were written.
+// The search read this state of the store, and its segments were as they were written.
 spec fn has_read(archive: Archive) -> Bool {
   (last Store.read_catalog returned catalog and identical(catalog, archive.catalog))
     and archive.reads_back()

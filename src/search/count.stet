@@ -13,15 +13,7 @@ pub fn count(store: Store, query: Str, is_word: Bool = false) -> Int {
   }
 
   var (catalog, files) = store.snapshot()
-  count_in(edit files, catalog, pattern_of(query, is_word, catalog))
-}
-
-fn count_in(edit files: SegmentFiles, catalog: Catalog, pattern: Pattern) -> Int {
-  proved require not pattern.letters.is_empty()
-  claim every archive: Archive {
-    if succeeds and archive.is_read_by(catalog) { result == archive.occurrences(pattern) }
-  }
-
+  pattern = pattern_of(query, is_word, catalog)
   ids = catalog.segments().keys()
   var total = 0
   for done, id in ids {

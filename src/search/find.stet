@@ -23,48 +23,7 @@ pub fn find(store: Store, query: Str, request: PageRequest, is_word: Bool = fals
   }
 
   var (catalog, files) = store.snapshot()
-  find_in(edit files, catalog, pattern_of(query, is_word, catalog), request)
-}
-
-spec fn Page.is_right(self, archive: Archive, pattern: Pattern, request: PageRequest) -> Bool {
-  skipped = (request.number - 1) * request.size
-  @total == archive.occurrences(pattern)
-    and @number == request.number
-    and @page_count == @total.ceil_div(request.size)
-    and @hits.size == (@total - skipped).clamp(0, request.size)
-    and every i, hit in @hits { hit.is_right(archive, pattern, request.context, skipped + i) }
-}
-
-// This quotes an occurrence, and just `rank` others come before it.
-spec fn Hit.is_right(self, archive: Archive, pattern: Pattern, context: Size, rank: Int) -> Bool {
-  opaque
-
-  text = archive.text(@manuscript)
-  any at in 0..text.size {
-    occurrence = Suffix { letters: text[at..], name: @manuscript.bytes }
-    archive.is_match(pattern, occurrence)
-      and archive.rank(pattern, occurrence) == rank
-      and @passage.is_quoted_from(
-        archive.catalog.rules,
-        archive.original(@manuscript),
-        at,
-        pattern.letters.size,
-        context,
-      )
-  }
-}
-
-fn find_in(
-  edit files: SegmentFiles,
-  catalog: Catalog,
-  pattern: Pattern,
-  request: PageRequest,
-) -> Page {
-  proved require not pattern.letters.is_empty()
-  claim every archive: Archive {
-    if succeeds and archive.is_read_by(catalog) { result.is_right(archive, pattern, request) }
-  }
-
+  pattern = pattern_of(query, is_word, catalog)
   ids = catalog.segments().keys()
   runs = find_runs(edit files, catalog, ids, pattern)
   total = runs.sum(run => run.positions.size)
@@ -101,6 +60,34 @@ fn find_in(
   }
 
   Page { total, number: request.number, page_count, hits }
+}
+
+spec fn Page.is_right(self, archive: Archive, pattern: Pattern, request: PageRequest) -> Bool {
+  skipped = (request.number - 1) * request.size
+  @total == archive.occurrences(pattern)
+    and @number == request.number
+    and @page_count == @total.ceil_div(request.size)
+    and @hits.size == (@total - skipped).clamp(0, request.size)
+    and every i, hit in @hits { hit.is_right(archive, pattern, request.context, skipped + i) }
+}
+
+// This quotes an occurrence, and just `rank` others come before it.
+spec fn Hit.is_right(self, archive: Archive, pattern: Pattern, context: Size, rank: Int) -> Bool {
+  opaque
+
+  text = archive.text(@manuscript)
+  any at in 0..text.size {
+    occurrence = Suffix { letters: text[at..], name: @manuscript.bytes }
+    archive.is_match(pattern, occurrence)
+      and archive.rank(pattern, occurrence) == rank
+      and @passage.is_quoted_from(
+        archive.catalog.rules,
+        archive.original(@manuscript),
+        at,
+        pattern.letters.size,
+        context,
+      )
+  }
 }
 
 fn find_runs(

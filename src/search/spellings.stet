@@ -22,21 +22,7 @@ pub fn spellings(store: Store, query: Str, is_word: Bool = false) -> List<Spelli
   }
 
   var (catalog, files) = store.snapshot()
-  spellings_in(edit files, catalog, pattern_of(query, is_word, catalog))
-}
-
-spec fn are_spellings(found: [Spelling], archive: Archive, pattern: Pattern) -> Bool {
-  found.sum(each => each.matches) == archive.occurrences(pattern)
-    and found.all_distinct(each => each.text)
-    and every each in found { each.matches == archive.times_spelled(pattern, each.text) }
-}
-
-fn spellings_in(edit files: SegmentFiles, catalog: Catalog, pattern: Pattern) -> List<Spelling> {
-  proved require not pattern.letters.is_empty()
-  claim every archive: Archive {
-    if succeeds and archive.is_read_by(catalog) { are_spellings(result, archive, pattern) }
-  }
-
+  pattern = pattern_of(query, is_word, catalog)
   ids = catalog.segments().keys()
   var tallies = Tallies()
   for done, id in ids {
@@ -64,6 +50,12 @@ fn spellings_in(edit files: SegmentFiles, catalog: Catalog, pattern: Pattern) ->
   }
 
   found
+}
+
+spec fn are_spellings(found: [Spelling], archive: Archive, pattern: Pattern) -> Bool {
+  found.sum(each => each.matches) == archive.occurrences(pattern)
+    and found.all_distinct(each => each.text)
+    and every each in found { each.matches == archive.times_spelled(pattern, each.text) }
 }
 
 fn by_frequency(tallies: Tallies) -> List<Spelling> {
