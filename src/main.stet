@@ -70,9 +70,12 @@ spec fn has_no_newer_segment() -> Bool {
 // No search starts again on a later state of the store, or changes could keep it from ending.
 claim before Store.read_catalog(_) { segment.Segment.slots_matching never called }
 
-fn main() -> u8 {
+fn main() -> u8 { run_command_line(stores.default_segment_bytes) }
+
+// Tests pass a small `segment_bytes`, so that a few letters fill a segment.
+fn run_command_line(segment_bytes: Size) -> u8 {
   options = cli.read<Options>("concordance") catch e { return cli.report(e) }
-  run(Store { folder: options.store.path() }, options.command) catch e {
+  run(Store { folder: options.store.path(), segment_bytes }, options.command) catch e {
     return io.report(1, "concordance: {e}")
   }
 

@@ -5,11 +5,17 @@ import server/scenarios {
   write_file,
 }
 
-// Runs a test on a machine that has an empty store, db, and a few transcriptions.
-fn with_store(scene: fn()) {
-  files: List<(Str, [u8])> = [("a", "banana"), ("b", "ban\u{180B}dana"), ("new/a", "cabana")]
-  scenarios.run(main, autostart: false, files: files, () => {
-    change("init")
+const samples: List<(Str, [u8])> = [("a", "banana"), ("b", "ban\u{180B}dana"), ("new/a", "cabana")]
+
+// Runs a test on a machine that has these files, and the store that `setup` makes in db.
+fn with_store(
+  files: [(Str, [u8])] = samples,
+  setup: [Str] = ["init"],
+  program: concurrent fn() -> u8 = main,
+  scene: fn(),
+) {
+  scenarios.run(program, autostart: false, files: files, () => {
+    for command in setup { change(command) }
     scene()
   })
 }
@@ -25,6 +31,10 @@ fn change(command: Str) { expect output(command) == "" }
 
 fn refusal(message: Str) -> CommandResult {
   CommandResult { exit_code: 1, stderr: "concordance: {message}\n" }
+}
+
+fn copy_file(from: Str, to: Str) {
+  write_file(to, read_file_bytes(from) else panic("{from} exists"))
 }
 
 test "each batch is sealed as a segment" with scenarios {
@@ -314,11 +324,7 @@ fn with_variants(scene: fn()) {
     ("b", "ᠡᠨᠡ  ᠨᠤᠮ \u{180B}\r\n ᠤᠨ ᠳᠠᠯᠠᠢ\n"),
     ("c", "ᠨᠣᠮᠤᠨ ᠨᠣ\u{180B}ᠮ ᠣᠨ"),
   ]
-  scenarios.run(main, autostart: false, files: files, () => {
-    change("init --table table")
-    change("add a b c")
-    scene()
-  })
+  with_store(files, setup: ["init --table table", "add a b c"], scene)
 }
 
 test "a phrase is found whichever gaps it has, and its runs are quoted whole" with scenarios {
@@ -395,11 +401,7 @@ fn with_words(scene: fn()) {
     ("b", "᠀ᠨᠣᠮ᠂ ᠭᠠᠨᠣᠮ ᠨᠣᠮ"),
     ("c", "\u{FEFF}ᠠ ᠠ ᠠ? ᠠ ᠠᠠ"),
   ]
-  scenarios.run(main, autostart: false, files: files, () => {
-    change("init")
-    change("add a b c")
-    scene()
-  })
+  with_store(files, setup: ["init", "add a b c"], scene)
 }
 
 test "--word keeps the matches that have a break on each side" with scenarios {
@@ -505,7 +507,7 @@ test "a segment that lacks a transcription which the catalog lists there is dama
       expect run_command("other {command}") == CommandResult {}
     }
 
-    write_file("db/segment-1", read_file_bytes("other/segment-1") else panic("it was sealed"))
+    copy_file("other/segment-1", "db/segment-1")
     for command in ["count ana", "find ana", "show a", "merge"] {
       expect run_command("db {command}") == refusal(`"db/segment-1" is damaged`)
     }
@@ -524,17 +526,13 @@ test "another store's segment is damaged, even if only its letters or its table 
     change("add a")
     write_file("table", "U+0061")
     for command in commands { expect run_command("other {command}") == CommandResult {} }
-    write_file("db/segment-1", read_file_bytes("other/segment-1") else panic("it was sealed"))
+    copy_file("other/segment-1", "db/segment-1")
     for command in ["count ana", "find n", "spellings n", "show a", "merge"] {
       expect run_command("db {command}") == refusal(`"db/segment-1" is damaged`)
     }
 
     expect run_command("db check").stdout == "\"db/segment-1\" is damaged, which affects:\n  a\n"
   })
-}
-
-fn copy_file(from: Str, to: Str) {
-  write_file(to, read_file_bytes(from) else panic("{from} exists"))
 }
 
 // Runs a test on a store that was given a, b and c, and then the catalog that has only a. The one
@@ -678,12 +676,12 @@ test "two changes at once act as if one ran after the other" with scenarios {
 }
 
 // Ways to write the path of db, given that `link` leads there.
-fn any_spelling() -> Text {
+fn each_path_to_db() -> Text {
   each("db", "./db", "new/../db", "link") + each("", "/", "/.", "/./", "//.", "/./.")
 }
 
 test "every command answers alike, however the store's path is spelled" with scenarios {
-  path = any_spelling()
+  path = each_path_to_db()
   with_store(() => {
     file_details.make_symlink("db", "link")
     remove_file("db/catalog")
@@ -696,7 +694,7 @@ test "every command answers alike, however the store's path is spelled" with sce
 }
 
 test "writers take turns, however they spell the store's path" with scenarios {
-  path = any_spelling()
+  path = each_path_to_db()
   with_store(() => {
     file_details.make_symlink("db", "link")
     change("add a")
@@ -774,16 +772,6 @@ test "the merge that an addition sets off disturbs no other command" with scenar
   with_a_merge_due(() => check_concurrent(first, second, reads: whole_store))
 }
 
-// The same as main, except that a segment takes just ten bytes of text.
-fn main_with_small_segments() -> u8 {
-  options = cli.read<Options>("concordance") catch e { return cli.report(e) }
-  run(Store { folder: options.store.path(), segment_bytes: 10 }, options.command) catch e {
-    return io.report(1, "concordance: {e}")
-  }
-
-  0
-}
-
 // Runs a test on a store in which no two manuscripts fit in one segment.
 fn with_small_segments(scene: fn()) {
   files: List<(Str, [u8])> = [
@@ -794,11 +782,12 @@ fn with_small_segments(scene: fn()) {
     ("new/a", "cabana"),
     ("table", "U+0062"),
   ]
-  scenarios.run(main_with_small_segments, autostart: false, files: files, () => {
-    change("init")
-    change("add a b")
-    scene()
-  })
+  with_store(
+    files,
+    setup: ["init", "add a b"],
+    program: () => run_command_line(segment_bytes: 10),
+    scene,
+  )
 }
 
 const splitting_changes: List<Text> = ["add --replace new/a c d", "merge", "set-table table"]

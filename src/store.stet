@@ -22,7 +22,7 @@ import ./segment { Segment }
 
 // Sealing takes several times a segment's text in memory, so a larger batch becomes several
 // segments. A manuscript is never split.
-const default_segment_bytes = 128 << 20
+pub const default_segment_bytes = 128 << 20
 
 pub data Store { folder: Path, segment_bytes: Size = default_segment_bytes }
 
