@@ -5,15 +5,18 @@ import server/scenarios {
   write_file,
 }
 
-const samples: List<(Str, [u8])> = [("a", "banana"), ("b", "ban\u{180B}dana"), ("new/a", "cabana")]
+pub const samples: List<(Str, [u8])> = [
+  ("a", "banana"),
+  ("b", "ban\u{180B}dana"),
+  ("new/a", "cabana"),
+]
 
 // Runs a test on a machine that has these files, and the store that `setup` makes in db.
-fn with_store(
-  files: [(Str, [u8])] = samples,
-  setup: [Str] = ["init"],
-  program: concurrent fn() -> u8 = main,
-  scene: fn(),
-) {
+pub fn with_store(files: [(Str, [u8])] = samples, setup: [Str] = ["init"], scene: fn()) {
+  with_program(main, files, setup, scene)
+}
+
+fn with_program(program: concurrent fn() -> u8, files: [(Str, [u8])], setup: [Str], scene: fn()) {
   scenarios.run(program, autostart: false, files: files, () => {
     for command in setup { change(command) }
     scene()
@@ -21,15 +24,15 @@ fn with_store(
 }
 
 // Runs a command that has to succeed, and returns what it prints.
-fn output(command: Str) -> Text {
+pub fn output(command: Str) -> Text {
   outcome = run_command("db {command}")
   expect (outcome.exit_code, outcome.stderr) == (0, "")
   outcome.stdout
 }
 
-fn change(command: Str) { expect output(command) == "" }
+pub fn change(command: Str) { expect output(command) == "" }
 
-fn refusal(message: Str) -> CommandResult {
+pub fn refusal(message: Str) -> CommandResult {
   CommandResult { exit_code: 1, stderr: "concordance: {message}\n" }
 }
 
@@ -164,295 +167,6 @@ test "a transcription comes back exactly" with scenarios {
     change("add odd")
     expect output("show odd") == text
     expect run_command("db show a") == refusal(`"a" isn't in the store`)
-  })
-}
-
-test "a count includes overlapping matches, and only in current transcriptions" with scenarios {
-  with_store(() => {
-    expect output("count ana") == "0\n"
-    change("add a b")
-    expect output("count ana") == "3\n"
-    change("add --replace new/a")
-    expect output("count ana") == "2\n"
-    change("remove a")
-    expect output("count ana") == "1\n"
-  })
-}
-
-test "ignored characters are stripped from both the text and the query" with scenarios {
-  with_store(() => {
-    change("add b")
-    expect output("count band") == "1\n"
-    expect output("count b\u{180C}and") == "1\n"
-    for query in ["''", "\u{180B}"] {
-      for command in ["count", "spellings"] {
-        expect run_command("db {command} {query}")
-          == refusal("the query needs a character that the table doesn't ignore")
-      }
-    }
-  })
-}
-
-test "matches from several segments are merged into pages" with scenarios {
-  with_store(() => {
-    expect output("find ana") == "no matches\n"
-    change("add b")
-    change("add a")
-    expect output("find an --context 2 --page-size 3")
-      == "a:1:4\tan\tan\ta\n"
-        + "b:1:6\tn\u{180B}d\tan\ta\n"
-        + "a:1:2\tb\tan\tan\n"
-        + "page 1 of 2, 4 matches\n"
-    expect output("find an --page 2 --page-size 3")
-      == "b:1:2\tb\tan\u{180B}\tdana\n" + "page 2 of 2, 4 matches\n"
-  })
-}
-
-test "a page's numbers may be huge, but not too small" with scenarios {
-  with_store(() => {
-    change("add a")
-    huge = 1 << 56
-    expect output("find b --page-size {huge} --context {huge}")
-      == "a:1:1\t\tb\tanana\npage 1 of 1, 1 match\n"
-    expect output("find b --page-size {huge} --page {huge}") == "page {huge} of 1, 1 match\n"
-    for option in ["--page 0", "--page-size 0", "--context -1"] {
-      expect run_command("db find b {option}").exit_code == 2
-    }
-  })
-}
-
-test "a page can be printed as JSON" with scenarios {
-  with_store(() => {
-    write_file("lines", "one\ntwo")
-    change("add lines")
-    expect output("find w --json")
-      == `{"total":1,"number":1,"page_count":1,"hits":[{"manuscript":"lines","passage":`
-        + `{"line":2,"column":2,"before":"one\nt","matched":"w","after":"o"}}]}`
-        + "\n"
-  })
-}
-
-test "merging leaves one segment, and the same results" with scenarios {
-  with_store(() => {
-    change("add a b")
-    change("add --replace new/a")
-    before = output("find a")
-    change("merge")
-    expect output("list") == "a\t6\t3\nb\t10\t3\n"
-    expect output("find a") == before
-  })
-}
-
-test "a revision's matches take their place among the others, before a merge and after it"
-    with scenarios {
-  with_store(() => {
-    write_file("b", "ᠠᠨᠠ ᠠᠨᠠ ᠠᠨᠠ")
-    write_file("c", "ᠠᠰᠠᠨᠠ")
-    change("add c b")
-    revised = "ᠮᠠᠨᠠᠨ\u{180E}ᠠ\r\nᠠᠨ"
-    write_file("revised/b", revised)
-    write_file("a", "ᠠ\nᠠᠨᠠ")
-    change("add --replace revised/b a")
-    expect output("list") == "a\t13\t2\nb\t29\t2\nc\t15\t1\n"
-
-    // These two tie, and go by name, though c's segment is the older.
-    expect output("find ᠠᠨᠠ --context 1 --page-size 2 --json")
-      == `{"total":4,"number":1,"page_count":2,"hits":[{"manuscript":"a","passage":`
-        + `{"line":2,"column":1,"before":"\n","matched":"ᠠᠨᠠ","after":""}},`
-        + `{"manuscript":"c","passage":`
-        + `{"line":1,"column":3,"before":"ᠰ","matched":"ᠠᠨᠠ","after":""}}]}`
-        + "\n"
-
-    change("merge")
-    expect output("find ᠠᠨᠠ --context 1")
-      == "a:2:1\t\\n\tᠠᠨᠠ\t\n"
-        + "c:1:3\tᠰ\tᠠᠨᠠ\t\n"
-        + "b:1:4\tᠨ\tᠠᠨ\u{180E}ᠠ\t\\r\n"
-        + "b:1:2\tᠮ\tᠠᠨᠠ\tᠨ\u{180E}\n"
-        + "page 1 of 1, 4 matches\n"
-    expect output("show b") == revised
-  })
-}
-
-test "a new table applies to the manuscripts that are already stored" with scenarios {
-  with_store(() => {
-    change("add a b")
-    write_file("table", "U+0064  # d\nU+180B\n")
-    change("set-table table")
-    expect output("show-table") == "U+0064\nU+180B\n"
-    expect output("count banana") == "2\n"
-    expect output("show b") == "ban\u{180B}dana"
-  })
-}
-
-test "a store can start with the archivist's table, if it's valid" with scenarios {
-  with_store(() => {
-    expect run_command("other init --table a") == refusal(
-      "line 1 of the table should look like U+180E or U+180B..U+180D, "
-        + `or like "same U+1823 U+1824" or "gap U+0020"`
-    )
-    write_file("table", "U+202F")
-    expect run_command("other init --table table") == CommandResult {}
-    expect run_command("other show-table").stdout == "U+202F\n"
-  })
-}
-
-test "look-alike letters match, and are ordered as the first on their line" with scenarios {
-  with_store(() => {
-    change("add a b")
-    write_file("table", "same  U+7a\tU+6E U+0064 # z, n and d\nU+180B\n")
-    change("set-table table")
-    expect output("show-table") == "U+180B\nsame U+007A U+006E U+0064\n"
-    expect output("count da") == "4\n"
-    expect output("find bad")
-      == "a:1:1\t\tban\tana\nb:1:1\t\tban\u{180B}\tdana\npage 1 of 1, 2 matches\n"
-
-    write_file("table", "U+180B\n")
-    change("set-table table")
-    expect output("count da") == "1\n"
-  })
-}
-
-// Runs a test on a store in which one phrase is typed in several ways.
-fn with_variants(scene: fn()) {
-  files: List<(Str, [u8])> = [
-    (
-      "table",
-      "gap U+0020 U+000A  # space and LF\nsame U+1823\tU+1824\nU+180B..U+180D\nsame U+1833 U+1832\ngap U+000D U+202F\n",
-    ),
-    ("a", "ᠨᠣᠮ\u{202F}ᠤᠨ ᠲᠡᠷᠡ ᠨᠣᠮ\u{202F}ᠤᠨ"),
-    ("b", "ᠡᠨᠡ  ᠨᠤᠮ \u{180B}\r\n ᠤᠨ ᠳᠠᠯᠠᠢ\n"),
-    ("c", "ᠨᠣᠮᠤᠨ ᠨᠣ\u{180B}ᠮ ᠣᠨ"),
-  ]
-  with_store(files, setup: ["init --table table", "add a b c"], scene)
-}
-
-test "a phrase is found whichever gaps it has, and its runs are quoted whole" with scenarios {
-  with_variants(() => {
-    expect output("find 'ᠨᠣᠮ ᠤᠨ' --context 3")
-      == "a:1:13\tᠷᠡ \tᠨᠣᠮ\u{202F}ᠤᠨ\t\n"
-        + "c:1:7\tᠤᠨ \tᠨᠣ\u{180B}ᠮ ᠣᠨ\t\n"
-        + "b:1:6\tᠨᠡ  \tᠨᠤᠮ \u{180B}\\r\\n ᠤᠨ\t ᠳᠠ\n"
-        + "a:1:1\t\tᠨᠣᠮ\u{202F}ᠤᠨ\t ᠲᠡ\n"
-        + "page 1 of 1, 4 matches\n"
-    expect output("find ' ᠤᠨ' --context 1")
-      == "a:1:16\tᠮ\t\u{202F}ᠤᠨ\t\n"
-        + "c:1:11\tᠮ\t ᠣᠨ\t\n"
-        + "b:1:9\tᠮ\t \u{180B}\\r\\n ᠤᠨ\t \n"
-        + "a:1:4\tᠮ\t\u{202F}ᠤᠨ\t \n"
-        + "page 1 of 1, 4 matches\n"
-    expect output("count ' '") == "10\n"
-  })
-}
-
-test "a table with a second rule for a character is refused, and changes nothing" with scenarios {
-  with_variants(() => {
-    write_file("bad", "gap U+0020 U+180E\n# selectors\nU+180B..U+180F\n")
-    for command in ["db set-table bad", "other init --table bad"] {
-      expect run_command(command) == refusal(`line 3 of the table gives "U+180E" a second rule`)
-    }
-
-    expect output("show-table")
-      == "U+180B..U+180D\n"
-        + "same U+1823 U+1824\n"
-        + "same U+1833 U+1832\n"
-        + "gap U+0020 U+000A\n"
-        + "gap U+000D U+202F\n"
-    expect run_command("other list") == refusal("there's no store in other; init makes one")
-  })
-}
-
-test "a manuscript's start and end aren't gaps" with scenarios {
-  with_variants(() => {
-    expect output("count ' ᠡᠨᠡ'") == "0\n"
-    expect output("count 'ᠤᠨ '") == "3\n"
-  })
-}
-
-test "each spelling is listed with its numbers and its code points" with scenarios {
-  with_variants(() => {
-    expect output("spellings 'ᠨᠤᠮ  ᠤᠨ'")
-      == "2\t1\tᠨᠣᠮ\u{202F}ᠤᠨ\tU+1828 U+1823 U+182E U+202F U+1824 U+1828\n"
-        + "1\t1\tᠨᠣ\u{180B}ᠮ ᠣᠨ\tU+1828 U+1823 U+180B U+182E U+0020 U+1823 U+1828\n"
-        + "1\t1\tᠨᠤᠮ \u{180B}\\r\\n ᠤᠨ\tU+1828 U+1824 U+182E U+0020 U+180B U+000D U+000A U+0020 U+1824 U+1828\n"
-    expect output("spellings ᠬ") == "no matches\n"
-  })
-}
-
-test "spellings go by frequency and then by their own code points, with a prefix first"
-    with scenarios {
-  with_variants(() => {
-    write_file("d", "xᠳ xᠲ\u{180B} xᠲ" + " xᠳ\u{180C}".repeat(1000))
-    write_file("e", "xᠳ\u{180C}")
-    change("add d")
-    change("add e")
-    expect output("spellings xᠳ")
-      == "1001\t2\txᠳ\u{180C}\tU+0078 U+1833 U+180C\n"
-        + "1\t1\txᠲ\tU+0078 U+1832\n"
-        + "1\t1\txᠲ\u{180B}\tU+0078 U+1832 U+180B\n"
-        + "1\t1\txᠳ\tU+0078 U+1833\n"
-  })
-}
-
-// Runs a test on a store in which ᠨᠣᠮ is a word, and also a part of others.
-fn with_words(scene: fn()) {
-  files: List<(Str, [u8])> = [
-    ("a", "ᠨᠣᠮ ᠨᠣᠮᠲᠤ ᠨᠣᠮ\u{202F}ᠤᠨ\nᠨᠣ\u{180B}ᠮ᠃"),
-    ("b", "᠀ᠨᠣᠮ᠂ ᠭᠠᠨᠣᠮ ᠨᠣᠮ"),
-    ("c", "\u{FEFF}ᠠ ᠠ ᠠ? ᠠ ᠠᠠ"),
-  ]
-  with_store(files, setup: ["init", "add a b c"], scene)
-}
-
-test "--word keeps the matches that have a break on each side" with scenarios {
-  with_words(() => {
-    expect output("count ᠨᠣᠮ") == "7\n"
-    expect output("count ᠨᠣᠮ --word") == "4\n"
-    expect output("find ᠨᠣᠮ --word --context 2 --page-size 3")
-      == "b:1:13\tᠮ \tᠨᠣᠮ\t\n"
-        + "a:1:1\t\tᠨᠣᠮ\t ᠨ\n"
-        + "b:1:2\t᠀\tᠨᠣᠮ\t᠂ \n"
-        + "page 1 of 2, 4 matches\n"
-    expect output("find ᠨᠣᠮ --word --context 2 --page-size 3 --page 2")
-      == "a:2:1\tᠨ\\n\tᠨᠣ\u{180B}ᠮ\t᠃\n" + "page 2 of 2, 4 matches\n"
-    expect output("spellings --word ᠨᠣᠮ")
-      == "3\t2\tᠨᠣᠮ\tU+1828 U+1823 U+182E\n" + "1\t1\tᠨᠣ\u{180B}ᠮ\tU+1828 U+1823 U+180B U+182E\n"
-  })
-}
-
-test "--word tests only what's outside a match, and matches may overlap" with scenarios {
-  with_words(() => {
-    expect output("count --word 'ᠠ ᠠ'") == "2\n"
-    expect output("count --word 'ᠨᠣᠮ᠂'") == "1\n"
-    expect output("count --word '᠀ᠨᠣᠮ'") == "1\n"
-    expect output("count --word ' ᠨᠣᠮ'") == "0\n"
-  })
-}
-
-test "if --word keeps nothing, the answer is that for no matches" with scenarios {
-  with_words(() => {
-    expect output("find --word ᠤᠨ") == "no matches\n"
-    command = each("count", "spellings", "find --json")
-    expect output("{command} --word ᠤᠨ") == output("{command} ᠬ")
-  })
-}
-
-test "an ignored character beside a whole word doesn't spoil it" with scenarios {
-  with_words(() => {
-    write_file("d", "\u{200D}ᠬᠠ\u{180B} \u{200D}ᠬᠠ\u{200D} ᠠ\u{180E}ᠬᠠ ᠬᠠ\u{180E}ᠠ")
-    change("add d")
-    expect output("find --word ᠬᠠ --context 0")
-      == "d:1:7\t\tᠬᠠ\u{200D}\t\n" + "d:1:2\t\tᠬᠠ\u{180B}\t\npage 1 of 1, 2 matches\n"
-  })
-}
-
-test "U+202F divides words only if the table lets it stand for a break" with scenarios {
-  with_words(() => {
-    for (source, count) in [("gap U+20", 0), ("gap U+202F", 0), ("gap U+202F U+20", 1)] {
-      write_file("table", source)
-      change("set-table table")
-      expect output("count --word ᠤᠨ") == "{count}\n"
-    }
   })
 }
 
@@ -782,12 +496,7 @@ fn with_small_segments(scene: fn()) {
     ("new/a", "cabana"),
     ("table", "U+0062"),
   ]
-  with_store(
-    files,
-    setup: ["init", "add a b"],
-    program: () => run_command_line(segment_bytes: 10),
-    scene,
-  )
+  with_program(() => run_command_line(segment_bytes: 10), files, ["init", "add a b"], scene)
 }
 
 const splitting_changes: List<Text> = ["add --replace new/a c d", "merge", "set-table table"]
